@@ -72,3 +72,14 @@ pub fn Linear.evaluate(self, values: [Int]) -> Number {
 
   total
 }
+
+// The divisibility test. Returns an expression with the smallest coefficients that's at least 0 for
+// the same integers as this one. 2x - 1 becomes x - 1, and -2x + 1 becomes -x, so together they
+// show that 2x = 1 has no solution.
+pub fn Linear.reduced(take self) -> Linear {
+  var divisor = 0
+  for coefficient in @coefficients { divisor = divisor.gcd(coefficient) }
+  if divisor <= 1 { return self }
+
+  Linear(@coefficients.map(coefficient => coefficient / divisor), @constant.floor_div(divisor))
+}

@@ -1,0 +1,72 @@
+import random
+
+fn between(variable: Size, low: Number, high: Number) -> List<Linear> {
+  x = linear.variable(variable)
+  [x.minus(linear.constant(low)), linear.constant(high).minus(x)]
+}
+
+fn is_zero(row: Linear) -> List<Linear> { [row, row.times(-1)] }
+
+fn is_solution(rows: [Linear], values: [Int]) -> Bool { rows.all(row => row.evaluate(values) >= 0) }
+
+test "divisibility rules out 2x + 4y = 7, however large the range" {
+  expect solve(is_zero(Linear([2, 4], -7)), 2, 100) == :impossible
+}
+
+test "bounds rule out x = y + 100 when both are below 100" {
+  rows = between(0, 0, 99) + between(1, 0, 99) + is_zero(Linear([1, -1], -100))
+  expect solve(rows, 2, 100) == :impossible
+}
+
+test "equations that each have solutions may have none in common" {
+  // x = 2y and x = 2z + 1
+  expect solve(is_zero(Linear([1, -2], 0)) + is_zero(Linear([1, 0, -2], -1)), 3, 100) == :impossible
+}
+
+test "a region with fractions but no integers is impossible" {
+  // 27 <= 11x + 13y <= 45 and -10 <= 7x - 9y <= 4, from Pugh's paper on the Omega test.
+  rows = [Linear([11, 13], -27), Linear([-11, -13], 45), Linear([7, -9], 10), Linear([-7, 9], 4)]
+  expect solve(rows, 2, default_effort) == :impossible
+}
+
+test "one solution is found among a billion values" {
+  rows = between(0, 0, 1_000_000_000) + between(1, 0, 3299) + is_zero(Linear([1, -3301], -999))
+  expect solve(rows + between(1, 3299, 5000), 2, 100) == :solution([3299 * 3301 + 999, 3299])
+}
+
+test "running out of effort or of bits is undecided" {
+  expect solve(between(0, 1, 5), 1, 0) == :undecided
+
+  huge = Int.max_value()
+  expect solve(between(0, 2, 3) + is_zero(Linear([huge, -1], 0)), 2, 100) == :undecided
+}
+
+// Tries every point whose values are all from -3 to 3.
+fn has_small_solution(rows: [Linear], width: Size, chosen: [Int]) -> Bool {
+  if chosen.size == width { return is_solution(rows, chosen) }
+  [-3, -2, -1, 0, 1, 2, 3].any(value => has_small_solution(rows, width, chosen + [value]))
+}
+
+fn random_rows(edit rng: random.Rng, width: Size) -> List<Linear> {
+  var rows = List<Linear>()
+  for variable in 0..width { rows.append(between(variable, -rng.below(4), rng.below(4))) }
+  for _ in 0..rng.between(1, 4) {
+    row = Linear(List<Number>.filled_by(width, _ => rng.between(-9, 9)), rng.between(-12, 12))
+    rows.append(if rng.chance(0.3) { is_zero(row) } else { [row] })
+  }
+
+  rows
+}
+
+test "agrees with trying every point" (seed: u32) {
+  var rng = random.new(seed)
+  for width in 1..=4 {
+    rows = random_rows(edit rng, width)
+    answer = solve(rows, width, default_effort)
+    if has_small_solution(rows, width, []) {
+      expect answer is :solution(values) and is_solution(rows, values)
+    } else {
+      expect answer == :impossible
+    }
+  }
+}
