@@ -3,7 +3,9 @@
 //
 // It removes one variable at a time: by an equation if there is one, and otherwise by comparing
 // each of the variable's lower bounds with each of its upper bounds (Fourier-Motzkin elimination).
-// Every row is divided by its coefficients' greatest common divisor on the way.
+// Every row is divided by its coefficients' greatest common divisor on the way. That settles
+// ordinary subscripts at once, whatever the loops' sizes. Many large coefficients can make it
+// overflow or multiply the rows, and then a second search halves the variables' ranges first.
 import ./linear { Linear, Number, combine }
 
 pub type Answer = solution(List<Int>) | impossible | undecided
@@ -11,10 +13,11 @@ pub type Answer = solution(List<Int>) | impossible | undecided
 // The problem is NP-complete, so a search gives up after it has made a given number of rows.
 pub const default_effort = 1_000_000
 
-type Budget { rows_left: Size }
+type Strategy = eliminate | bisect
+type Search { width: Size, strategy: Strategy, rows_left: Size }
 type OutOfEffort {}
 
-fn Budget.spend(edit self, rows: Size) {
+fn Search.spend(edit self, rows: Size) {
   if rows > @rows_left { fail OutOfEffort {} }
   @rows_left -= rows
 }
@@ -23,23 +26,35 @@ fn Budget.spend(edit self, rows: Size) {
 pub fn solve(rows: [Linear], width: Size, effort: Size) -> Answer {
   require rows.all(row => row.width() <= width)
 
-  var budget = Budget { rows_left: effort }
-  found = search(rows, width, edit budget) catch _ { return :undecided }
+  // When elimination works, it needs few rows, so it only gets a small share.
+  share = effort / 20
+  answer = attempt(rows, width, :eliminate, share)
+  if answer is :undecided { attempt(rows, width, :bisect, effort - share) } else { answer }
+}
+
+fn attempt(rows: [Linear], width: Size, strategy: Strategy, effort: Size) -> Answer {
+  var search = Search { width, strategy, rows_left: effort }
+  found = search.find(rows) catch _ { return :undecided }
   if found is some(values) { :solution(values) } else { :impossible }
 }
 
 // Returns none if there's no solution, and fails if it can't tell.
-fn search(given: [Linear], width: Size, edit budget: Budget) -> List<Int>? {
+fn Search.find(edit self, given: [Linear]) -> List<Int>? {
   max_depth 1_000
 
-  rows = try simplify(given)
-  if rows.is_empty() { return List.filled(width, 0) }
+  var rows = try simplify(given)
+  if rows.is_empty() { return List.filled(@width, 0) }
 
-  budget.spend(rows.size)
+  @spend(rows.size)
+  if @strategy is :bisect {
+    rows = try simplify(with_implied_bounds(rows))
+    if narrowest_cut(rows, @width) is some(cut) { return @split(rows, cut) }
+  }
+
   if simplest_equation(rows) is some(equation) {
-    solve_equation(rows, equation, width, edit budget)
+    @solve_equation(rows, equation)
   } else {
-    eliminate(rows, cheapest_variable(rows, width), width, edit budget)
+    @eliminate(rows, cheapest_variable(rows, @width))
   }
 }
 
@@ -86,12 +101,7 @@ fn smallest_term(row: Linear) -> Size {
 
 // Replaces the pivot x with x + shift. If its coefficient is 1 or -1, that removes it. Otherwise
 // it's a step of Euclid's algorithm, which makes the equation's other coefficients smaller.
-fn solve_equation(
-  rows: [Linear],
-  equation: Equation,
-  width: Size,
-  edit budget: Budget,
-) -> List<Int>? {
+fn Search.solve_equation(edit self, rows: [Linear], equation: Equation) -> List<Int>? {
   Equation { row, pivot } = equation
   shift = if equation.pivot_size() == 1 {
     row.times(-row.coefficient(pivot))
@@ -99,7 +109,7 @@ fn solve_equation(
     euclid_shift(row, pivot)
   }
 
-  var values = try search(substitute(rows, pivot, shift), width, edit budget)
+  var values = try @find(substitute(rows, pivot, shift))
   values[pivot] = linear.variable(pivot).plus(shift).evaluate(values)
   values
 }
@@ -143,8 +153,9 @@ fn cheapest_variable(rows: [Linear], width: Size) -> Size {
 }
 
 // The bounds test. Solves for the other variables, and then fits this one between its bounds.
-fn eliminate(rows: [Linear], variable: Size, width: Size, edit budget: Budget) -> List<Int>? {
-  var values = try search(shadow(rows, variable, edit budget), width, edit budget)
+fn Search.eliminate(edit self, rows: [Linear], variable: Size) -> List<Int>? {
+  implied = @shadow(rows, variable)
+  var values = try @find(implied)
   values[variable] = 0
   (low, high) = room_for(variable, rows, values)
   if low <= high {
@@ -153,16 +164,16 @@ fn eliminate(rows: [Linear], variable: Size, width: Size, edit budget: Budget) -
   }
 
   // The variable would have to be a fraction, between `high` and `low`. Try each side of it.
-  split(rows, linear.variable(variable).plus_constant(-low), width, edit budget)
+  @split(rows, linear.variable(variable).plus_constant(-low))
 }
 
 // Returns what the rows imply about the other variables.
-fn shadow(rows: [Linear], variable: Size, edit budget: Budget) -> List<Linear> {
+fn Search.shadow(edit self, rows: [Linear], variable: Size) -> List<Linear> {
   var implied = rows.filter(row => row.coefficient(variable) == 0)
   upper_bounds = rows.filter(row => row.coefficient(variable) < 0)
   for lower in rows {
     if lower.coefficient(variable) <= 0 { continue }
-    budget.spend(upper_bounds.size)
+    @spend(upper_bounds.size)
     for upper in upper_bounds {
       implied.push(combine(-upper.coefficient(variable), lower, lower.coefficient(variable), upper))
     }
@@ -189,7 +200,61 @@ fn room_for(variable: Size, rows: [Linear], values: [Int]) -> (Number, Number) {
 }
 
 // Searches where `cut` is negative, and then where it isn't.
-fn split(rows: [Linear], cut: Linear, width: Size, edit budget: Budget) -> List<Int>? {
-  search(rows + [cut.times(-1).plus_constant(-1)], width, edit budget)
-    else search(rows + [cut], width, edit budget)
+fn Search.split(edit self, rows: [Linear], cut: Linear) -> List<Int>? {
+  @find(rows + [cut.times(-1).plus_constant(-1)]) else @find(rows + [cut])
+}
+
+// A *bound* is a row with just one variable. Once it's reduced, its coefficient is 1 or -1.
+fn is_bound(row: Linear) -> Bool { row.coefficients.count(coefficient => coefficient != 0) == 1 }
+
+// Adds the bound that each row gives each of its variables when the others are at their extremes.
+// With all of them there, a negative constant shows that the row is out of reach (Banerjee's test).
+fn with_implied_bounds(rows: [Linear]) -> List<Linear> {
+  bounds = rows.filter(is_bound)
+  var all = copy rows
+  for row in rows {
+    for kept in 0..=row.width() {
+      if kept < row.width() and row.coefficient(kept) == 0 { continue }
+      implied = at_extremes(row, bounds, kept)
+      if implied.is_constant() or is_bound(implied) { all.push(implied) }
+    }
+  }
+
+  all
+}
+
+// Replaces each variable except `kept` with the bound that makes the row largest, if it has one.
+fn at_extremes(row: Linear, bounds: [Linear], kept: Size) -> Linear {
+  var implied = copy row
+  for bound in bounds {
+    variable = bound.width() - 1
+    weight = -implied.coefficient(variable) * bound.coefficient(variable)
+    if variable != kept and weight > 0 { implied = combine(1, implied, weight, bound) }
+  }
+
+  implied
+}
+
+// With this few variables left, elimination is faster than bisection.
+const few_variables = 3
+
+// Returns a row that holds in the upper half of the narrowest range. Returns none if it's better to
+// remove a variable, because there are few or one has a single value.
+fn narrowest_cut(rows: [Linear], width: Size) -> Linear? {
+  bounds = rows.filter(is_bound)
+  var narrowest: (Int, Linear)? = none, bounded_count = 0
+  for variable in 0..width {
+    lower = bounds.first_where(bound => bound.coefficient(variable) > 0) else continue
+    upper = bounds.first_where(bound => bound.coefficient(variable) < 0) else continue
+    span = lower.plus(upper).constant
+    if span == 0 { return none }
+
+    bounded_count += 1
+    if not (narrowest is some((best, _)) and best <= span) {
+      narrowest = (span, lower.plus_constant(-(span / 2) - 1))
+    }
+  }
+
+  if bounded_count <= few_variables { return none }
+  (try narrowest).1
 }

@@ -10,17 +10,18 @@ fn is_zero(row: Linear) -> List<Linear> { [row, row.times(-1)] }
 fn is_solution(rows: [Linear], values: [Int]) -> Bool { rows.all(row => row.evaluate(values) >= 0) }
 
 test "divisibility rules out 2x + 4y = 7, however large the range" {
-  expect solve(is_zero(Linear([2, 4], -7)), 2, 100) == :impossible
+  expect solve(is_zero(Linear([2, 4], -7)), 2, default_effort) == :impossible
 }
 
 test "bounds rule out x = y + 100 when both are below 100" {
   rows = between(0, 0, 99) + between(1, 0, 99) + is_zero(Linear([1, -1], -100))
-  expect solve(rows, 2, 100) == :impossible
+  expect solve(rows, 2, default_effort) == :impossible
 }
 
 test "equations that each have solutions may have none in common" {
   // x = 2y and x = 2z + 1
-  expect solve(is_zero(Linear([1, -2], 0)) + is_zero(Linear([1, 0, -2], -1)), 3, 100) == :impossible
+  expect solve(is_zero(Linear([1, -2], 0)) + is_zero(Linear([1, 0, -2], -1)), 3, default_effort)
+    == :impossible
 }
 
 test "a region with fractions but no integers is impossible" {
@@ -31,14 +32,15 @@ test "a region with fractions but no integers is impossible" {
 
 test "one solution is found among a billion values" {
   rows = between(0, 0, 1_000_000_000) + between(1, 0, 3299) + is_zero(Linear([1, -3301], -999))
-  expect solve(rows + between(1, 3299, 5000), 2, 100) == :solution([3299 * 3301 + 999, 3299])
+  expect solve(rows + between(1, 3299, 5000), 2, default_effort)
+    == :solution([3299 * 3301 + 999, 3299])
 }
 
 test "running out of effort or of bits is undecided" {
   expect solve(between(0, 1, 5), 1, 0) == :undecided
 
   huge = Int.max_value()
-  expect solve(between(0, 2, 3) + is_zero(Linear([huge, -1], 0)), 2, 100) == :undecided
+  expect solve(between(0, 2, 3) + is_zero(Linear([huge, -1], 0)), 2, default_effort) == :undecided
 }
 
 // Tries every point whose values are all from -3 to 3.
@@ -58,15 +60,28 @@ fn random_rows(edit rng: random.Rng, width: Size) -> List<Linear> {
   rows
 }
 
-test "agrees with trying every point" (seed: u32) {
+test "each strategy agrees with trying every point" (seed: u32, strategy: Strategy) {
   var rng = random.new(seed)
   for width in 1..=4 {
     rows = random_rows(edit rng, width)
-    answer = solve(rows, width, default_effort)
+    answer = attempt(rows, width, strategy, default_effort)
     if has_small_solution(rows, width, []) {
       expect answer is :solution(values) and is_solution(rows, values)
     } else {
       expect answer == :impossible
     }
   }
+}
+
+test "bisection settles an equation that's too much for elimination" {
+  weights: List<Number> = [41_113, -27_449, 33_331, -48_271, 19_997, -37_003, 45_007, -12_347]
+  var box = List<Linear>()
+  for variable in 0..8 { box.append(between(variable, 0, 7)) }
+
+  reachable = box + is_zero(Linear(weights, -Linear(weights, 0).evaluate([3, 1, 4, 1, 5, 2, 6, 5])))
+  expect attempt(reachable, 8, :eliminate, default_effort / 20) == :undecided
+  expect solve(reachable, 8, default_effort) is :solution(values) and is_solution(reachable, values)
+
+  // The terms add up to at most 976,136.
+  expect attempt(box + is_zero(Linear(weights, -976_137)), 8, :bisect, 100) == :impossible
 }
