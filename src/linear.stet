@@ -1,5 +1,6 @@
 // Linear expressions over numbered integer variables. Subscripts, loop bounds and the solver's
 // constraints are all of this kind. The arithmetic is exact, or else fails with Overflow.
+part proofs/linear
 
 pub data Overflow {}
 
@@ -10,16 +11,81 @@ pub type Number = Int where it > Int.min_value()
 // The list has no zeros at its end, so `==` compares what two expressions mean.
 pub type Linear { pub readonly coefficients: List<Number>, pub readonly constant: Number }
 
+// A value for each variable, of any size. Those past the end of the list are 0.
+pub spec data Point { values: List<Int> }
+
+pub spec fn Point.at(self, index: Int) -> Int {
+  if 0 <= index < @values.size { @values[index] } else { 0 }
+}
+
+pub spec fn Point.moved(self, variable: Size, distance: Int) -> Point {
+  opaque
+
+  claim every index: Size {
+    result.at(index) == @at(index) + if index == variable { distance } else { 0 }
+  }
+
+  Point {
+    values: range_list(0, max(@values.size, variable + 1))
+      .map(index => @at(index) + if index == variable { distance } else { 0 }),
+  }
+}
+
+// Adds up the first `count` terms.
+pub spec fn dot(coefficients: [Number], point: Point, count: Int) -> Int {
+  if count <= 0 { return 0 }
+  dot(coefficients, point, count - 1) + item(coefficients, count - 1) * point.at(count - 1)
+}
+
+pub spec fn item(coefficients: [Number], index: Int) -> Int {
+  if 0 <= index < coefficients.size { coefficients[index] } else { 0 }
+}
+
+pub spec fn Linear.value(self, point: Point) -> Int {
+  opaque
+  @constant + dot(@coefficients, point, @coefficients.size)
+}
+
 pub fn Linear.new(take coefficients: List<Number>, constant: Number) -> Linear {
-  while coefficients.last() == 0 { _ = coefficients.pop() }
+  claim result.constant == constant
+  claim every index: Size { result.coefficient(index) == item(old coefficients, index) }
+  claim every point: Point {
+    result.value(point) == constant + dot(old coefficients, point, (old coefficients).size)
+  }
+
+  spec given = coefficients
+  while coefficients.last() == 0 {
+    invariant coefficients.size <= given.size
+    invariant every index in 0..given.size { item(coefficients, index) == item(given, index) }
+
+    _ = coefficients.pop()
+  }
+
+  prove every point: Point {
+    dot(coefficients, point, coefficients.size) == dot(given, point, given.size)
+  } by {
+    zeros_add_nothing(coefficients, point, given.size)
+    dot_is_linear(coefficients, 1, given, 0, given, point, given.size)
+  }
+
   Linear { coefficients, constant }
 }
 
-pub fn constant(number: Number) -> Linear { Linear([], number) }
+pub fn constant(number: Number) -> Linear {
+  claim every point: Point { result.value(point) == number }
+
+  Linear([], number)
+}
 
 pub fn variable(index: Size) -> Linear {
+  claim every point: Point { result.value(point) == point.at(index) }
+
   var coefficients = List<Number>.filled(index, 0)
   coefficients.push(1)
+  prove every point: Point { dot(coefficients, point, index) == 0 } by {
+    dot_is_linear(coefficients, 0, coefficients, 0, coefficients, point, index)
+  }
+
   Linear(coefficients, 0)
 }
 
@@ -34,6 +100,8 @@ pub fn Linear.coefficient(self, index: Size) -> Number {
 
 // Returns a * x + b * y.
 pub fn weighted_sum(a: Int, x: Int, b: Int, y: Int) -> Number {
+  claim if succeeds { result == a * x + b * y }
+
   left = a.checked_mul(x) else fail Overflow {}
   right = b.checked_mul(y) else fail Overflow {}
   total = left.checked_add(right) else fail Overflow {}
@@ -42,28 +110,76 @@ pub fn weighted_sum(a: Int, x: Int, b: Int, y: Int) -> Number {
 
 // Returns a * x + b * y.
 pub fn combine(a: Int, x: Linear, b: Int, y: Linear) -> Linear {
+  claim if succeeds {
+    every index: Size {
+      result.coefficient(index) == a * x.coefficient(index) + b * y.coefficient(index)
+    }
+  }
+
+  claim if succeeds {
+    every point: Point {
+      result.value(point) == a * x.value(point) + b * y.value(point)
+    }
+  }
+
   width = max(x.width(), y.width())
   var coefficients = List<Number>.filled(width, 0)
   for index in 0..width {
+    invariant every done in 0..index {
+      item(coefficients, done) == a * item(x.coefficients, done) + b * item(y.coefficients, done)
+    }
+
     coefficients[index] = weighted_sum(a, x.coefficient(index), b, y.coefficient(index))
+  }
+
+  prove every point: Point {
+    dot(coefficients, point, width) + a * x.constant + b * y.constant
+      == a * x.value(point) + b * y.value(point)
+  } by {
+    dot_is_linear(coefficients, a, x.coefficients, b, y.coefficients, point, width)
+    zeros_add_nothing(x.coefficients, point, width)
+    zeros_add_nothing(y.coefficients, point, width)
   }
 
   Linear(coefficients, weighted_sum(a, x.constant, b, y.constant))
 }
 
-pub fn Linear.plus(self, other: Linear) -> Linear { combine(1, self, 1, other) }
+pub fn Linear.plus(self, other: Linear) -> Linear {
+  claim if succeeds {
+    every point: Point { result.value(point) == @value(point) + other.value(point) }
+  }
 
-pub fn Linear.minus(self, other: Linear) -> Linear { combine(1, self, -1, other) }
+  combine(1, self, 1, other)
+}
 
-pub fn Linear.times(self, factor: Int) -> Linear { combine(factor, self, 0, self) }
+pub fn Linear.minus(self, other: Linear) -> Linear {
+  claim if succeeds {
+    every point: Point { result.value(point) == @value(point) - other.value(point) }
+  }
+
+  combine(1, self, -1, other)
+}
+
+pub fn Linear.times(self, factor: Int) -> Linear {
+  claim if succeeds {
+    every point: Point { result.value(point) == factor * @value(point) }
+  }
+
+  combine(factor, self, 0, self)
+}
 
 pub fn Linear.plus_constant(self, amount: Int) -> Linear {
+  claim if succeeds {
+    every point: Point { result.value(point) == @value(point) + amount }
+  }
+
   Linear { coefficients: @coefficients, constant: weighted_sum(1, @constant, 1, amount) }
 }
 
 // `values` needs an item for each variable that appears.
 pub fn Linear.evaluate(self, values: [Int]) -> Number {
   require @width() <= values.size
+  claim if succeeds { result == @value(Point { values }) }
 
   var total: Number = @constant
   for index in 0..@width() {
@@ -76,10 +192,30 @@ pub fn Linear.evaluate(self, values: [Int]) -> Number {
 // The divisibility test. Returns an expression with the smallest coefficients that's at least 0 for
 // the same integers as this one. 2x - 1 becomes x - 1, and -2x + 1 becomes -x, so together they
 // show that 2x = 1 has no solution.
-pub fn Linear.reduced(take self) -> Linear {
+pub fn Linear.reduced(self) -> Linear {
+  claim every point: Point { (result.value(point) >= 0) == (@value(point) >= 0) }
+
   var divisor = 0
-  for coefficient in @coefficients { divisor = divisor.gcd(coefficient) }
+  for index, coefficient in @coefficients {
+    invariant divisor >= 0
+    invariant every done in 0..index { divides(divisor, @coefficients[done]) }
+
+    spec before = divisor
+    divisor = divisor.gcd(coefficient)
+    prove every done in 0..index { divides(divisor, @coefficients[done]) } by {
+      divides_is_transitive(divisor, before, @coefficients[done])
+    }
+  }
+
   if divisor <= 1 { return self }
 
-  Linear(@coefficients.map(coefficient => coefficient / divisor), @constant.floor_div(divisor))
+  coefficients: List<Number> = @coefficients.map(coefficient => coefficient / divisor)
+  prove every point: Point {
+    (@constant.floor_div(divisor) + dot(coefficients, point, @width()) >= 0) == (@value(point) >= 0)
+  } by {
+    dot_is_linear(@coefficients, divisor, coefficients, 0, coefficients, point, @width())
+    rounding_keeps_sign(dot(coefficients, point, @width()), divisor, @constant)
+  }
+
+  Linear(coefficients, @constant.floor_div(divisor))
 }

@@ -6,9 +6,23 @@
 // Every row is divided by its coefficients' greatest common divisor on the way. That settles
 // ordinary subscripts at once, whatever the loops' sizes. Many large coefficients can make it
 // overflow or multiply the rows, and then a second search halves the variables' ranges first.
-import ./linear { Linear, Number, combine }
+import ./linear { Linear, Number, Point, combine }
 
 pub type Answer = solution(List<Int>) | impossible | undecided
+
+pub spec fn satisfies(point: Point, rows: [Linear]) -> Bool {
+  every row in rows { row.value(point) >= 0 }
+}
+
+pub spec fn has_no_solution(rows: [Linear]) -> Bool {
+  every point: Point { not satisfies(point, rows) }
+}
+
+spec fn implies(rows: [Linear], others: [Linear]) -> Bool {
+  every point: Point {
+    if satisfies(point, rows) { satisfies(point, others) }
+  }
+}
 
 // The problem is NP-complete, so a search gives up after it has made a given number of rows.
 pub const default_effort = 1_000_000
@@ -25,6 +39,7 @@ fn Search.spend(edit self, rows: Size) {
 // A solution has `width` values, and they tend to be close to 0.
 pub fn solve(rows: [Linear], width: Size, effort: Size) -> Answer {
   require rows.all(row => row.width() <= width)
+  claim if result is :impossible { has_no_solution(rows) }
 
   // When elimination works, it needs few rows, so it only gets a small share.
   share = effort / 20
@@ -33,6 +48,8 @@ pub fn solve(rows: [Linear], width: Size, effort: Size) -> Answer {
 }
 
 fn attempt(rows: [Linear], width: Size, strategy: Strategy, effort: Size) -> Answer {
+  claim if result is :impossible { has_no_solution(rows) }
+
   var search = Search { width, strategy, rows_left: effort }
   found = search.find(rows) catch _ { return :undecided }
   if found is some(values) { :solution(values) } else { :impossible }
@@ -41,6 +58,7 @@ fn attempt(rows: [Linear], width: Size, strategy: Strategy, effort: Size) -> Ans
 // Returns none if there's no solution, and fails if it can't tell.
 fn Search.find(edit self, given: [Linear]) -> List<Int>? {
   max_depth 1_000
+  claim if succeeds and result is none { has_no_solution(given) }
 
   var rows = try simplify(given)
   if rows.is_empty() { return List.filled(@width, 0) }
@@ -61,10 +79,22 @@ fn Search.find(edit self, given: [Linear]) -> List<Int>? {
 // Reduces the rows, and drops those that say nothing or say less than a parallel one. Returns none
 // if a row is a negative constant.
 fn simplify(rows: [Linear]) -> List<Linear>? {
+  claim if result is some(simpler) { implies(rows, simpler) } else { has_no_solution(rows) }
+
   var tightest = Map<List<Number>, Linear>()
   for given in rows {
+    invariant every _, kept in tightest {
+      every point: Point {
+        if satisfies(point, rows) { kept.value(point) >= 0 }
+      }
+    }
+
     row = given.reduced()
     if row.is_constant() {
+      prove every point: Point { row.value(point) == row.constant } by {
+        linear.value_of_constant(row, point)
+      }
+
       if row.constant < 0 { return none }
     } else if not (tightest.get(row.coefficients) is some(kept) and kept.constant <= row.constant) {
       tightest[row.coefficients] = row
@@ -79,10 +109,20 @@ data Equation { row: Linear, pivot: Size }
 
 fn Equation.pivot_size(self) -> Int { @row.coefficient(@pivot).abs() }
 
+spec fn Equation.follows_from(self, rows: [Linear]) -> Bool {
+  every point: Point {
+    if satisfies(point, rows) { @row.value(point) == 0 }
+  }
+}
+
 fn simplest_equation(rows: [Linear]) -> Equation? {
+  claim if succeeds and result is some(equation) { equation.follows_from(rows) }
+
   known = Set.of(rows)
   var simplest: Equation? = none
   for row in rows {
+    invariant if simplest is some(best) { best.follows_from(rows) }
+
     if not known.has(row.times(-1)) { continue }
     equation = Equation { row, pivot: smallest_term(row) }
     if equation.pivot_size() == 1 { return equation }
@@ -102,6 +142,9 @@ fn smallest_term(row: Linear) -> Size {
 // Replaces the pivot x with x + shift. If its coefficient is 1 or -1, that removes it. Otherwise
 // it's a step of Euclid's algorithm, which makes the equation's other coefficients smaller.
 fn Search.solve_equation(edit self, rows: [Linear], equation: Equation) -> List<Int>? {
+  proved require equation.follows_from(rows)
+  claim if succeeds and result is none { has_no_solution(rows) }
+
   Equation { row, pivot } = equation
   shift = if equation.pivot_size() == 1 {
     row.times(-row.coefficient(pivot))
@@ -109,12 +152,28 @@ fn Search.solve_equation(edit self, rows: [Linear], equation: Equation) -> List<
     euclid_shift(row, pivot)
   }
 
-  var values = try @find(substitute(rows, pivot, shift))
+  changed = substitute(rows, pivot, shift)
+  prove every point: Point {
+    if satisfies(point, rows) { satisfies(point.moved(pivot, -shift.value(point)), changed) }
+  } by {
+    spec moved = point.moved(pivot, -shift.value(point))
+    linear.value_after_move(shift, point, pivot, -shift.value(point))
+    prove shift.value(moved) == shift.value(point)
+    prove every index in 0..rows.size {
+      changed[index].value(moved) == rows[index].value(point)
+    } by {
+      linear.value_after_move(rows[index], point, pivot, -shift.value(point))
+    }
+  }
+
+  var values = try @find(changed)
   values[pivot] = linear.variable(pivot).plus(shift).evaluate(values)
   values
 }
 
 fn euclid_shift(row: Linear, pivot: Size) -> Linear {
+  claim result.coefficient(pivot) == 0
+
   var coefficients = List<Number>.filled(row.width(), 0)
   for index in 0..row.width() {
     if index != pivot {
@@ -125,9 +184,23 @@ fn euclid_shift(row: Linear, pivot: Size) -> Linear {
   Linear(coefficients, 0)
 }
 
+spec fn is_shifted(changed: Linear, row: Linear, variable: Size, shift: Linear) -> Bool {
+  every point: Point {
+    changed.value(point) == row.value(point) + row.coefficient(variable) * shift.value(point)
+  }
+}
+
 fn substitute(rows: [Linear], variable: Size, shift: Linear) -> List<Linear> {
+  claim if succeeds { result.size == rows.size }
+  claim if succeeds {
+    every index in 0..rows.size { is_shifted(result[index], rows[index], variable, shift) }
+  }
+
   var changed = List<Linear>()
-  for row in rows {
+  for index, row in rows {
+    invariant changed.size == index
+    invariant every done in 0..index { is_shifted(changed[done], rows[done], variable, shift) }
+
     changed.push(combine(1, row, row.coefficient(variable), shift))
   }
 
@@ -154,6 +227,8 @@ fn cheapest_variable(rows: [Linear], width: Size) -> Size {
 
 // The bounds test. Solves for the other variables, and then fits this one between its bounds.
 fn Search.eliminate(edit self, rows: [Linear], variable: Size) -> List<Int>? {
+  claim if succeeds and result is none { has_no_solution(rows) }
+
   implied = @shadow(rows, variable)
   var values = try @find(implied)
   values[variable] = 0
@@ -169,12 +244,18 @@ fn Search.eliminate(edit self, rows: [Linear], variable: Size) -> List<Int>? {
 
 // Returns what the rows imply about the other variables.
 fn Search.shadow(edit self, rows: [Linear], variable: Size) -> List<Linear> {
+  claim if succeeds { implies(rows, result) }
+
   var implied = rows.filter(row => row.coefficient(variable) == 0)
   upper_bounds = rows.filter(row => row.coefficient(variable) < 0)
   for lower in rows {
+    invariant implies(rows, implied)
+
     if lower.coefficient(variable) <= 0 { continue }
     @spend(upper_bounds.size)
     for upper in upper_bounds {
+      invariant implies(rows, implied)
+
       implied.push(combine(-upper.coefficient(variable), lower, lower.coefficient(variable), upper))
     }
   }
@@ -201,6 +282,8 @@ fn room_for(variable: Size, rows: [Linear], values: [Int]) -> (Number, Number) {
 
 // Searches where `cut` is negative, and then where it isn't.
 fn Search.split(edit self, rows: [Linear], cut: Linear) -> List<Int>? {
+  claim if succeeds and result is none { has_no_solution(rows) }
+
   @find(rows + [cut.times(-1).plus_constant(-1)]) else @find(rows + [cut])
 }
 
@@ -210,10 +293,16 @@ fn is_bound(row: Linear) -> Bool { row.coefficients.count(coefficient => coeffic
 // Adds the bound that each row gives each of its variables when the others are at their extremes.
 // With all of them there, a negative constant shows that the row is out of reach (Banerjee's test).
 fn with_implied_bounds(rows: [Linear]) -> List<Linear> {
+  claim if succeeds { implies(rows, result) }
+
   bounds = rows.filter(is_bound)
   var all = copy rows
   for row in rows {
-    for kept in 0..=row.width() {
+    invariant implies(rows, all)
+
+    for kept in 0..row.width() + 1 {
+      invariant implies(rows, all)
+
       if kept < row.width() and row.coefficient(kept) == 0 { continue }
       implied = at_extremes(row, bounds, kept)
       if implied.is_constant() or is_bound(implied) { all.push(implied) }
@@ -225,8 +314,18 @@ fn with_implied_bounds(rows: [Linear]) -> List<Linear> {
 
 // Replaces each variable except `kept` with the bound that makes the row largest, if it has one.
 fn at_extremes(row: Linear, bounds: [Linear], kept: Size) -> Linear {
+  claim if succeeds {
+    every point: Point {
+      if satisfies(point, bounds) { result.value(point) >= row.value(point) }
+    }
+  }
+
   var implied = copy row
   for bound in bounds {
+    invariant every point: Point {
+      if satisfies(point, bounds) { implied.value(point) >= row.value(point) }
+    }
+
     variable = bound.width() - 1
     weight = -implied.coefficient(variable) * bound.coefficient(variable)
     if variable != kept and weight > 0 { implied = combine(1, implied, weight, bound) }
