@@ -1,0 +1,251 @@
+// Parses the kernel language into a tree. Each `at` is a byte offset in the source.
+//
+// No word is reserved. One that begins a statement is a keyword only if a name follows it, so a
+// kernel may have a variable called `sum` or `step`.
+import scan { Scanner }
+import unicode
+
+// Something that's wrong with a kernel.
+pub data Mistake { at: Size, message: Text }
+
+pub data Name { text: Text, at: Size }
+
+pub type Statement =
+  | constant(Name, Expression)
+  | storage(Name, sizes: List<Expression>)  // An array, or with no sizes a scalar.
+  | for_loop(Loop)
+  | assignment(Assignment)
+
+pub data Loop { name: Name, range: Range, body: List<Statement> }
+pub data Range { start: Expression, end: Expression, includes_end: Bool, step: Expression? }
+pub data Assignment { target: Reference, operator: Operator, value: Expression }
+
+pub table Operator | symbol: Str {
+  set              | "="
+  add              | "+="
+  subtract         | "-="
+  multiply         | "*="
+  divide           | "/="
+}
+
+pub data Expression { at: Size, shape: Shape }
+
+pub type Shape =
+  | number(Text)
+  | reference(Reference)
+  | call(arguments: List<Expression>)
+  | sum(List<Term>)
+  | product(List<Factor>)
+
+// `text` is how the reference was written, on one line.
+pub data Reference { name: Name, subscripts: List<Expression>, text: Text }
+pub data Term { is_negated: Bool, value: Expression }
+pub data Factor { is_divisor: Bool, value: Expression }
+
+const digits = ascii_set("0123456789")
+
+pub fn parse(source: Str) -> List<Statement> {
+  var input = scan.new(source, scan.Comments { line: "//" })
+  statements = parse_statements(edit input) catch TooDeep(_) {
+    fail mistake(edit input, "this is nested too deeply")
+  }
+
+  if not input.is_at_end() { fail mistake(edit input, "this } closes nothing") }
+  statements
+}
+
+// Returns the offset of the next token.
+fn position(edit input: Scanner) -> Size {
+  _ = input.skip_to_token()
+  input.offset()
+}
+
+fn mistake(edit input: Scanner, message: Str) -> Mistake {
+  Mistake { at: position(edit input), message }
+}
+
+fn expect_symbol(edit input: Scanner, symbol: Str) {
+  if not input.eat_token(symbol) { fail mistake(edit input, "expected {symbol}") }
+}
+
+fn begins_name(character: Char) -> Bool { character == '_' or unicode.is_letter(character) }
+
+fn is_at_name(edit input: Scanner) -> Bool {
+  _ = input.skip_to_token()
+  input.peek() is some(next) and begins_name(next)
+}
+
+fn parse_name(edit input: Scanner, expected: Str = "a name") -> Name {
+  if not is_at_name(edit input) { fail mistake(edit input, "expected {expected}") }
+  at = input.offset()
+  Name { text: input.eat_chars_while(next => begins_name(next) or next.is_digit()), at }
+}
+
+fn eat_keyword(edit input: Scanner, keyword: Str) -> Bool {
+  var ahead = input
+  if not is_at_name(edit ahead) or parse_name(edit ahead).text != keyword { return false }
+  input = ahead
+  true
+}
+
+// Stops at a closing brace or at the end.
+fn parse_statements(edit input: Scanner) -> List<Statement> {
+  max_depth 500
+
+  var statements = List<Statement>()
+  while input.skip_to_token() is some(next) and next != '}' {
+    if not input.eat(";") { statements.push(parse_statement(edit input)) }
+  }
+
+  statements
+}
+
+fn parse_statement(edit input: Scanner) -> Statement {
+  word = parse_name(edit input, "a statement")
+  if not is_at_name(edit input) { return :assignment(parse_assignment(edit input, word)) }
+
+  match word.text {
+    "for" => :for_loop(parse_loop(edit input))
+    "const" => {
+      name = parse_name(edit input)
+      expect_symbol(edit input, "=")
+      :constant(name, parse_expression(edit input))
+    }
+    "scalar" => :storage(parse_name(edit input), [])
+    "array" => {
+      name = parse_name(edit input)
+      sizes = parse_subscripts(edit input)
+      if sizes.is_empty() {
+        fail mistake(edit input, "expected the array's size, such as [64]")
+      }
+
+      :storage(name, sizes)
+    }
+    else => fail Mistake { at: word.at, message: "no statement begins with {word.text}" }
+  }
+}
+
+fn parse_loop(edit input: Scanner) -> Loop {
+  name = parse_name(edit input)
+  range = parse_range(edit input)
+  expect_symbol(edit input, "\{")
+  body = parse_statements(edit input)
+  expect_symbol(edit input, "}")
+  Loop { name, range, body }
+}
+
+fn parse_range(edit input: Scanner) -> Range {
+  if not eat_keyword(edit input, "in") { fail mistake(edit input, "expected in") }
+  start = parse_expression(edit input)
+  expect_symbol(edit input, "..")
+  includes_end = input.eat("=")
+  end = parse_expression(edit input)
+  step = if eat_keyword(edit input, "step") { parse_expression(edit input) } else { none }
+  Range { start, end, includes_end, step }
+}
+
+fn parse_assignment(edit input: Scanner, name: Name) -> Assignment {
+  target = parse_reference(edit input, name)
+  for operator in Operator.all {
+    if input.eat_token(operator.symbol) {
+      return Assignment { target, operator, value: parse_expression(edit input) }
+    }
+  }
+
+  fail mistake(edit input, "expected =, +=, -=, *= or /=")
+}
+
+fn parse_reference(edit input: Scanner, name: Name) -> Reference {
+  subscripts = parse_subscripts(edit input)
+  lines = input.text_since(name.at).lines()
+  text = lines.flat_map(line => line.cut_text("//").0.words().list()).join(" ")
+  Reference { name, subscripts, text }
+}
+
+fn parse_subscripts(edit input: Scanner) -> List<Expression> {
+  var subscripts = List<Expression>()
+  while input.eat_token("[") {
+    subscripts.push(parse_expression(edit input))
+    expect_symbol(edit input, "]")
+  }
+
+  subscripts
+}
+
+fn parse_expression(edit input: Scanner) -> Expression {
+  first = parse_product(edit input)
+  var terms: List<Term> = [Term { is_negated: false, value: first }]
+  while input.skip_to_token() is some(sign) and sign is '+' | '-' {
+    _ = input.next()
+    terms.push(Term { is_negated: sign == '-', value: parse_product(edit input) })
+  }
+
+  if terms.size == 1 { first } else { Expression { at: first.at, shape: :sum(terms) } }
+}
+
+fn parse_product(edit input: Scanner) -> Expression {
+  first = parse_operand(edit input)
+  var factors: List<Factor> = [Factor { is_divisor: false, value: first }]
+  while input.skip_to_token() is some(sign) and sign is '*' | '/' {
+    _ = input.next()
+    factors.push(Factor { is_divisor: sign == '/', value: parse_operand(edit input) })
+  }
+
+  if factors.size == 1 { first } else { Expression { at: first.at, shape: :product(factors) } }
+}
+
+fn parse_operand(edit input: Scanner) -> Expression {
+  max_depth 500
+
+  at = position(edit input)
+  if input.eat("-") {
+    negated = Term { is_negated: true, value: parse_operand(edit input) }
+    return Expression { at, shape: :sum([negated]) }
+  }
+
+  if input.eat("(") {
+    inner = parse_expression(edit input)
+    expect_symbol(edit input, ")")
+    return inner
+  }
+
+  if input.peek_byte() is some(next) and next.is_digit() {
+    return Expression { at, shape: :number(parse_number(edit input)) }
+  }
+
+  name = parse_name(edit input, "a value")
+  if input.eat_token("(") {
+    return Expression { at, shape: :call(parse_arguments(edit input)) }
+  }
+
+  Expression { at, shape: :reference(parse_reference(edit input, name)) }
+}
+
+fn parse_arguments(edit input: Scanner) -> List<Expression> {
+  var arguments = List<Expression>()
+  while not input.eat_token(")") {
+    if not arguments.is_empty() and not input.eat(",") {
+      fail mistake(edit input, "expected , or )")
+    }
+
+    arguments.push(parse_expression(edit input))
+  }
+
+  arguments
+}
+
+// Reads a number such as 12, 0.5 or 1e-3, and leaves the dots in 0..n alone.
+fn parse_number(edit input: Scanner) -> Text {
+  start = input.offset()
+  input.skip_while(digits)
+  for marker in [".", "e", "e-", "e+"] {
+    var ahead = input
+    if ahead.eat(marker) and not ahead.eat_while(digits).is_empty() { input = ahead }
+  }
+
+  if input.peek() is some(next) and begins_name(next) {
+    fail mistake(edit input, "expected an operator after the number")
+  }
+
+  input.text_since(start)
+}
