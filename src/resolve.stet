@@ -1,0 +1,213 @@
+// Turns a kernel's syntax into nests: looks up its names, works out its subscripts and bounds as
+// linear expressions, and lists what each statement reads and writes.
+import scan { LineIndex }
+import ./kernel { Access, Counter, Mode, Nest }
+import ./linear { Linear, Number }
+import ./syntax { Assignment, Expression, Factor, Mistake, Name, Reference, Statement }
+
+pub fn read_kernel(source: Str) -> List<Nest> {
+  var resolver = Resolver { lines: LineIndex(source) }, nests = List<Nest>()
+  for statement in syntax.parse(source) {
+    resolver.statement(statement)
+    nest = replace(edit resolver.nest, Nest {})
+    if not nest.loops.is_empty() or not nest.accesses.is_empty() { nests.push(nest) }
+  }
+
+  nests
+}
+
+// A constant and a counter are both integers, and can't be assigned to.
+type Meaning = integer(Linear) | storage(Storage)
+data Storage { id: Size, sizes: List<Linear> }
+
+// `names`, `loops` and `width` are about the place that it has reached.
+type Resolver {
+  lines: LineIndex,
+  names: Map<Text, Meaning> = Map(),
+  loops: List<Counter> = [],
+  width: Size = 0,
+  nest: Nest = Nest {},
+}
+
+fn Resolver.statement(edit self, statement: Statement) {
+  match statement {
+    :constant(name, value) => @declare(name, :integer(linear.constant(@constant(value))))
+    :storage(name, sizes) => {
+      @declare(name, :storage(Storage { id: name.at, sizes: sizes.map(size => @integer(size)) }))
+    }
+    :for_loop(for_loop) => @for_loop(for_loop)
+    :assignment(assignment) => @assignment(assignment)
+  }
+}
+
+fn Resolver.declare(edit self, name: Name, take meaning: Meaning) {
+  if @names.has(name.text) { fail about(name, "is already declared") }
+  @names[name.text] = meaning
+}
+
+fn Resolver.meaning(self, name: Name) -> read Meaning {
+  @names.get(name.text) else fail about(name, "isn't declared")
+}
+
+fn about(name: Name, problem: Str) -> Mistake {
+  Mistake { at: name.at, message: "{name.text} {problem}" }
+}
+
+fn too_large(at: Size) -> Mistake { Mistake { at, message: "this doesn't fit in 64 bits" } }
+
+fn Resolver.for_loop(edit self, for_loop: syntax.Loop) {
+  outer_names = @names.size
+  counter = @declare_counter(for_loop.name, for_loop.range)
+  @nest.loops.push(counter)
+  @loops.push(counter)
+  for statement in for_loop.body { @statement(statement) }
+
+  _ = @loops.pop()
+  @width = counter.variable
+  while @names.size > outer_names {
+    newest = copy @names.key_at(@names.size - 1)
+    _ = @names.swap_remove(newest)
+  }
+}
+
+fn Resolver.declare_counter(edit self, name: Name, range: syntax.Range) -> Counter {
+  step = if range.step is some(given) { @constant(given) } else { 1 }
+  if step == 0 { fail about(name, "has a step of 0") }
+
+  first = @integer(range.start)
+  end = @integer(range.end)
+  last = end.plus_constant(if range.includes_end { 0 } else { -step.sign() }) catch _ {
+    fail too_large(range.end.at)
+  }
+
+  counter = Counter {
+    name: name.text,
+    at: name.at,
+    line: @lines.line_at(name.at),
+    variable: @width,
+    first,
+    last,
+    step,
+  }
+
+  @declare(name, :integer(linear.variable(@width)))
+  @width += counter.variable_count()
+  counter
+}
+
+fn Resolver.assignment(edit self, assignment: Assignment) {
+  Assignment { target, operator, value } = assignment
+  var accesses = List<Access>()
+  if operator is not :set { accesses.push(@access(target, :read, target.name.at)) }
+  @add_reads(value, target.name.at, edit accesses)
+  accesses.push(@access(target, :write, target.name.at))
+
+  // A statement that reads an element twice has the same dependences as if it read it once.
+  var seen = Set<(Size, List<Linear>, Mode)>()
+  for access in take accesses {
+    if seen.add((access.array, access.subscripts, access.mode)) {
+      @nest.accesses.push(Frozen.of(access))
+    }
+  }
+}
+
+fn Resolver.add_reads(self, value: Expression, statement: Size, edit accesses: List<Access>) {
+  match value.shape {
+    :number(_) => {}
+    :reference(reference) => {
+      is_integer = @meaning(reference.name) is :integer(_) and reference.subscripts.is_empty()
+      if not is_integer { accesses.push(@access(reference, :read, statement)) }
+    }
+    :call(arguments) => for argument in arguments { @add_reads(argument, statement, edit accesses) }
+    :sum(terms) => for term in terms { @add_reads(term.value, statement, edit accesses) }
+    :product(factors) => for factor in factors {
+      @add_reads(factor.value, statement, edit accesses)
+    }
+  }
+}
+
+fn Resolver.access(self, reference: Reference, mode: Mode, statement: Size) -> Access {
+  name = reference.name
+  :storage(storage) = @meaning(name) else fail about(name, "isn't an array or a scalar")
+  if reference.subscripts.size != storage.sizes.size {
+    fail about(name, "needs {storage.sizes.size.with_noun("subscript", "subscripts")}")
+  }
+
+  Access {
+    array: storage.id,
+    name: name.text,
+    subscripts: reference.subscripts.map(subscript => @integer(subscript)),
+    mode,
+    text: reference.text,
+    line: @lines.line_at(name.at),
+    statement,
+    loops: @loops,
+    width: @width,
+  }
+}
+
+fn Resolver.constant(self, expression: Expression) -> Number {
+  value = @integer(expression)
+  if not value.is_constant() {
+    fail Mistake { at: expression.at, message: "this has to be a constant" }
+  }
+
+  value.constant
+}
+
+fn Resolver.integer(self, expression: Expression) -> Linear {
+  @linear_value(expression) catch linear.Overflow(_) { fail too_large(expression.at) }
+}
+
+fn Resolver.linear_value(self, expression: Expression) -> Linear {
+  at = expression.at
+  match expression.shape {
+    :number(text) => {
+      if not text.bytes.all(byte => byte.is_digit()) { fail not_linear(at, "isn't an integer") }
+      linear.constant(text.to_int() else fail too_large(at))
+    }
+    :reference(reference) => {
+      :integer(value) = @meaning(reference.name) else fail not_linear(at, "depends on stored data")
+      if not reference.subscripts.is_empty() { fail about(reference.name, "isn't an array") }
+      value
+    }
+    :call(_) => fail not_linear(at, "calls a function")
+    :sum(terms) => {
+      var total = linear.constant(0)
+      for term in terms {
+        value = @linear_value(term.value)
+        total = if term.is_negated { total.minus(value) } else { total.plus(value) }
+      }
+
+      total
+    }
+    :product(factors) => {
+      var product = linear.constant(1)
+      for factor in factors {
+        product = apply_factor(product, factor, @linear_value(factor.value))
+      }
+
+      product
+    }
+  }
+}
+
+fn apply_factor(product: Linear, factor: Factor, value: Linear) -> Linear {
+  at = factor.value.at
+  if factor.is_divisor {
+    if not (product.is_constant() and value.is_constant()) {
+      fail not_linear(at, "is a division with a variable")
+    }
+
+    if value.constant == 0 { fail Mistake { at, message: "this divides by 0" } }
+    return linear.constant(product.constant / value.constant)
+  }
+
+  if value.is_constant() { return product.times(value.constant) }
+  if product.is_constant() { return value.times(product.constant) }
+  fail not_linear(at, "multiplies two variables")
+}
+
+fn not_linear(at: Size, problem: Str) -> Mistake {
+  Mistake { at, message: "expected a linear integer expression, but this {problem}" }
+}

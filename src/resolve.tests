@@ -1,0 +1,57 @@
+fn accesses_in(source: Str) -> List<Text> {
+  read_kernel(source)
+    .flat_map(nest => nest.accesses.map(access => "{access.mode.verb} {access.text}"))
+}
+
+// Resolves a statement inside two loops, and returns the message and what it points at.
+fn mistake_in(statement: Str) -> Text {
+  source = "array x[9] scalar t for i in 0..3 \{ for j in 0..3 \{ {statement} } }"
+  _ = read_kernel(source) catch e { return "{source[e.at..].first_bytes(1)}: {e.message}" }
+  "none"
+}
+
+test "subscripts and bounds become linear expressions" {
+  [nest] = read_kernel("""
+    const n = 25 / 2
+    array x[1000]
+    for i in n..0 step -2 \{
+      for j in i..=2 * n \{ x[n * (i - 1) - -j * 2 + 0 * i * j] = 0 }
+    }
+    """)
+    else panic("expected one nest")
+
+  [i, j] = nest.loops else panic("expected two loops")
+  expect (i.first, i.last, i.step) == (linear.constant(12), linear.constant(1), -2)
+  expect (j.variable, j.first, j.last) == (2, linear.variable(0), linear.constant(24))
+  expect nest.accesses[0].subscripts == [Linear([12, 0, 2], -12)]
+  expect nest.accesses[0].line == 4
+}
+
+expect accesses_in("array x[9] scalar t for i in 0..3 \{ t *= f(x[i], i) / x[i + 0] - x[2] }")
+  == ["reads t", "reads x[i]", "reads x[2]", "writes t"]
+
+test "a counter's name is free again after its loop" {
+  nests = read_kernel("scalar t for i in 0..3 \{ t = 1 } t = 2 for i in 0..4 \{ t = 3 }")
+  expect nests.map(nest => nest.loops.map(counter => counter.variable)) == [[0], [], [0]]
+}
+
+const not_linear_start = "expected a linear integer expression, but this"
+
+expect mistake_in("x[i * j] = 0") == "j: {not_linear_start} multiplies two variables"
+expect mistake_in("x[i / 2] = 0") == "2: {not_linear_start} is a division with a variable"
+expect mistake_in("x[x[i]] = 0") == "x: {not_linear_start} depends on stored data"
+expect mistake_in("x[f(i)] = 0") == "f: {not_linear_start} calls a function"
+expect mistake_in("x[0.5] = 0") == "0: {not_linear_start} isn't an integer"
+expect mistake_in("x[1 / 0] = 0") == "0: this divides by 0"
+expect mistake_in("x[9223372036854775808] = 0") == "9: this doesn't fit in 64 bits"
+expect mistake_in("x[4294967296 * 4294967296] = 0") == "4: this doesn't fit in 64 bits"
+expect mistake_in("y[i] = 0") == "y: y isn't declared"
+expect mistake_in("t = f(x)") == "x: x needs 1 subscript"
+expect mistake_in("t[i] = 0") == "t: t needs 0 subscripts"
+expect mistake_in("i = 0") == "i: i isn't an array or a scalar"
+expect mistake_in("x[i[0]] = 0") == "i: i isn't an array"
+expect mistake_in("for i in 0..3 \{}") == "i: i is already declared"
+expect mistake_in("for k in 0..k \{}") == "k: k isn't declared"
+expect mistake_in("for k in 0..3 \{} t = k") == "k: k isn't declared"
+expect mistake_in("for k in 0..3 step 0 \{}") == "k: k has a step of 0"
+expect mistake_in("for k in 0..3 step i \{}") == "i: this has to be a constant"
