@@ -2,7 +2,8 @@
 //
 // An *iteration* is a value for each variable in scope. The variables are numbered from the outside
 // in, so two accesses agree on the numbers of the loops that they share.
-import ./linear { Linear, Number }
+import ./linear { Linear, Number, Point, combine }
+import ./solver { satisfies }
 
 // A loop's counter goes from `first` by `step`, and doesn't pass `last`. If it skips values, the
 // variable after its own holds the number of steps taken. `at`, its place in the source, is its id.
@@ -20,6 +21,46 @@ pub fn Counter.skips_values(self) -> Bool { @step.abs() > 1 }
 
 pub fn Counter.variable_count(self) -> Size {
   if @skips_values() { 2 } else { 1 }
+}
+
+pub spec fn Counter.allows(self, iteration: Point) -> Bool {
+  value = iteration.at(@variable)
+  first = @first.value(iteration)
+  last = @last.value(iteration)
+  is_in_range = if @step > 0 { first <= value <= last } else { first >= value >= last }
+  is_in_range and (-1 <= @step <= 1 or value == first + @step * iteration.at(@variable + 1))
+}
+
+// Returns the counter's bounds as rows for the solver.
+pub fn Counter.rows(self) -> List<Linear> {
+  claim if succeeds {
+    every iteration: Point {
+      if @allows(iteration) { satisfies(iteration, result) }
+    }
+  }
+
+  value = linear.variable(@variable)
+  distance = value.minus(@first)
+  var rows: List<Linear> = [distance.times(@step.sign()), @last.minus(value).times(@step.sign())]
+  if @skips_values() {
+    remainder = combine(1, distance, -@step, linear.variable(@variable + 1))
+    rows.push(remainder)
+    rows.push(remainder.times(-1))
+  }
+
+  rows
+}
+
+pub fn Counter.takes_value_in(self, values: [Int]) -> Bool {
+  claim if succeeds { result == @allows(Point { values }) }
+
+  value = values[@variable]
+  first = @first.evaluate(values)
+  last = @last.evaluate(values)
+  is_in_range = if @step > 0 { first <= value <= last } else { first >= value >= last }
+  is_in_range
+    and (not @skips_values()
+      or value == linear.weighted_sum(1, first, @step, values[@variable + 1]))
 }
 
 pub table Mode | verb: Str | writes: Bool {
@@ -40,6 +81,50 @@ pub data Access {
   statement: Size,
   loops: List<Counter>,
   width: Size,
+}
+
+// The iteration lies within the bounds of every loop around the access.
+pub spec fn Access.runs_in(self, iteration: Point) -> Bool {
+  every counter in @loops { counter.allows(iteration) }
+}
+
+pub fn Access.rows(self) -> List<Linear> {
+  claim if succeeds {
+    every iteration: Point {
+      if @runs_in(iteration) { satisfies(iteration, result) }
+    }
+  }
+
+  var rows = List<Linear>()
+  for counter in @loops {
+    invariant every iteration: Point {
+      if @runs_in(iteration) { satisfies(iteration, rows) }
+    }
+
+    rows.append(counter.rows())
+  }
+
+  rows
+}
+
+pub spec fn Access.addresses(self, iteration: Point, element: [Int]) -> Bool {
+  element.size == @subscripts.size
+    and every index in 0..element.size { @subscripts[index].value(iteration) == element[index] }
+}
+
+// Returns the element that it addresses, or none if that iteration never runs.
+pub fn Access.element_in(self, values: [Int]) -> List<Int>? {
+  claim if succeeds and result is some(element) {
+    @runs_in(Point { values }) and @addresses(Point { values }, element)
+  }
+
+  for counter in @loops {
+    if not counter.takes_value_in(values) { return none }
+  }
+
+  var element = List<Int>()
+  for subscript in @subscripts { element.push(subscript.evaluate(values)) }
+  element
 }
 
 // An outermost loop and all that's in it, or a statement outside any loop. Nests always run one

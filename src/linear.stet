@@ -219,3 +219,44 @@ pub fn Linear.reduced(self) -> Linear {
 
   Linear(coefficients, @constant.floor_div(divisor))
 }
+
+// The variables of two points in one: the first's have the even numbers, and the second's the odd.
+pub spec fn interleave(first: Point, second: Point) -> Point {
+  opaque
+
+  claim every index: Size { result.at(2 * index) == first.at(index) }
+  claim every index: Size { result.at(2 * index + 1) == second.at(index) }
+
+  size = 2 * max(first.values.size, second.values.size)
+  Point {
+    values: range_list(0, size)
+      .map(index => if index % 2 == 0 { first.at(index / 2) } else { second.at(index / 2) }),
+  }
+}
+
+pub table Side | offset: Size {
+  first        | 0
+  second       | 1
+}
+
+// Renumbers the variables, to be about one of two interleaved points.
+pub fn Linear.on(self, side: Side) -> Linear {
+  claim every first: Point, second: Point {
+    result.value(interleave(first, second)) == @value(if side is :first { first } else { second })
+  }
+
+  spread = List<Number>.filled_by(2 * @width(), index => if index % 2 == side.offset {
+    @coefficients[index / 2]
+  } else {
+    0
+  })
+
+  prove every first: Point, second: Point {
+    @constant + dot(spread, interleave(first, second), 2 * @width())
+      == @value(if side is :first { first } else { second })
+  } by {
+    dot_on_side(spread, @coefficients, side, first, second, @width())
+  }
+
+  Linear(spread, @constant)
+}

@@ -71,3 +71,27 @@ pub proof fn value_of_constant(form: Linear, point: Point) {
   require form.is_constant()
   claim form.value(point) == form.constant
 }
+
+proof fn dot_on_side(
+  spread: [Number],
+  coefficients: [Number],
+  side: Side,
+  first: Point,
+  second: Point,
+  count: Size,
+) {
+  require spread.size == 2 * coefficients.size, count <= coefficients.size
+  require every index in 0..spread.size {
+    spread[index] == if index % 2 == side.offset { coefficients[index / 2] } else { 0 }
+  }
+
+  claim dot(spread, interleave(first, second), 2 * count)
+    == dot(coefficients, if side is :first { first } else { second }, count)
+  decreases count
+
+  if count > 0 {
+    dot_on_side(spread, coefficients, side, first, second, count - 1)
+    prove interleave(first, second).at(2 * (count - 1)) == first.at(count - 1)
+    prove interleave(first, second).at(2 * (count - 1) + 1) == second.at(count - 1)
+  }
+}

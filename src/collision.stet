@@ -1,0 +1,159 @@
+// Looks for an iteration of one access and an iteration of another that touch the same element.
+import ./kernel { Access, Counter }
+import ./linear { Linear, Point, interleave }
+import ./solver { satisfies }
+
+// Where the second iteration is, compared with the first, in the order in which a loop runs.
+pub table Direction | symbol: Str {
+  later             | "<"
+  same              | "="
+  earlier           | ">"
+}
+
+pub spec fn direction_in(counter: Counter, first: Point, second: Point) -> Direction {
+  from = first.at(counter.variable)
+  to = second.at(counter.variable)
+  if from == to { :same } else if (from < to) == (counter.step > 0) { :later } else { :earlier }
+}
+
+pub spec fn collide(source: Access, sink: Access, first: Point, second: Point) -> Bool {
+  source.array == sink.array
+    and source.runs_in(first)
+    and sink.runs_in(second)
+    and source.subscripts.size == sink.subscripts.size
+    and every index in 0..source.subscripts.size {
+      source.subscripts[index].value(first) == sink.subscripts[index].value(second)
+    }
+}
+
+// Narrows a search to the iterations that have this direction in one loop.
+pub data Condition { counter: Counter, direction: Direction }
+
+pub spec fn meet(conditions: [Condition], first: Point, second: Point) -> Bool {
+  every condition in conditions {
+    direction_in(condition.counter, first, second) == condition.direction
+  }
+}
+
+// Only this module can make one, and it checks each against the loops and the subscripts.
+pub type Collision {
+  pub readonly source: Frozen<Access>,
+  pub readonly sink: Frozen<Access>,
+  pub readonly first: List<Int>,
+  pub readonly second: List<Int>,
+  pub readonly element: List<Int>,
+}
+  // Both iterations lie within their loops' bounds, and address exactly the same element.
+  claim collide(@source, @sink, Point { values: @first }, Point { values: @second })
+  claim @source.addresses(Point { values: @first }, @element)
+
+pub fn Collision.direction(self, counter: Counter) -> Direction {
+  claim result == direction_in(counter, Point { values: @first }, Point { values: @second })
+
+  from = @first[counter.variable]
+  to = @second[counter.variable]
+  if from == to { :same } else if (from < to) == (counter.step > 0) { :later } else { :earlier }
+}
+
+pub type Finding = impossible | found(Collision) | undecided
+
+pub fn find_collision(
+  source: Frozen<Access>,
+  sink: Frozen<Access>,
+  conditions: [Condition],
+  effort: Size,
+) -> Finding {
+  claim if result is :impossible {
+    every first: Point, second: Point {
+      not (collide(source, sink, first, second) and meet(conditions, first, second))
+    }
+  }
+
+  claim if result is :found(collision) {
+    collision.source == source
+      and collision.sink == sink
+      and meet(conditions, Point { values: collision.first }, Point { values: collision.second })
+  }
+
+  if source.array != sink.array { return :impossible }
+
+  rows = rows_for(source, sink, conditions) catch linear.Overflow(_) { return :undecided }
+  match solver.solve(rows, 2 * max(source.width, sink.width), effort) {
+    :impossible => :impossible
+    :undecided => :undecided
+    :solution(values) => {
+      collision = checked(source, sink, values) catch linear.Overflow(_) { return :undecided }
+      for condition in conditions {
+        if collision.direction(condition.counter) != condition.direction {
+          panic("the solver's iterations have the wrong direction")
+        }
+      }
+
+      :found(collision)
+    }
+  }
+}
+
+// The rows are about both iterations, interleaved.
+fn rows_for(source: Access, sink: Access, conditions: [Condition]) -> List<Linear> {
+  claim if succeeds {
+    every first: Point, second: Point {
+      if collide(source, sink, first, second) and meet(conditions, first, second) {
+        satisfies(interleave(first, second), result)
+      }
+    }
+  }
+
+  var rows = List<Linear>()
+  for row in source.rows() { rows.push(row.on(:first)) }
+  for row in sink.rows() { rows.push(row.on(:second)) }
+  for index, subscript in source.subscripts {
+    rows.append(equal(subscript, sink.subscripts[index]))
+  }
+
+  for condition in conditions { rows.append(condition.rows()) }
+  rows
+}
+
+// Says that one expression has the value in the first iteration that the other has in the second.
+fn equal(in_first: Linear, in_second: Linear) -> List<Linear> {
+  claim if succeeds {
+    every first: Point, second: Point {
+      if in_first.value(first) == in_second.value(second) {
+        satisfies(interleave(first, second), result)
+      }
+    }
+  }
+
+  difference = in_second.on(:second).minus(in_first.on(:first))
+  [difference, difference.times(-1)]
+}
+
+fn Condition.rows(self) -> List<Linear> {
+  claim if succeeds {
+    every first: Point, second: Point {
+      if direction_in(@counter, first, second) == @direction {
+        satisfies(interleave(first, second), result)
+      }
+    }
+  }
+
+  progress = linear.variable(@counter.variable).times(@counter.step.sign())
+  match @direction {
+    :same => equal(progress, progress)
+    :later => [progress.on(:second).minus(progress.on(:first)).plus_constant(-1)]
+    :earlier => [progress.on(:first).minus(progress.on(:second)).plus_constant(-1)]
+  }
+}
+
+// Takes the solver's values apart, and tests them without relying on the rows.
+fn checked(source: Frozen<Access>, sink: Frozen<Access>, values: [Int]) -> Collision {
+  require source.array == sink.array
+  claim if succeeds { result.source == source and result.sink == sink }
+
+  first = List.filled_by(source.width, variable => values[2 * variable])
+  second = List.filled_by(sink.width, variable => values[2 * variable + 1])
+  element = source.element_in(first) else panic("the solver's iteration is outside its loops")
+  if sink.element_in(second) != element { panic("the solver's iterations don't collide") }
+  Collision { source, sink, first, second, element }
+}
