@@ -1,0 +1,183 @@
+// Lists the ways in which one access has to wait for another.
+import ./collision { Condition, Direction, collide, direction_in, find_collision, meet }
+import ./kernel { Access, Counter }
+import ./linear { Point }
+
+// The loops that are around both accesses, the outermost first.
+pub fn shared_loops(source: Access, sink: Access) -> List<Counter> {
+  claim result.is_prefix_of(source.loops) and result.is_prefix_of(sink.loops)
+  claim result.size == min(source.loops.size, sink.loops.size)
+    or source.loops[result.size] != sink.loops[result.size]
+
+  var count = 0
+  while count < min(source.loops.size, sink.loops.size)
+      and source.loops[count] == sink.loops[count] {
+    invariant every depth in 0..count { source.loops[depth] == sink.loops[depth] }
+
+    count += 1
+  }
+
+  copy source.loops[..count]
+}
+
+// The source's iteration `first` runs before the sink's `second`, they touch the same element, and
+// at least one writes it. `carrier` is the depth of the outermost shared loop in which they differ.
+// If there's none, it's the number of shared loops, and the statements' order decides.
+pub spec fn depends(
+  source: Access,
+  sink: Access,
+  carrier: Int,
+  first: Point,
+  second: Point,
+) -> Bool {
+  loops = shared_loops(source, sink)
+  (source.mode is not :read or sink.mode is not :read)
+    and collide(source, sink, first, second)
+    and 0 <= carrier <= loops.size
+    and every depth in 0..carrier { direction_in(loops[depth], first, second) is :same }
+    and if carrier < loops.size {
+      direction_in(loops[carrier], first, second) is :later
+    } else {
+      source.statement < sink.statement
+    }
+}
+
+// Stands for all the iterations for which `depends` holds. `directions` has, for each shared loop,
+// every direction that wasn't ruled out. If it isn't certain, the solver couldn't tell whether
+// there are any such iterations.
+pub type Dependence {
+  pub readonly source: Frozen<Access>,
+  pub readonly sink: Frozen<Access>,
+  pub readonly carrier: Size,
+  pub readonly directions: List<List<Direction>>,
+  pub readonly is_certain: Bool,
+}
+  // Two reads never conflict.
+  claim @source.mode is not :read or @sink.mode is not :read
+
+pub fn Dependence.loops(self) -> List<Counter> { shared_loops(@source, @sink) }
+
+pub type Kind = flow | anti | output
+
+pub fn Dependence.kind(self) -> Kind {
+  if @source.mode is :read { :anti } else if @sink.mode is :read { :flow } else { :output }
+}
+
+// Returns the conditions under which two iterations first differ in the loop at `carrier`.
+pub fn carried_by(loops: [Counter], carrier: Size) -> List<Condition> {
+  require carrier <= loops.size
+  claim every first: Point, second: Point {
+    meet(result, first, second)
+      == (every depth in 0..carrier { direction_in(loops[depth], first, second) is :same }
+        and (carrier == loops.size or direction_in(loops[carrier], first, second) is :later))
+  }
+
+  List.filled_by(min(carrier + 1, loops.size), depth => Condition {
+    counter: loops[depth],
+    direction: if depth < carrier { :same } else { :later },
+  })
+}
+
+pub spec fn lists(dependences: [Dependence], source: Access, sink: Access, carrier: Int) -> Bool {
+  any listed in dependences {
+    listed.source == source and listed.sink == sink and listed.carrier == carrier
+  }
+}
+
+pub spec fn lists_all_between(dependences: [Dependence], source: Access, sink: Access) -> Bool {
+  every carrier: Size, first: Point, second: Point {
+    if depends(source, sink, carrier, first, second) { lists(dependences, source, sink, carrier) }
+  }
+}
+
+proof fn joining_keeps_both(front: [Dependence], back: [Dependence]) {
+  claim every source: Access, sink: Access {
+    if lists_all_between(front, source, sink) or lists_all_between(back, source, sink) {
+      lists_all_between(front + back, source, sink)
+    }
+  }
+}
+
+pub fn find_dependences(accesses: [Frozen<Access>], effort: Size) -> List<Dependence> {
+  // No dependence is missed.
+  claim every source in accesses {
+    every sink in accesses { lists_all_between(result, source, sink) }
+  }
+
+  var all = List<Dependence>()
+  for row, source in accesses {
+    invariant every done in 0..row {
+      every sink in accesses { lists_all_between(all, accesses[done], sink) }
+    }
+
+    for column, sink in accesses {
+      invariant every done in 0..row {
+        every other in accesses { lists_all_between(all, accesses[done], other) }
+      }
+
+      invariant every done in 0..column { lists_all_between(all, source, accesses[done]) }
+
+      found = dependences_between(source, sink, effort)
+      proof joining_keeps_both(all, found)
+      all.append(found)
+    }
+  }
+
+  all
+}
+
+fn dependences_between(
+  source: Frozen<Access>,
+  sink: Frozen<Access>,
+  effort: Size,
+) -> List<Dependence> {
+  claim lists_all_between(result, source, sink)
+
+  if source.mode is :read and sink.mode is :read { return [] }
+  if find_collision(source, sink, [], effort) is :impossible { return [] }
+
+  loops = shared_loops(source, sink)
+  var dependences = List<Dependence>()
+  for carrier in 0..loops.size + 1 {
+    invariant every done in 0..carrier {
+      every first: Point, second: Point {
+        if depends(source, sink, done, first, second) { lists(dependences, source, sink, done) }
+      }
+    }
+
+    if carrier == loops.size and source.statement >= sink.statement { continue }
+    conditions = carried_by(loops, carrier)
+    finding = find_collision(source, sink, conditions, effort)
+    if finding is :impossible { continue }
+
+    directions = possible_directions(source, sink, conditions, effort)
+    dependences.push(Dependence {
+      source,
+      sink,
+      carrier,
+      directions,
+      is_certain: finding is :found(_),
+    })
+  }
+
+  dependences
+}
+
+// `outer` fixes the directions of the outer loops. Each inner loop is tried separately.
+fn possible_directions(
+  source: Frozen<Access>,
+  sink: Frozen<Access>,
+  outer: [Condition],
+  effort: Size,
+) -> List<List<Direction>> {
+  var directions = List<List<Direction>>()
+  for condition in outer { directions.push([condition.direction]) }
+  for counter in shared_loops(source, sink)[outer.size..] {
+    directions.push(Direction.all.filter(direction => {
+      find_collision(source, sink, outer + [Condition { counter, direction }], effort)
+        is not :impossible
+    }))
+  }
+
+  directions
+}
