@@ -75,7 +75,7 @@ pub fn find_collision(
       and meet(conditions, Point { values: collision.first }, Point { values: collision.second })
   }
 
-  if source.array != sink.array { return :impossible }
+  if source.array != sink.array or contradict(conditions) { return :impossible }
 
   rows = rows_for(source, sink, conditions) catch linear.Overflow(_) { return :undecided }
   match solver.solve(rows, 2 * max(source.width, sink.width), effort) {
@@ -92,6 +92,15 @@ pub fn find_collision(
       :found(collision)
     }
   }
+}
+
+// Deciding this without the solver keeps a hard subscript from leaving an easy question undecided.
+fn contradict(conditions: [Condition]) -> Bool {
+  conditions.any(
+    one => conditions.any(
+      other => one.direction != other.direction and one.counter == other.counter
+    )
+  )
 }
 
 // The rows are about both iterations, interleaved.

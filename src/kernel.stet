@@ -127,6 +127,14 @@ pub fn Access.element_in(self, values: [Int]) -> List<Int>? {
   element
 }
 
+pub type Change = parallel(Counter)
+
+pub data Request { change: Change, text: Text, at: Size, line: Int }
+
 // An outermost loop and all that's in it, or a statement outside any loop. Nests always run one
 // after another, so each is analyzed alone.
-pub data Nest { loops: List<Counter> = [], accesses: List<Frozen<Access>> = [] }
+pub data Nest {
+  loops: List<Counter> = [],
+  accesses: List<Frozen<Access>> = [],
+  requests: List<Request> = [],
+}

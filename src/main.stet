@@ -5,7 +5,8 @@ import cli
 import io
 import scan
 import system
-import ./dependence
+import ./kernel { Nest }
+import ./planner { Planner }
 import ./report
 import ./resolve
 import ./solver
@@ -18,6 +19,7 @@ data Options {
 
 Options is cli.Cli { file as "FILE" }
 
+const exit_refused = 1
 const exit_bad_input = 2
 const exit_output_lost = 3
 
@@ -25,6 +27,25 @@ const exit_output_lost = 3
 fn read_source(file: cli.FileOrDash?) -> Text {
   path = if file is some(named) { named.path() } else { none }
   io.reader_or_stdin(path).read_all().utf8_lossy().trim_prefix("\u{feff}")
+}
+
+data Outcome { report: Text, has_refusal: Bool }
+
+fn analyze(nests: [Nest], effort: Size) -> Outcome {
+  var sections = List<Text>(), approved = 0, refused = 0
+  for nest in nests {
+    outermost = nest.loops.first() else continue
+    var plan = Planner(nest.accesses, effort)
+    sections.push(report.dependence_list(outermost, plan.dependences))
+    for request in nest.requests {
+      verdict = plan.decide(request.change)
+      if verdict is :approved { approved += 1 } else { refused += 1 }
+      sections.push(report.decision(request, verdict))
+    }
+  }
+
+  sections.push(report.totals(approved, refused))
+  Outcome { report: sections.join("\n"), has_refusal: refused > 0 }
 }
 
 fn report_error(exit_code: u8, message: Str) -> u8 {
@@ -40,16 +61,10 @@ fn main() -> u8 {
     return report_error(exit_bad_input, "{name}:{place.line}:{place.column}: {mistake.message}")
   }
 
-  var sections = List<Text>()
-  for nest in nests {
-    if nest.loops.is_empty() { continue }
-    dependences = dependence.find_dependences(nest.accesses, options.effort)
-    sections.push(report.nest_report(nest, dependences))
-  }
-
-  io.write_stdout(sections.join("\n")) catch e {
+  outcome = analyze(nests, options.effort)
+  io.write_stdout(outcome.report) catch e {
     return report_error(exit_output_lost, "the output is incomplete: {e.text()}")
   }
 
-  0
+  if outcome.has_refusal { exit_refused } else { 0 }
 }

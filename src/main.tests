@@ -26,6 +26,56 @@ test "each nest's dependences are listed" with scenarios {
         "  flow  x[s][f] (line 3) -> x[s - 1][11 - f] (line 3)  (s <, f <>)",
         "",
         "Loop f at line 6 has 0 dependences",
+        "",
+        "0 requests: 0 approved, 0 refused",
+      ]),
+    }
+  })
+}
+
+test "a refusal names the iterations, and exits with 1" with scenarios {
+  with_tool(() => {
+    result = run_on([
+      `array x[14][12]`,
+      `parallel s`,
+      `parallel f`,
+      `for s in 1..14 { for f in 0..12 { x[s][f] = x[s - 1][f] } }`,
+    ])
+    expect result == CommandResult {
+      exit_code: 1,
+      stdout: text_of([
+        "Loop s at line 4 has 1 dependence",
+        "  flow  x[s][f] (line 4) -> x[s - 1][f] (line 4)  (s <, f =)",
+        "",
+        "REFUSED parallel s (line 2)",
+        "  flow dependence x[s][f] (line 4) -> x[s - 1][f] (line 4), direction (s <, f =)",
+        "    first  s=1 f=0  writes x[1][0]",
+        "    then   s=2 f=0  reads x[1][0]",
+        "    loop s could run these at the same time",
+        "",
+        "APPROVED parallel f (line 3)",
+        "",
+        "2 requests: 1 approved, 1 refused",
+      ]),
+    }
+  })
+}
+
+test "what can't be decided is refused, with no iterations" with scenarios {
+  with_tool(() => {
+    lines = [`array x[9] parallel i for i in 0..9 { x[i] = 0 }`]
+    expect run_on(lines).exit_code == 0
+    expect run_on(lines, "--effort 5") == CommandResult {
+      exit_code: 1,
+      stdout: text_of([
+        "Loop i at line 1 has 1 dependence",
+        "  output  x[i] (line 1) -> x[i] (line 1)  (i <)  undecided",
+        "",
+        "REFUSED parallel i (line 1)",
+        "  output dependence x[i] (line 1) -> x[i] (line 1)",
+        "    undecided: the tests couldn't show that loop i keeps its order",
+        "",
+        "1 request: 0 approved, 1 refused",
       ]),
     }
   })

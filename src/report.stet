@@ -1,16 +1,63 @@
 // Writes the results for a person to read.
 import unicode
-import ./collision { Direction }
+import ./collision { Collision, Direction }
 import ./dependence { Dependence }
-import ./kernel { Access, Counter, Nest }
+import ./kernel { Access, Counter, Request }
+import ./planner { Verdict, Violation }
 
-pub fn nest_report(nest: Nest, dependences: [Dependence]) -> Text {
-  require not nest.loops.is_empty()
-
-  outermost = nest.loops[0]
+pub fn dependence_list(outermost: Counter, dependences: [Dependence]) -> Text {
   count = dependences.size.with_noun("dependence", "dependences")
-  rows = dependences.map(found => dependence_row(found))
-  "Loop {outermost.name} at line {outermost.line} has {count}\n{indented(unicode.format_table(rows, []))}"
+  rows = unicode.format_table(dependences.map(found => dependence_row(found)), [])
+  "Loop {outermost.name} at line {outermost.line} has {count}\n{indented(rows)}"
+}
+
+pub fn decision(request: Request, verdict: Verdict) -> Text {
+  heading = "{request.text} (line {request.line})"
+  match verdict {
+    :approved => "APPROVED {heading}\n"
+    :refused(violations) => "REFUSED {heading}\n{indented(violations.map(explanation).join(""))}"
+  }
+}
+
+pub fn totals(approved: Int, refused: Int) -> Text {
+  "{(approved + refused).with_noun("request", "requests")}: {approved} approved, {refused} refused\n"
+}
+
+fn explanation(violation: Violation) -> Text {
+  Violation { dependence: found, culprit, collision } = violation
+  subject = "{found.kind().name} dependence {located(found.source)} -> {located(found.sink)}"
+  some(pair) = collision
+    else return "{subject}\n  undecided: the tests couldn't show that loop {culprit.name} keeps its order\n"
+
+  loops = found.loops()
+  directions = List<List<Direction>>.filled_by(loops.size, depth => [pair.direction(loops[depth])])
+  harm = if pair.direction(culprit) is :earlier {
+    "in the opposite order"
+  } else {
+    "at the same time"
+  }
+
+  details = "{iterations(pair)}loop {culprit.name} could run these {harm}"
+  "{subject}, direction {direction_vector(loops, directions)}\n{indented(details)}"
+}
+
+fn iterations(pair: Collision) -> Text {
+  element = element_name(pair.source, pair.element)
+  unicode.format_table(
+    [
+      ["first", iteration(pair.source, pair.first), "{pair.source.mode.verb} {element}"],
+      ["then", iteration(pair.sink, pair.second), "{pair.sink.mode.verb} {element}"],
+    ],
+    [],
+  )
+}
+
+fn iteration(access: Access, values: [Int]) -> Text {
+  access.loops.map(counter => "{counter.name}={values[counter.variable]}").join(" ")
+}
+
+fn element_name(access: Access, element: [Int]) -> Text {
+  access.name + element.map(index => "[{index}]").join("")
 }
 
 fn indented(text: Str) -> Text { text.lines().map(line => "  {line}\n").join("") }

@@ -1,7 +1,7 @@
 // Turns a kernel's syntax into nests: looks up its names, works out its subscripts and bounds as
 // linear expressions, and lists what each statement reads and writes.
 import scan { LineIndex }
-import ./kernel { Access, Counter, Mode, Nest }
+import ./kernel { Access, Counter, Mode, Nest, Request }
 import ./linear { Linear, Number }
 import ./syntax { Assignment, Expression, Factor, Mistake, Name, Reference, Statement }
 
@@ -9,7 +9,8 @@ pub fn read_kernel(source: Str) -> List<Nest> {
   var resolver = Resolver { lines: LineIndex(source) }, nests = List<Nest>()
   for statement in syntax.parse(source) {
     resolver.statement(statement)
-    nest = replace(edit resolver.nest, Nest {})
+    var nest = replace(edit resolver.nest, Nest {})
+    nest.requests.sort_by(request => request.at)
     if not nest.loops.is_empty() or not nest.accesses.is_empty() { nests.push(nest) }
   }
 
@@ -57,16 +58,38 @@ fn too_large(at: Size) -> Mistake { Mistake { at, message: "this doesn't fit in 
 
 fn Resolver.for_loop(edit self, for_loop: syntax.Loop) {
   outer_names = @names.size
+  earlier_loops = @nest.loops.size
   counter = @declare_counter(for_loop.name, for_loop.range)
   @nest.loops.push(counter)
   @loops.push(counter)
   for statement in for_loop.body { @statement(statement) }
+  for request in for_loop.requests {
+    @nest.requests.push(@request(request, @nest.loops[earlier_loops..]))
+  }
 
   _ = @loops.pop()
   @width = counter.variable
   while @names.size > outer_names {
     newest = copy @names.key_at(@names.size - 1)
     _ = @names.swap_remove(newest)
+  }
+}
+
+fn Resolver.request(self, request: syntax.Request, loops: [Counter]) -> Request {
+  named = request.loops.map(name => loop_called(name, loops))
+  Request {
+    change: :parallel(named[0]),
+    text: "{request.action.name} {request.loops.map(name => name.text).join(", ")}",
+    at: request.at,
+    line: @lines.line_at(request.at),
+  }
+}
+
+fn loop_called(name: Name, loops: [Counter]) -> Counter {
+  match loops.filter(counter => counter.name == name.text)[..] {
+    [] => fail about(name, "isn't the loop after this request, or one inside it")
+    [only] => only
+    else => fail about(name, "names several loops, so put the request just before the one you mean")
   }
 }
 

@@ -55,3 +55,9 @@ expect mistake_in("for k in 0..k \{}") == "k: k isn't declared"
 expect mistake_in("for k in 0..3 \{} t = k") == "k: k isn't declared"
 expect mistake_in("for k in 0..3 step 0 \{}") == "k: k has a step of 0"
 expect mistake_in("for k in 0..3 step i \{}") == "i: this has to be a constant"
+
+expect mistake_in("parallel i for k in 0..3 \{}")
+  == "i: i isn't the loop after this request, or one inside it"
+
+expect mistake_in("parallel k for m in 0..3 \{ for k in 0..3 \{} for k in 0..3 \{} }")
+  == "k: k names several loops, so put the request just before the one you mean"

@@ -16,7 +16,11 @@ pub type Statement =
   | for_loop(Loop)
   | assignment(Assignment)
 
-pub data Loop { name: Name, range: Range, body: List<Statement> }
+// `requests` stand just before the loop, and are about it and the loops inside it.
+pub data Loop { requests: List<Request>, name: Name, range: Range, body: List<Statement> }
+pub data Request { action: Action, loops: List<Name>, at: Size }
+pub type Action = parallel
+
 pub data Range { start: Expression, end: Expression, includes_end: Bool, step: Expression? }
 pub data Assignment { target: Reference, operator: Operator, value: Expression }
 
@@ -104,8 +108,11 @@ fn parse_statement(edit input: Scanner) -> Statement {
   word = parse_name(edit input, "a statement")
   if not is_at_name(edit input) { return :assignment(parse_assignment(edit input, word)) }
 
+  if word.text == "for" or Action.from_name(word.text) is not none {
+    return :for_loop(parse_loop(edit input, word))
+  }
+
   match word.text {
-    "for" => :for_loop(parse_loop(edit input))
     "const" => {
       name = parse_name(edit input)
       expect_symbol(edit input, "=")
@@ -125,13 +132,25 @@ fn parse_statement(edit input: Scanner) -> Statement {
   }
 }
 
-fn parse_loop(edit input: Scanner) -> Loop {
+// `first_word` is `for`, or begins a request.
+fn parse_loop(edit input: Scanner, first_word: Name) -> Loop {
+  var requests = List<Request>(), word = first_word
+  while Action.from_name(word.text) is some(action) {
+    requests.push(Request { action, loops: [parse_name(edit input, "a loop's name")], at: word.at })
+    _ = input.eat_token(";")
+    word = parse_name(edit input, "a loop after the request")
+  }
+
+  if word.text != "for" {
+    fail Mistake { at: word.at, message: "expected a loop after the request" }
+  }
+
   name = parse_name(edit input)
   range = parse_range(edit input)
   expect_symbol(edit input, "\{")
   body = parse_statements(edit input)
   expect_symbol(edit input, "}")
-  Loop { name, range, body }
+  Loop { requests, name, range, body }
 }
 
 fn parse_range(edit input: Scanner) -> Range {

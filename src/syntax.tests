@@ -53,3 +53,4 @@ expect mistake_in("x + 1") == "2: expected =, +=, -=, *= or /="
 expect mistake_in("array x") == "7: expected the array's size, such as [64]"
 expect mistake_in("while x \{}") == "0: no statement begins with while"
 expect mistake_in("x = " + "(".repeat(100_000)) == "504: this is nested too deeply"
+expect mistake_in("parallel i x = 1") == "11: expected a loop after the request"

@@ -1,0 +1,144 @@
+// Approves or refuses a nest's requests, each on top of those that were approved before it.
+import ./collision { Collision, Condition, Direction, direction_in, find_collision, meet }
+import ./dependence { Dependence, carried_by, depends, lists_all_between, shared_loops }
+import ./kernel { Access, Change, Counter }
+import ./linear { Point }
+import ./schedule { Schedule, agree_outside }
+
+// A dependence whose order the loop `culprit` wouldn't keep. There are no iterations to show if
+// the solver could neither find them nor rule them out.
+pub data Violation { dependence: Dependence, culprit: Counter, collision: Collision? }
+
+pub type Verdict = approved | refused(List<Violation>)
+
+pub type Planner {
+  pub readonly accesses: List<Frozen<Access>>,
+  pub readonly dependences: List<Dependence>,
+  pub readonly schedule: Schedule,
+  effort: Size,
+}
+  claim every source in @accesses {
+    every sink in @accesses { lists_all_between(@dependences, source, sink) }
+  }
+
+pub fn Planner.new(accesses: [Frozen<Access>], effort: Size) -> Planner {
+  claim result.accesses == accesses
+
+  Planner {
+    accesses,
+    dependences: dependence.find_dependences(accesses, effort),
+    schedule: Schedule(),
+    effort,
+  }
+}
+
+// Every possible dependence keeps its order.
+pub spec fn is_safe(accesses: [Frozen<Access>], schedule: Schedule) -> Bool {
+  every source in accesses {
+    every sink in accesses {
+      every carrier: Size { is_kept(source, sink, carrier, schedule) }
+    }
+  }
+}
+
+pub spec fn is_kept(source: Access, sink: Access, carrier: Int, schedule: Schedule) -> Bool {
+  every first: Point, second: Point {
+    if depends(source, sink, carrier, first, second) {
+      schedule.keeps_order(shared_loops(source, sink), first, second)
+    }
+  }
+}
+
+pub fn Planner.decide(edit self, change: Change) -> Verdict {
+  claim @accesses == old @accesses
+  claim @schedule == if result is :approved { (old @schedule).after(change) } else { old @schedule }
+  claim if result is :approved { is_safe(@accesses, @schedule) }
+
+  proposed = @schedule.after(change)
+  var violations = List<Violation>()
+  for index, listed in @dependences {
+    invariant if violations.is_empty() {
+      every done in @dependences[..index] {
+        is_kept(done.source, done.sink, done.carrier, proposed)
+      }
+    }
+
+    if find_violation(listed, proposed, @effort) is some(violation) { violations.push(violation) }
+  }
+
+  if not violations.is_empty() { return :refused(violations) }
+  @schedule = proposed
+  :approved
+}
+
+// Goes from the outermost loop in. At each, it looks for iterations that the loops outside it
+// haven't told apart, and that this one would run in the wrong order or at the same time.
+fn find_violation(dependence: Dependence, schedule: Schedule, effort: Size) -> Violation? {
+  claim if result is none {
+    is_kept(dependence.source, dependence.sink, dependence.carrier, schedule)
+  }
+
+  loops = dependence.loops()
+  var conditions = carried_by(loops, dependence.carrier), doubt: Violation? = none
+  for depth, counter in loops {
+    invariant every first: Point, second: Point {
+      if depends(dependence.source, dependence.sink, dependence.carrier, first, second)
+          and agree_outside(loops, depth, first, second) {
+        meet(conditions, first, second)
+      }
+    }
+
+    invariant doubt is not none or every first: Point, second: Point {
+      if depends(dependence.source, dependence.sink, dependence.carrier, first, second) {
+        every done in 0..depth {
+          if agree_outside(loops, done, first, second) {
+            schedule.keeps_order_in(loops[done], first, second)
+          }
+        }
+      }
+    }
+
+    match find_disorder(dependence, conditions, counter, schedule, effort) {
+      :impossible => {}
+      :found(collision) => return Violation { dependence, culprit: counter, collision }
+      :undecided => doubt = Violation { dependence, culprit: counter, collision: none }
+    }
+
+    conditions.push(Condition { counter, direction: :same })
+  }
+
+  doubt
+}
+
+fn find_disorder(
+  dependence: Dependence,
+  conditions: [Condition],
+  counter: Counter,
+  schedule: Schedule,
+  effort: Size,
+) -> collision.Finding {
+  claim if result is :impossible {
+    every first: Point, second: Point {
+      if collision.collide(dependence.source, dependence.sink, first, second)
+          and meet(conditions, first, second) {
+        schedule.keeps_order_in(counter, first, second)
+      }
+    }
+  }
+
+  backward = find_collision(
+    dependence.source,
+    dependence.sink,
+    conditions + [Condition { counter, direction: :earlier }],
+    effort,
+  )
+  if backward is :found(_) or not schedule.is_parallel(counter) { return backward }
+
+  forward = find_collision(
+    dependence.source,
+    dependence.sink,
+    conditions + [Condition { counter, direction: :later }],
+    effort,
+  )
+  if forward is :impossible { backward } else { forward }
+}
