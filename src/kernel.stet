@@ -7,10 +7,12 @@ import ./solver { satisfies }
 
 // A loop's counter goes from `first` by `step`, and doesn't pass `last`. If it skips values, the
 // variable after its own holds the number of steps taken. `at`, its place in the source, is its id.
+// Loops have the same `band` if they're perfectly nested, with nothing else between them.
 pub data Counter {
   name: Text,
   at: Size,
   line: Int,
+  band: Size,
   variable: Size,
   first: Linear,
   last: Linear,
@@ -21,6 +23,10 @@ pub fn Counter.skips_values(self) -> Bool { @step.abs() > 1 }
 
 pub fn Counter.variable_count(self) -> Size {
   if @skips_values() { 2 } else { 1 }
+}
+
+pub fn Counter.has_bound_with(self, other: Counter) -> Bool {
+  @first.coefficient(other.variable) != 0 or @last.coefficient(other.variable) != 0
 }
 
 pub spec fn Counter.allows(self, iteration: Point) -> Bool {
@@ -127,7 +133,17 @@ pub fn Access.element_in(self, values: [Int]) -> List<Int>? {
   element
 }
 
-pub type Change = parallel(Counter)
+// `swap` exchanges the places of two loops. `reorder` gives some loops the places that they hold
+// between them, the outermost first.
+pub type Change = parallel(Counter) | swap(Counter, Counter) | reorder(List<Counter>)
+
+pub fn Change.moved_loops(self) -> List<Counter> {
+  match self {
+    :parallel(_) => []
+    :swap(one, other) => [one, other]
+    :reorder(loops) => loops
+  }
+}
 
 pub data Request { change: Change, text: Text, at: Size, line: Int }
 

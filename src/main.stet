@@ -40,7 +40,14 @@ fn analyze(nests: [Nest], effort: Size) -> Outcome {
     for request in nest.requests {
       verdict = plan.decide(request.change)
       if verdict is :approved { approved += 1 } else { refused += 1 }
-      sections.push(report.decision(request, verdict))
+      var section = report.decision(request, verdict)
+      if verdict is :approved and request.change.moved_loops().first() is some(moved) {
+        section.add(
+          report.new_order(nest.loops.filter(counter => counter.band == moved.band), plan.schedule)
+        )
+      }
+
+      sections.push(section)
     }
   }
 

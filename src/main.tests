@@ -61,6 +61,40 @@ test "a refusal names the iterations, and exits with 1" with scenarios {
   })
 }
 
+test "a swap says what the new order is, or why there isn't one" with scenarios {
+  with_tool(() => {
+    result = run_on([
+      `array r[9][9]`,
+      `swap i, j for i in 0..9 { for j in 0..=i { r[i][j] = 0 } }`,
+      `swap i, j for i in 0..9 { r[i][0] = 0 for j in 1..9 { r[i][j] = 1 } }`,
+      `swap i, j for i in 1..9 { for j in 0..8 { r[i][j] = r[i - 1][j + 1] } }`,
+    ])
+    expect result.stdout == text_of([
+      "Loop i at line 2 has 0 dependences",
+      "",
+      "APPROVED swap i, j (line 2)",
+      "  the order is now j, i",
+      "  the bounds need rewriting, since those of j use a loop that's now inside it",
+      "",
+      "Loop i at line 3 has 0 dependences",
+      "",
+      "REFUSED swap i, j (line 3)",
+      "  loops i and j aren't perfectly nested, so they can't change places",
+      "",
+      "Loop i at line 4 has 1 dependence",
+      "  flow  r[i][j] (line 4) -> r[i - 1][j + 1] (line 4)  (i <, j >)",
+      "",
+      "REFUSED swap i, j (line 4)",
+      "  flow dependence r[i][j] (line 4) -> r[i - 1][j + 1] (line 4), direction (i <, j >)",
+      "    first  i=1 j=1  writes r[1][1]",
+      "    then   i=2 j=0  reads r[1][1]",
+      "    loop j could run these in the opposite order",
+      "",
+      "3 requests: 1 approved, 2 refused",
+    ])
+  })
+}
+
 test "what can't be decided is refused, with no iterations" with scenarios {
   with_tool(() => {
     lines = [`array x[9] parallel i for i in 0..9 { x[i] = 0 }`]

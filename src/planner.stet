@@ -9,7 +9,7 @@ import ./schedule { Schedule, agree_outside }
 // the solver could neither find them nor rule them out.
 pub data Violation { dependence: Dependence, culprit: Counter, collision: Collision? }
 
-pub type Verdict = approved | refused(List<Violation>)
+pub type Verdict = approved | refused(List<Violation>) | not_nested(Counter, Counter)
 
 pub type Planner {
   pub readonly accesses: List<Frozen<Access>>,
@@ -44,7 +44,7 @@ pub spec fn is_safe(accesses: [Frozen<Access>], schedule: Schedule) -> Bool {
 pub spec fn is_kept(source: Access, sink: Access, carrier: Int, schedule: Schedule) -> Bool {
   every first: Point, second: Point {
     if depends(source, sink, carrier, first, second) {
-      schedule.keeps_order(shared_loops(source, sink), first, second)
+      schedule.keeps_order(schedule.order(shared_loops(source, sink)), first, second)
     }
   }
 }
@@ -53,6 +53,16 @@ pub fn Planner.decide(edit self, change: Change) -> Verdict {
   claim @accesses == old @accesses
   claim @schedule == if result is :approved { (old @schedule).after(change) } else { old @schedule }
   claim if result is :approved { is_safe(@accesses, @schedule) }
+  claim if result is :approved {
+    every one in change.moved_loops() {
+      every other in change.moved_loops() { one.band == other.band }
+    }
+  }
+
+  moved = change.moved_loops()
+  if moved.first_where(counter => counter.band != moved[0].band) is some(stray) {
+    return :not_nested(moved[0], stray)
+  }
 
   proposed = @schedule.after(change)
   var violations = List<Violation>()
@@ -78,8 +88,8 @@ fn find_violation(dependence: Dependence, schedule: Schedule, effort: Size) -> V
     is_kept(dependence.source, dependence.sink, dependence.carrier, schedule)
   }
 
-  loops = dependence.loops()
-  var conditions = carried_by(loops, dependence.carrier), doubt: Violation? = none
+  loops = schedule.order(dependence.loops())
+  var conditions = carried_by(dependence.loops(), dependence.carrier), doubt: Violation? = none
   for depth, counter in loops {
     invariant every first: Point, second: Point {
       if depends(dependence.source, dependence.sink, dependence.carrier, first, second)

@@ -38,3 +38,42 @@ test "loops that follow each other don't stop each other from being parallel" {
     """
   expect answers(source) == "no yes yes"
 }
+
+fn in_square(requests: Str, statement: Str) -> Text {
+  answers("{requests} for i in 1..9 \{ for j in 1..9 \{ {statement} } }")
+}
+
+test "a swap is refused if it turns a dependence around" {
+  expect in_square("swap i, j", "y[i][j] = y[i - 1][j - 1] + y[i][j - 1] + y[i - 1][j]") == "yes"
+  expect in_square("swap i, j", "y[i][j] = y[i - 1][j + 1]") == "no"
+  expect in_square("reorder j, i reorder i, j", "y[i][j] = y[i + 1][j - 1]") == "no yes"
+}
+
+test "a loop that counts down turns the directions around" {
+  loops = "swap i, j for i in 1..9 \{ for j in 9..0 step -1 \{"
+  expect answers("{loops} y[i][j] = y[i - 1][j + 1] } }") == "yes"
+  expect answers("{loops} y[i][j] = y[i - 1][j - 1] } }") == "no"
+}
+
+test "requests that are safe alone aren't approved together" {
+  diagonal = "y[i][j] = y[i - 1][j - 1]"
+  expect in_square("parallel j swap i, j", diagonal) == "yes no"
+  expect in_square("swap i, j parallel j", diagonal) == "yes no"
+  expect in_square("swap i, j parallel i swap i, j", diagonal) == "yes yes no"
+}
+
+test "a refused request changes nothing" {
+  expect in_square("swap i, j parallel j", "y[i][j] = y[i - 1][j + 1]") == "no yes"
+}
+
+test "a swap answers for the loops that it jumps over" {
+  loops = "for i in 1..4 \{ for j in 1..4 \{ for k in 1..4 \{ y[9 * i + j][k] = y[9 * (i - 1) + j + 1][k] } } }"
+  expect answers("swap i, k {loops}") == "no"
+  expect answers("reorder k, i, j {loops}") == "yes"
+}
+
+test "only perfectly nested loops change places" {
+  expect answers(`swap i, j for i in 0..9 { x[i] = 0 for j in 0..9 { y[i][j] = 0 } }`) == "no"
+  expect answers(`swap j, k for i in 0..9 { for j in 0..9 {} for k in 0..9 {} }`) == "no"
+  expect answers(`swap i, j for i in 0..9 { const n = 9 for j in 0..n { y[i][j] = 0 } }`) == "yes"
+}

@@ -4,6 +4,7 @@ import ./collision { Collision, Direction }
 import ./dependence { Dependence }
 import ./kernel { Access, Counter, Request }
 import ./planner { Verdict, Violation }
+import ./schedule { Schedule }
 
 pub fn dependence_list(outermost: Counter, dependences: [Dependence]) -> Text {
   count = dependences.size.with_noun("dependence", "dependences")
@@ -16,7 +17,20 @@ pub fn decision(request: Request, verdict: Verdict) -> Text {
   match verdict {
     :approved => "APPROVED {heading}\n"
     :refused(violations) => "REFUSED {heading}\n{indented(violations.map(explanation).join(""))}"
+    :not_nested(one, other) => "REFUSED {heading}\n  loops {one.name} and {other.name} aren't perfectly nested, so they can't change places\n"
   }
+}
+
+// Describes the loops of a band, after a request has moved some of them.
+pub fn new_order(band: [Counter], schedule: Schedule) -> Text {
+  var text = "  the order is now {schedule.order(band).map(counter => counter.name).join(", ")}\n"
+  for counter in schedule.needing_new_bounds(band) {
+    text.add(
+      "  the bounds need rewriting, since those of {counter.name} use a loop that's now inside it\n"
+    )
+  }
+
+  text
 }
 
 pub fn totals(approved: Int, refused: Int) -> Text {

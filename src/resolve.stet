@@ -1,14 +1,14 @@
 // Turns a kernel's syntax into nests: looks up its names, works out its subscripts and bounds as
 // linear expressions, and lists what each statement reads and writes.
 import scan { LineIndex }
-import ./kernel { Access, Counter, Mode, Nest, Request }
+import ./kernel { Access, Change, Counter, Mode, Nest, Request }
 import ./linear { Linear, Number }
 import ./syntax { Assignment, Expression, Factor, Mistake, Name, Reference, Statement }
 
 pub fn read_kernel(source: Str) -> List<Nest> {
   var resolver = Resolver { lines: LineIndex(source) }, nests = List<Nest>()
   for statement in syntax.parse(source) {
-    resolver.statement(statement)
+    resolver.statement(statement, none)
     var nest = replace(edit resolver.nest, Nest {})
     nest.requests.sort_by(request => request.at)
     if not nest.loops.is_empty() or not nest.accesses.is_empty() { nests.push(nest) }
@@ -30,13 +30,14 @@ type Resolver {
   nest: Nest = Nest {},
 }
 
-fn Resolver.statement(edit self, statement: Statement) {
+// `band` is that of the loop around the statement, if a loop here would be perfectly nested in it.
+fn Resolver.statement(edit self, statement: Statement, band: Size?) {
   match statement {
     :constant(name, value) => @declare(name, :integer(linear.constant(@constant(value))))
     :storage(name, sizes) => {
       @declare(name, :storage(Storage { id: name.at, sizes: sizes.map(size => @integer(size)) }))
     }
-    :for_loop(for_loop) => @for_loop(for_loop)
+    :for_loop(for_loop) => @for_loop(for_loop, band else for_loop.name.at)
     :assignment(assignment) => @assignment(assignment)
   }
 }
@@ -56,13 +57,14 @@ fn about(name: Name, problem: Str) -> Mistake {
 
 fn too_large(at: Size) -> Mistake { Mistake { at, message: "this doesn't fit in 64 bits" } }
 
-fn Resolver.for_loop(edit self, for_loop: syntax.Loop) {
+fn Resolver.for_loop(edit self, for_loop: syntax.Loop, band: Size) {
   outer_names = @names.size
   earlier_loops = @nest.loops.size
-  counter = @declare_counter(for_loop.name, for_loop.range)
+  counter = @declare_counter(for_loop.name, for_loop.range, band)
   @nest.loops.push(counter)
   @loops.push(counter)
-  for statement in for_loop.body { @statement(statement) }
+  inner_band = if for_loop.body.count(takes_a_place) == 1 { band } else { none }
+  for statement in for_loop.body { @statement(statement, inner_band) }
   for request in for_loop.requests {
     @nest.requests.push(@request(request, @nest.loops[earlier_loops..]))
   }
@@ -75,14 +77,42 @@ fn Resolver.for_loop(edit self, for_loop: syntax.Loop) {
   }
 }
 
+// Whether the statement would be in the way of swapping the loops around it with one beside it.
+fn takes_a_place(statement: Statement) -> Bool {
+  match statement {
+    :constant(_, _) => false
+    :storage(_, _) | :for_loop(_) | :assignment(_) => true
+  }
+}
+
 fn Resolver.request(self, request: syntax.Request, loops: [Counter]) -> Request {
-  named = request.loops.map(name => loop_called(name, loops))
+  var named = List<Counter>()
+  for name in request.loops {
+    counter = loop_called(name, loops)
+    if named.has(counter) { fail about(name, "is named twice") }
+    named.push(counter)
+  }
+
   Request {
-    change: :parallel(named[0]),
+    change: change_for(request, named),
     text: "{request.action.name} {request.loops.map(name => name.text).join(", ")}",
     at: request.at,
     line: @lines.line_at(request.at),
   }
+}
+
+fn change_for(request: syntax.Request, loops: [Counter]) -> Change {
+  needed = match request.action {
+    :parallel => if loops is [only] { return :parallel(only) } else { "one loop" }
+    :swap => if loops is [one, other] { return :swap(one, other) } else { "two loops, as in i, j" }
+    :reorder => if loops.size >= 2 {
+      return :reorder(loops)
+    } else {
+      "two or more loops, as in k, i, j"
+    }
+  }
+
+  fail Mistake { at: request.at, message: "{request.action.name} takes {needed}" }
 }
 
 fn loop_called(name: Name, loops: [Counter]) -> Counter {
@@ -93,7 +123,7 @@ fn loop_called(name: Name, loops: [Counter]) -> Counter {
   }
 }
 
-fn Resolver.declare_counter(edit self, name: Name, range: syntax.Range) -> Counter {
+fn Resolver.declare_counter(edit self, name: Name, range: syntax.Range, band: Size) -> Counter {
   step = if range.step is some(given) { @constant(given) } else { 1 }
   if step == 0 { fail about(name, "has a step of 0") }
 
@@ -107,6 +137,7 @@ fn Resolver.declare_counter(edit self, name: Name, range: syntax.Range) -> Count
     name: name.text,
     at: name.at,
     line: @lines.line_at(name.at),
+    band,
     variable: @width,
     first,
     last,

@@ -61,3 +61,12 @@ expect mistake_in("parallel i for k in 0..3 \{}")
 
 expect mistake_in("parallel k for m in 0..3 \{ for k in 0..3 \{} for k in 0..3 \{} }")
   == "k: k names several loops, so put the request just before the one you mean"
+
+expect mistake_in(`swap k, k for k in 0..3 {}`) == "k: k is named twice"
+expect mistake_in(`swap k for k in 0..3 {}`) == "s: swap takes two loops, as in i, j"
+
+expect mistake_in(`reorder k for k in 0..3 {}`)
+  == "r: reorder takes two or more loops, as in k, i, j"
+
+expect mistake_in(`parallel k, m for k in 0..3 { for m in 0..3 {} }`)
+  == "p: parallel takes one loop"

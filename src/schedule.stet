@@ -4,11 +4,24 @@ import ./kernel { Change, Counter }
 import ./linear { Point }
 
 // Loops are named by their ids. An empty schedule runs them as they're written.
-pub type Schedule { parallel: Set<Size> = Set() }
+pub type Schedule { parallel: Set<Size> = Set(), places: Map<Size, Size> = Map() }
 
 pub fn Schedule.new() -> Schedule { Schedule {} }
 
 pub fn Schedule.is_parallel(self, counter: Counter) -> Bool { @parallel.has(counter.at) }
+
+// A loop with a lower place is further out. As written, that's the order of their variables.
+pub fn Schedule.place(self, counter: Counter) -> Size {
+  @places.get(counter.at) else counter.variable
+}
+
+// Returns some nested loops in the order that they now have, the outermost first.
+pub fn Schedule.order(self, loops: [Counter]) -> List<Counter> {
+  claim is_permutation(result, loops)
+  claim every depth in 1..result.size { @place(result[depth - 1]) <= @place(result[depth]) }
+
+  loops.sorted_by(counter => @place(counter))
+}
 
 pub fn Schedule.after(self, change: Change) -> Schedule {
   claim every counter: Counter {
@@ -16,12 +29,30 @@ pub fn Schedule.after(self, change: Change) -> Schedule {
       == (@is_parallel(counter) or (change is :parallel(named) and named.at == counter.at))
   }
 
+  claim if change is :swap(one, other) and one.at != other.at {
+    result.place(one) == @place(other) and result.place(other) == @place(one)
+  }
+
   var changed = copy self
   match change {
     :parallel(counter) => _ = changed.parallel.add(counter.at)
+    :swap(one, other) => {
+      changed.places[one.at] = @place(other)
+      changed.places[other.at] = @place(one)
+    }
+    :reorder(loops) => for index, holder in @order(loops) {
+      changed.places[loops[index].at] = @place(holder)
+    }
   }
 
   changed
+}
+
+// Returns the loops of a band whose bounds mention a loop that's now inside them.
+pub fn Schedule.needing_new_bounds(self, band: [Counter]) -> List<Counter> {
+  band.filter(
+    counter => band.any(inner => @place(inner) > @place(counter) and counter.has_bound_with(inner))
+  )
 }
 
 // `first` is sure to run before `second`: the outermost of `loops` in which they differ runs one

@@ -19,7 +19,7 @@ pub type Statement =
 // `requests` stand just before the loop, and are about it and the loops inside it.
 pub data Loop { requests: List<Request>, name: Name, range: Range, body: List<Statement> }
 pub data Request { action: Action, loops: List<Name>, at: Size }
-pub type Action = parallel
+pub type Action = parallel | swap | reorder
 
 pub data Range { start: Expression, end: Expression, includes_end: Bool, step: Expression? }
 pub data Assignment { target: Reference, operator: Operator, value: Expression }
@@ -136,7 +136,9 @@ fn parse_statement(edit input: Scanner) -> Statement {
 fn parse_loop(edit input: Scanner, first_word: Name) -> Loop {
   var requests = List<Request>(), word = first_word
   while Action.from_name(word.text) is some(action) {
-    requests.push(Request { action, loops: [parse_name(edit input, "a loop's name")], at: word.at })
+    var loops: List<Name> = [parse_name(edit input)]
+    while input.eat_token(",") { loops.push(parse_name(edit input, "a loop's name")) }
+    requests.push(Request { action, loops, at: word.at })
     _ = input.eat_token(";")
     word = parse_name(edit input, "a loop after the request")
   }
