@@ -57,10 +57,16 @@ pub type Dependence {
 
 pub fn Dependence.loops(self) -> List<Counter> { shared_loops(@source, @sink) }
 
-pub type Kind = flow | anti | output
+pub type Kind = flow | anti | output | sum
 
 pub fn Dependence.kind(self) -> Kind {
-  if @source.mode is :read { :anti } else if @sink.mode is :read { :flow } else { :output }
+  if @source.mode is :read { return :anti }
+  if @sink.mode is :write { return :output }
+  if @source.mode.is_sum and @sink.mode.is_sum { :sum } else { :flow }
+}
+
+pub fn Dependence.is_declared_sum(self) -> Bool {
+  @source.mode is :declared_sum and @sink.mode is :declared_sum
 }
 
 // Returns the conditions under which two iterations first differ in the loop at `carrier`.

@@ -69,9 +69,12 @@ pub fn Counter.takes_value_in(self, values: [Int]) -> Bool {
       or value == linear.weighted_sum(1, first, @step, values[@variable + 1]))
 }
 
-pub table Mode | verb: Str | writes: Bool {
-  read         | "reads"   | false
-  write        | "writes"  | true
+// A sum reads and writes its element, only to add something to it.
+pub table Mode   | verb: Str | is_sum: Bool {
+  read           | "reads"   | false
+  write          | "writes"  | false
+  undeclared_sum | "adds to" | true
+  declared_sum   | "adds to" | true
 }
 
 // One mention of an array or a scalar. `array` and `statement` are places in the source, which

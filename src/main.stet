@@ -39,9 +39,9 @@ fn analyze(nests: [Nest], effort: Size) -> Outcome {
     sections.push(report.dependence_list(outermost, plan.dependences))
     for request in nest.requests {
       verdict = plan.decide(request.change)
-      if verdict is :approved { approved += 1 } else { refused += 1 }
+      if verdict is :approved(_) { approved += 1 } else { refused += 1 }
       var section = report.decision(request, verdict)
-      if verdict is :approved and request.change.moved_loops().first() is some(moved) {
+      if verdict is :approved(_) and request.change.moved_loops().first() is some(moved) {
         section.add(
           report.new_order(nest.loops.filter(counter => counter.band == moved.band), plan.schedule)
         )

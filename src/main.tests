@@ -95,6 +95,31 @@ test "a swap says what the new order is, or why there isn't one" with scenarios 
   })
 }
 
+test "a sum is pointed out, and approved once it's declared" with scenarios {
+  with_tool(() => {
+    nest = `parallel a for a in 0..4 { power = power + x[a] * x[a] }`
+    expect run_on(["array x[4] scalar power", nest, "sum power", nest]).stdout == text_of([
+      "Loop a at line 2 has 1 dependence",
+      "  sum  power (line 2) -> power (line 2)  (a <)",
+      "",
+      "REFUSED parallel a (line 2)",
+      "  sum dependence power (line 2) -> power (line 2), direction (a <)",
+      "    first  a=0  adds to power",
+      "    then   a=1  adds to power",
+      "    loop a could run these at the same time",
+      "    if these additions may come in any order, declare it before the loops: sum power",
+      "",
+      "Loop a at line 4 has 1 dependence",
+      "  sum  power (line 4) -> power (line 4)  (a <)",
+      "",
+      "APPROVED parallel a (line 4)",
+      "  relies on the declared sum power, whose additions may be reordered or overlap",
+      "",
+      "2 requests: 1 approved, 1 refused",
+    ])
+  })
+}
+
 test "what can't be decided is refused, with no iterations" with scenarios {
   with_tool(() => {
     lines = [`array x[9] parallel i for i in 0..9 { x[i] = 0 }`]

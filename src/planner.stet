@@ -9,7 +9,10 @@ import ./schedule { Schedule, agree_outside }
 // the solver could neither find them nor rule them out.
 pub data Violation { dependence: Dependence, culprit: Counter, collision: Collision? }
 
-pub type Verdict = approved | refused(List<Violation>) | not_nested(Counter, Counter)
+pub type Verdict =
+  | approved(reordered_sums: Set<Text>)
+  | refused(List<Violation>)
+  | not_nested(Counter, Counter)
 
 pub type Planner {
   pub readonly accesses: List<Frozen<Access>>,
@@ -32,11 +35,12 @@ pub fn Planner.new(accesses: [Frozen<Access>], effort: Size) -> Planner {
   }
 }
 
-// Every possible dependence keeps its order.
+// Every possible dependence keeps its order or belongs to a declared sum.
 pub spec fn is_safe(accesses: [Frozen<Access>], schedule: Schedule) -> Bool {
   every source in accesses {
     every sink in accesses {
-      every carrier: Size { is_kept(source, sink, carrier, schedule) }
+      (source.mode is :declared_sum and sink.mode is :declared_sum)
+        or every carrier: Size { is_kept(source, sink, carrier, schedule) }
     }
   }
 }
@@ -51,9 +55,10 @@ pub spec fn is_kept(source: Access, sink: Access, carrier: Int, schedule: Schedu
 
 pub fn Planner.decide(edit self, change: Change) -> Verdict {
   claim @accesses == old @accesses
-  claim @schedule == if result is :approved { (old @schedule).after(change) } else { old @schedule }
-  claim if result is :approved { is_safe(@accesses, @schedule) }
-  claim if result is :approved {
+  claim @schedule
+    == if result is :approved(_) { (old @schedule).after(change) } else { old @schedule }
+  claim if result is :approved(_) { is_safe(@accesses, @schedule) }
+  claim if result is :approved(_) {
     every one in change.moved_loops() {
       every other in change.moved_loops() { one.band == other.band }
     }
@@ -65,20 +70,25 @@ pub fn Planner.decide(edit self, change: Change) -> Verdict {
   }
 
   proposed = @schedule.after(change)
-  var violations = List<Violation>()
+  var violations = List<Violation>(), reordered_sums = Set<Text>()
   for index, listed in @dependences {
     invariant if violations.is_empty() {
       every done in @dependences[..index] {
-        is_kept(done.source, done.sink, done.carrier, proposed)
+        done.is_declared_sum() or is_kept(done.source, done.sink, done.carrier, proposed)
       }
     }
 
-    if find_violation(listed, proposed, @effort) is some(violation) { violations.push(violation) }
+    violation = find_violation(listed, proposed, @effort) else continue
+    if listed.is_declared_sum() {
+      _ = reordered_sums.add(listed.source.name)
+    } else {
+      violations.push(violation)
+    }
   }
 
   if not violations.is_empty() { return :refused(violations) }
   @schedule = proposed
-  :approved
+  :approved(reordered_sums)
 }
 
 // Goes from the outermost loop in. At each, it looks for iterations that the loops outside it

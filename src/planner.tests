@@ -7,7 +7,7 @@ fn answers(source: Str) -> Text {
     else panic("expected one nest")
   var plan = Planner(nest.accesses, solver.default_effort), words = List<Str>()
   for request in nest.requests {
-    words.push(if plan.decide(request.change) is :approved { "yes" } else { "no" })
+    words.push(if plan.decide(request.change) is :approved(_) { "yes" } else { "no" })
   }
 
   words.join(" ")
@@ -76,4 +76,52 @@ test "only perfectly nested loops change places" {
   expect answers(`swap i, j for i in 0..9 { x[i] = 0 for j in 0..9 { y[i][j] = 0 } }`) == "no"
   expect answers(`swap j, k for i in 0..9 { for j in 0..9 {} for k in 0..9 {} }`) == "no"
   expect answers(`swap i, j for i in 0..9 { const n = 9 for j in 0..n { y[i][j] = 0 } }`) == "yes"
+}
+
+fn over_a_sum(body: Str) -> Text { answers("parallel i for i in 1..9 \{ sum t sum x {body} }") }
+
+test "a sum may be reordered only if it's declared" {
+  expect in_square("parallel i", "t += y[i][j]") == "no"
+  expect answers(`parallel i for i in 0..9 { sum x t += x[i] }`) == "no"
+  expect answers(`parallel i swap i, j for i in 0..9 { sum t for j in 0..9 { t += y[i][j] } }`)
+    == "yes yes"
+}
+
+test "each way of writing a simple sum is recognized" {
+  body = each(
+    "t += i",
+    "t -= i",
+    "t = t + i",
+    "t = i + t",
+    "t = i - (1 - t) - 2",
+    "t += 1 t -= i",
+    "x[2 * 3] = x[6] + i",
+  )
+  expect over_a_sum(body) == "yes"
+}
+
+test "what only looks like a sum is refused" {
+  body = each(
+    "t = t",
+    "t = i - t",
+    "t = 2 * t + i",
+    "t = t + t",
+    "t += t * i",
+    "t *= i",
+    "t = f(t + i)",
+    "x[i] = x[i - 1] + 1",
+    "x[i] += x[i - 1]",
+  )
+  expect over_a_sum(body) == "no"
+}
+
+test "any other use of a declared sum keeps its order" {
+  expect over_a_sum(each("t += i y[i][0] = t", "t = 0 t += i", "x[0] += i x[i - 1] = 0")) == "no"
+  expect over_a_sum("x[0] += i x[i] = 0") == "yes"
+}
+
+test "a declaration lasts until the end of its loop" {
+  source = `for i in 0..9 { parallel j for j in 0..9 { sum t t += 1 } parallel j for j in 0..9 { t += 1 } }`
+  expect answers(source) == "yes no"
+  expect answers(`parallel i for i in 0..9 { t += 1 sum t t += 2 }`) == "no"
 }

@@ -15,7 +15,12 @@ pub fn dependence_list(outermost: Counter, dependences: [Dependence]) -> Text {
 pub fn decision(request: Request, verdict: Verdict) -> Text {
   heading = "{request.text} (line {request.line})"
   match verdict {
-    :approved => "APPROVED {heading}\n"
+    :approved(sums) => {
+      notes = sums.map(
+        name => "relies on the declared sum {name}, whose additions may be reordered or overlap"
+      )
+      "APPROVED {heading}\n{indented(notes.join("\n"))}"
+    }
     :refused(violations) => "REFUSED {heading}\n{indented(violations.map(explanation).join(""))}"
     :not_nested(one, other) => "REFUSED {heading}\n  loops {one.name} and {other.name} aren't perfectly nested, so they can't change places\n"
   }
@@ -38,6 +43,14 @@ pub fn totals(approved: Int, refused: Int) -> Text {
 }
 
 fn explanation(violation: Violation) -> Text {
+  text = evidence(violation)
+  if violation.dependence.kind() is not :sum { return text }
+
+  name = violation.dependence.source.name
+  "{text}  if these additions may come in any order, declare it before the loops: sum {name}\n"
+}
+
+fn evidence(violation: Violation) -> Text {
   Violation { dependence: found, culprit, collision } = violation
   subject = "{found.kind().name} dependence {located(found.source)} -> {located(found.sink)}"
   some(pair) = collision

@@ -3,7 +3,7 @@
 import scan { LineIndex }
 import ./kernel { Access, Change, Counter, Mode, Nest, Request }
 import ./linear { Linear, Number }
-import ./syntax { Assignment, Expression, Factor, Mistake, Name, Reference, Statement }
+import ./syntax { Assignment, Expression, Factor, Mistake, Name, Reference, Statement, Term }
 
 pub fn read_kernel(source: Str) -> List<Nest> {
   var resolver = Resolver { lines: LineIndex(source) }, nests = List<Nest>()
@@ -21,10 +21,11 @@ pub fn read_kernel(source: Str) -> List<Nest> {
 type Meaning = integer(Linear) | storage(Storage)
 data Storage { id: Size, sizes: List<Linear> }
 
-// `names`, `loops` and `width` are about the place that it has reached.
+// `names`, `sums`, `loops` and `width` are about the place that it has reached.
 type Resolver {
   lines: LineIndex,
   names: Map<Text, Meaning> = Map(),
+  sums: List<Size> = [],
   loops: List<Counter> = [],
   width: Size = 0,
   nest: Nest = Nest {},
@@ -37,6 +38,7 @@ fn Resolver.statement(edit self, statement: Statement, band: Size?) {
     :storage(name, sizes) => {
       @declare(name, :storage(Storage { id: name.at, sizes: sizes.map(size => @integer(size)) }))
     }
+    :sum(name) => @sums.push(@storage(name).id)
     :for_loop(for_loop) => @for_loop(for_loop, band else for_loop.name.at)
     :assignment(assignment) => @assignment(assignment)
   }
@@ -51,6 +53,11 @@ fn Resolver.meaning(self, name: Name) -> read Meaning {
   @names.get(name.text) else fail about(name, "isn't declared")
 }
 
+fn Resolver.storage(self, name: Name) -> Storage {
+  :storage(storage) = @meaning(name) else fail about(name, "isn't an array or a scalar")
+  storage
+}
+
 fn about(name: Name, problem: Str) -> Mistake {
   Mistake { at: name.at, message: "{name.text} {problem}" }
 }
@@ -59,6 +66,7 @@ fn too_large(at: Size) -> Mistake { Mistake { at, message: "this doesn't fit in 
 
 fn Resolver.for_loop(edit self, for_loop: syntax.Loop, band: Size) {
   outer_names = @names.size
+  outer_sums = @sums.size
   earlier_loops = @nest.loops.size
   counter = @declare_counter(for_loop.name, for_loop.range, band)
   @nest.loops.push(counter)
@@ -70,6 +78,7 @@ fn Resolver.for_loop(edit self, for_loop: syntax.Loop, band: Size) {
   }
 
   _ = @loops.pop()
+  @sums.truncate(outer_sums)
   @width = counter.variable
   while @names.size > outer_names {
     newest = copy @names.key_at(@names.size - 1)
@@ -80,7 +89,7 @@ fn Resolver.for_loop(edit self, for_loop: syntax.Loop, band: Size) {
 // Whether the statement would be in the way of swapping the loops around it with one beside it.
 fn takes_a_place(statement: Statement) -> Bool {
   match statement {
-    :constant(_, _) => false
+    :constant(_, _) | :sum(_) => false
     :storage(_, _) | :for_loop(_) | :assignment(_) => true
   }
 }
@@ -150,11 +159,20 @@ fn Resolver.declare_counter(edit self, name: Name, range: syntax.Range, band: Si
 }
 
 fn Resolver.assignment(edit self, assignment: Assignment) {
-  Assignment { target, operator, value } = assignment
+  statement = assignment.target.name.at
+  target = @access(assignment.target, :write, statement)
   var accesses = List<Access>()
-  if operator is not :set { accesses.push(@access(target, :read, target.name.at)) }
-  @add_reads(value, target.name.at, edit accesses)
-  accesses.push(@access(target, :write, target.name.at))
+  if @added_terms(assignment, target) is some(terms) {
+    for term in terms { @add_reads(term.value, statement, edit accesses) }
+    accesses.push(Access {
+      ..target,
+      mode: if @sums.has(target.array) { :declared_sum } else { :undeclared_sum },
+    })
+  } else {
+    if assignment.operator is not :set { accesses.push(Access { ..target, mode: :read }) }
+    @add_reads(assignment.value, statement, edit accesses)
+    accesses.push(target)
+  }
 
   // A statement that reads an element twice has the same dependences as if it read it once.
   var seen = Set<(Size, List<Linear>, Mode)>()
@@ -163,6 +181,27 @@ fn Resolver.assignment(edit self, assignment: Assignment) {
       @nest.accesses.push(Frozen.of(access))
     }
   }
+}
+
+// Recognizes a sum: `t += e`, `t -= e`, or `t = …` where t's own element is one of the terms that
+// are added. Returns the other terms. They may mention t again, and that's then an ordinary read.
+fn Resolver.added_terms(self, assignment: Assignment, target: Access) -> List<Term>? {
+  var terms = assignment.value.terms()
+  match assignment.operator {
+    :add | :subtract => terms
+    :multiply | :divide => none
+    :set => {
+      own = try terms.find_where(term => not term.is_negated and @is_element(term.value, target))
+      _ = terms.remove(own)
+      if terms.is_empty() { none } else { terms }
+    }
+  }
+}
+
+fn Resolver.is_element(self, value: Expression, target: Access) -> Bool {
+  value.shape is :reference(reference)
+    and reference.name.text == target.name
+    and @access(reference, :read, target.statement).subscripts == target.subscripts
 }
 
 fn Resolver.add_reads(self, value: Expression, statement: Size, edit accesses: List<Access>) {
@@ -182,7 +221,7 @@ fn Resolver.add_reads(self, value: Expression, statement: Size, edit accesses: L
 
 fn Resolver.access(self, reference: Reference, mode: Mode, statement: Size) -> Access {
   name = reference.name
-  :storage(storage) = @meaning(name) else fail about(name, "isn't an array or a scalar")
+  storage = @storage(name)
   if reference.subscripts.size != storage.sizes.size {
     fail about(name, "needs {storage.sizes.size.with_noun("subscript", "subscripts")}")
   }

@@ -13,6 +13,7 @@ pub data Name { text: Text, at: Size }
 pub type Statement =
   | constant(Name, Expression)
   | storage(Name, sizes: List<Expression>)  // An array, or with no sizes a scalar.
+  | sum(Name)
   | for_loop(Loop)
   | assignment(Assignment)
 
@@ -45,6 +46,12 @@ pub type Shape =
 pub data Reference { name: Name, subscripts: List<Expression>, text: Text }
 pub data Term { is_negated: Bool, value: Expression }
 pub data Factor { is_divisor: Bool, value: Expression }
+
+// Returns what's added up and taken away, looking inside parentheses.
+pub fn Expression.terms(self, is_negated: Bool = false) -> List<Term> {
+  :sum(terms) = @shape else return [Term { is_negated, value: self }]
+  terms.flat_map(term => term.value.terms(term.is_negated != is_negated))
+}
 
 const digits = ascii_set("0123456789")
 
@@ -118,6 +125,7 @@ fn parse_statement(edit input: Scanner) -> Statement {
       expect_symbol(edit input, "=")
       :constant(name, parse_expression(edit input))
     }
+    "sum" => :sum(parse_name(edit input))
     "scalar" => :storage(parse_name(edit input), [])
     "array" => {
       name = parse_name(edit input)
