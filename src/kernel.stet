@@ -78,12 +78,16 @@ pub table Mode   | verb: Str | is_sum: Bool {
 }
 
 // One mention of an array or a scalar. `array` and `statement` are places in the source, which
-// serve as ids. `loops` are those around it, the outermost first, and `width` counts their
-// variables.
+// serve as ids. `loops` are those around it, the outermost first, and `width` counts the variables
+// in scope.
+//
+// What's declared inside loops is new in each of their iterations. So its subscripts begin with
+// those loops' counters, and `sizes` only covers the subscripts that were written.
 pub data Access {
   array: Size,
   name: Text,
   subscripts: List<Linear>,
+  sizes: List<Linear>,
   mode: Mode,
   text: Text,
   line: Int,
@@ -91,6 +95,9 @@ pub data Access {
   loops: List<Counter>,
   width: Size,
 }
+
+// Leaves out what only says whose private copy an element is in.
+pub fn Access.written_part<T>(self, subscripts: [T]) -> [T] { subscripts.last_items(@sizes.size) }
 
 // The iteration lies within the bounds of every loop around the access.
 pub spec fn Access.runs_in(self, iteration: Point) -> Bool {

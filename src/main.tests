@@ -120,6 +120,13 @@ test "a sum is pointed out, and approved once it's declared" with scenarios {
   })
 }
 
+test "a private element is shown as it was written" with scenarios {
+  with_tool(() => {
+    result = run_on([`parallel j for i in 5..9 { array u[2] for j in 0..9 { u[1] = j } }`])
+    expect result.stdout.contains("first  i=5 j=0  writes u[1]\n    then   i=5 j=1  writes u[1]\n")
+  })
+}
+
 test "what can't be decided is refused, with no iterations" with scenarios {
   with_tool(() => {
     lines = [`array x[9] parallel i for i in 0..9 { x[i] = 0 }`]

@@ -125,3 +125,15 @@ test "a declaration lasts until the end of its loop" {
   expect answers(source) == "yes no"
   expect answers(`parallel i for i in 0..9 { t += 1 sum t t += 2 }`) == "no"
 }
+
+test "what's declared inside a loop is private to each iteration" {
+  expect answers(`parallel i for i in 0..9 { t = x[i] x[i] = t * t }`) == "no"
+  expect answers(`parallel i for i in 0..9 { scalar u u = x[i] x[i] = u * u }`) == "yes"
+  expect answers(`parallel i parallel j for i in 0..9 { array u[2] for j in 0..9 { u[1] = j } }`)
+    == "yes no"
+}
+
+test "a private variable between two loops keeps them from being swapped" {
+  expect answers(`swap i, j for i in 0..9 { scalar u for j in 0..9 { u = j } }`) == "no"
+  expect in_square("swap i, j", "scalar u u = y[i][j] y[i][j] = u * u") == "yes"
+}

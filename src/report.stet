@@ -84,7 +84,7 @@ fn iteration(access: Access, values: [Int]) -> Text {
 }
 
 fn element_name(access: Access, element: [Int]) -> Text {
-  access.name + element.map(index => "[{index}]").join("")
+  access.name + access.written_part(element).map(index => "[{index}]").join("")
 }
 
 fn indented(text: Str) -> Text { text.lines().map(line => "  {line}\n").join("") }

@@ -19,7 +19,9 @@ pub fn read_kernel(source: Str) -> List<Nest> {
 
 // A constant and a counter are both integers, and can't be assigned to.
 type Meaning = integer(Linear) | storage(Storage)
-data Storage { id: Size, sizes: List<Linear> }
+
+// `owners` are the counters of the loops around the declaration.
+data Storage { id: Size, owners: List<Linear>, sizes: List<Linear> }
 
 // `names`, `sums`, `loops` and `width` are about the place that it has reached.
 type Resolver {
@@ -36,7 +38,12 @@ fn Resolver.statement(edit self, statement: Statement, band: Size?) {
   match statement {
     :constant(name, value) => @declare(name, :integer(linear.constant(@constant(value))))
     :storage(name, sizes) => {
-      @declare(name, :storage(Storage { id: name.at, sizes: sizes.map(size => @integer(size)) }))
+      owners = @loops.map(counter => linear.variable(counter.variable))
+      @declare(name, :storage(Storage {
+        id: name.at,
+        owners,
+        sizes: sizes.map(size => @integer(size)),
+      }))
     }
     :sum(name) => @sums.push(@storage(name).id)
     :for_loop(for_loop) => @for_loop(for_loop, band else for_loop.name.at)
@@ -229,7 +236,8 @@ fn Resolver.access(self, reference: Reference, mode: Mode, statement: Size) -> A
   Access {
     array: storage.id,
     name: name.text,
-    subscripts: reference.subscripts.map(subscript => @integer(subscript)),
+    subscripts: storage.owners + reference.subscripts.map(subscript => @integer(subscript)),
+    sizes: storage.sizes,
     mode,
     text: reference.text,
     line: @lines.line_at(name.at),
