@@ -20,6 +20,9 @@ pub spec fn collide(source: Access, sink: Access, first: Point, second: Point) -
   source.array == sink.array
     and source.runs_in(first)
     and sink.runs_in(second)
+    and every parameter in source.parameters {
+      first.at(parameter.variable) == second.at(parameter.variable)
+    }
     and source.subscripts.size == sink.subscripts.size
     and every index in 0..source.subscripts.size {
       source.subscripts[index].value(first) == sink.subscripts[index].value(second)
@@ -116,6 +119,10 @@ fn rows_for(source: Access, sink: Access, conditions: [Condition]) -> List<Linea
   var rows = List<Linear>()
   for row in source.rows() { rows.push(row.on(:first)) }
   for row in sink.rows() { rows.push(row.on(:second)) }
+  for parameter in source.parameters {
+    rows.append(Condition { counter: parameter, direction: :same }.rows())
+  }
+
   for index, subscript in source.subscripts {
     rows.append(equal(subscript, sink.subscripts[index]))
   }
@@ -164,5 +171,9 @@ fn checked(source: Frozen<Access>, sink: Frozen<Access>, values: [Int]) -> Colli
   second = List.filled_by(sink.width, variable => values[2 * variable + 1])
   element = source.element_in(first) else panic("the solver's iteration is outside its loops")
   if sink.element_in(second) != element { panic("the solver's iterations don't collide") }
+  if source.parameters.any(parameter => first[parameter.variable] != second[parameter.variable]) {
+    panic("the solver's iterations are from different runs")
+  }
+
   Collision { source, sink, first, second, element }
 }

@@ -1,13 +1,15 @@
 // What the analysis knows about a kernel: its loops, and the elements that they read and write.
 //
-// An *iteration* is a value for each variable in scope. The variables are numbered from the outside
-// in, so two accesses agree on the numbers of the loops that they share.
+// An *iteration* is a value for each variable in scope. The parameters are numbered first, and then
+// the loops from the outside in, so two accesses agree on the numbers of those that they share.
 import ./linear { Linear, Number, Point, combine }
 import ./solver { satisfies }
 
 // A loop's counter goes from `first` by `step`, and doesn't pass `last`. If it skips values, the
 // variable after its own holds the number of steps taken. `at`, its place in the source, is its id.
 // Loops have the same `band` if they're perfectly nested, with nothing else between them.
+//
+// A parameter is described in the same way, but it has just one of its values for a whole run.
 pub data Counter {
   name: Text,
   at: Size,
@@ -92,6 +94,7 @@ pub data Access {
   text: Text,
   line: Int,
   statement: Size,
+  parameters: List<Counter>,
   loops: List<Counter>,
   width: Size,
 }
@@ -99,9 +102,9 @@ pub data Access {
 // Leaves out what only says whose private copy an element is in.
 pub fn Access.written_part<T>(self, subscripts: [T]) -> [T] { subscripts.last_items(@sizes.size) }
 
-// The iteration lies within the bounds of every loop around the access.
+// The iteration lies within the range of every parameter, and of every loop around the access.
 pub spec fn Access.runs_in(self, iteration: Point) -> Bool {
-  every counter in @loops { counter.allows(iteration) }
+  every counter in @parameters + @loops { counter.allows(iteration) }
 }
 
 pub fn Access.rows(self) -> List<Linear> {
@@ -112,7 +115,7 @@ pub fn Access.rows(self) -> List<Linear> {
   }
 
   var rows = List<Linear>()
-  for counter in @loops {
+  for counter in @parameters + @loops {
     invariant every iteration: Point {
       if @runs_in(iteration) { satisfies(iteration, rows) }
     }
@@ -121,6 +124,15 @@ pub fn Access.rows(self) -> List<Linear> {
   }
 
   rows
+}
+
+// Such as "n=64 i=0 j=3".
+pub fn Access.iteration_text(self, values: [Int]) -> Text {
+  (@parameters + @loops).map(counter => "{counter.name}={values[counter.variable]}").join(" ")
+}
+
+pub fn Access.element_text(self, element: [Int]) -> Text {
+  @name + @written_part(element).map(index => "[{index}]").join("")
 }
 
 pub spec fn Access.addresses(self, iteration: Point, element: [Int]) -> Bool {
@@ -134,7 +146,7 @@ pub fn Access.element_in(self, values: [Int]) -> List<Int>? {
     @runs_in(Point { values }) and @addresses(Point { values }, element)
   }
 
-  for counter in @loops {
+  for counter in @parameters + @loops {
     if not counter.takes_value_in(values) { return none }
   }
 

@@ -127,6 +127,16 @@ test "a private element is shown as it was written" with scenarios {
   })
 }
 
+test "a collision says which parameters it takes" with scenarios {
+  with_tool(() => {
+    result =
+      run_on([`param n in 1..=64 array x[200] parallel i for i in 0..n { x[i] = x[i + 63] }`])
+    expect result.stdout.contains(
+      "first  n=64 i=0   reads x[63]\n    then   n=64 i=63  writes x[63]\n"
+    )
+  })
+}
+
 test "what can't be decided is refused, with no iterations" with scenarios {
   with_tool(() => {
     lines = [`array x[9] parallel i for i in 0..9 { x[i] = 0 }`]

@@ -137,3 +137,19 @@ test "a private variable between two loops keeps them from being swapped" {
   expect answers(`swap i, j for i in 0..9 { scalar u for j in 0..9 { u = j } }`) == "no"
   expect in_square("swap i, j", "scalar u u = y[i][j] y[i][j] = u * u") == "yes"
 }
+
+fn for_any(parameters: Str, statement: Str) -> Text {
+  answers("{parameters} parallel i for i in 0..n \{ {statement} }")
+}
+
+test "a request has to be safe for every value of a parameter" {
+  expect for_any("param n in 1..=40", "x[i] = x[i + n]") == "yes"
+  expect for_any("param n in 1..=40", "x[i] = x[i + 40]") == "yes"
+  expect for_any("param n in 1..=41", "x[i] = x[i + 40]") == "no"
+}
+
+test "a parameter's range may have a step, and use an earlier one" {
+  expect for_any("param n in 1..=9 param gap in n..=20", "x[i] = x[i + gap]") == "yes"
+  expect for_any("param n in 1..=9 param gap in n - 1..=20", "x[i] = x[i + gap]") == "no"
+  expect for_any("const n = 9 param odd in 1..20 step 2", "x[2 * i] = x[2 * i + odd]") == "yes"
+}

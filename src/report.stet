@@ -69,22 +69,14 @@ fn evidence(violation: Violation) -> Text {
 }
 
 fn iterations(pair: Collision) -> Text {
-  element = element_name(pair.source, pair.element)
+  element = pair.source.element_text(pair.element)
   unicode.format_table(
     [
-      ["first", iteration(pair.source, pair.first), "{pair.source.mode.verb} {element}"],
-      ["then", iteration(pair.sink, pair.second), "{pair.sink.mode.verb} {element}"],
+      ["first", pair.source.iteration_text(pair.first), "{pair.source.mode.verb} {element}"],
+      ["then", pair.sink.iteration_text(pair.second), "{pair.sink.mode.verb} {element}"],
     ],
     [],
   )
-}
-
-fn iteration(access: Access, values: [Int]) -> Text {
-  access.loops.map(counter => "{counter.name}={values[counter.variable]}").join(" ")
-}
-
-fn element_name(access: Access, element: [Int]) -> Text {
-  access.name + access.written_part(element).map(index => "[{index}]").join("")
 }
 
 fn indented(text: Str) -> Text { text.lines().map(line => "  {line}\n").join("") }

@@ -17,7 +17,7 @@ pub fn read_kernel(source: Str) -> List<Nest> {
   nests
 }
 
-// A constant and a counter are both integers, and can't be assigned to.
+// Constants, parameters and counters are all integers, and can't be assigned to.
 type Meaning = integer(Linear) | storage(Storage)
 
 // `owners` are the counters of the loops around the declaration.
@@ -26,6 +26,7 @@ data Storage { id: Size, owners: List<Linear>, sizes: List<Linear> }
 // `names`, `sums`, `loops` and `width` are about the place that it has reached.
 type Resolver {
   lines: LineIndex,
+  parameters: List<Counter> = [],
   names: Map<Text, Meaning> = Map(),
   sums: List<Size> = [],
   loops: List<Counter> = [],
@@ -37,6 +38,14 @@ type Resolver {
 fn Resolver.statement(edit self, statement: Statement, band: Size?) {
   match statement {
     :constant(name, value) => @declare(name, :integer(linear.constant(@constant(value))))
+    :parameter(name, range) => {
+      if not @loops.is_empty() {
+        fail about(name, "is a parameter, so it belongs outside the loops")
+      }
+
+      parameter = @declare_counter(name, range, name.at)
+      @parameters.push(parameter)
+    }
     :storage(name, sizes) => {
       owners = @loops.map(counter => linear.variable(counter.variable))
       @declare(name, :storage(Storage {
@@ -96,7 +105,7 @@ fn Resolver.for_loop(edit self, for_loop: syntax.Loop, band: Size) {
 // Whether the statement would be in the way of swapping the loops around it with one beside it.
 fn takes_a_place(statement: Statement) -> Bool {
   match statement {
-    :constant(_, _) | :sum(_) => false
+    :constant(_, _) | :parameter(_, _) | :sum(_) => false
     :storage(_, _) | :for_loop(_) | :assignment(_) => true
   }
 }
@@ -242,6 +251,7 @@ fn Resolver.access(self, reference: Reference, mode: Mode, statement: Size) -> A
     text: reference.text,
     line: @lines.line_at(name.at),
     statement,
+    parameters: @parameters,
     loops: @loops,
     width: @width,
   }

@@ -70,3 +70,5 @@ expect mistake_in(`reorder k for k in 0..3 {}`)
 
 expect mistake_in(`parallel k, m for k in 0..3 { for m in 0..3 {} }`)
   == "p: parallel takes one loop"
+
+expect mistake_in("param n in 0..3") == "n: n is a parameter, so it belongs outside the loops"

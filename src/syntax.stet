@@ -12,6 +12,7 @@ pub data Name { text: Text, at: Size }
 
 pub type Statement =
   | constant(Name, Expression)
+  | parameter(Name, Range)
   | storage(Name, sizes: List<Expression>)  // An array, or with no sizes a scalar.
   | sum(Name)
   | for_loop(Loop)
@@ -124,6 +125,10 @@ fn parse_statement(edit input: Scanner) -> Statement {
       name = parse_name(edit input)
       expect_symbol(edit input, "=")
       :constant(name, parse_expression(edit input))
+    }
+    "param" => {
+      name = parse_name(edit input)
+      :parameter(name, parse_range(edit input))
     }
     "sum" => :sum(parse_name(edit input))
     "scalar" => :storage(parse_name(edit input), [])
