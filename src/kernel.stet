@@ -92,12 +92,13 @@ pub data Access {
   sizes: List<Linear>,
   mode: Mode,
   text: Text,
+  at: Size,
   line: Int,
   statement: Size,
   parameters: List<Counter>,
   loops: List<Counter>,
   width: Size,
-}
+} where sizes.size <= subscripts.size
 
 // Leaves out what only says whose private copy an element is in.
 pub fn Access.written_part<T>(self, subscripts: [T]) -> [T] { subscripts.last_items(@sizes.size) }

@@ -5,6 +5,7 @@ import cli
 import io
 import scan
 import system
+import ./extent
 import ./kernel { Nest }
 import ./planner { Planner }
 import ./report
@@ -34,6 +35,13 @@ data Outcome { report: Text, has_refusal: Bool }
 fn analyze(nests: [Nest], effort: Size) -> Outcome {
   var sections = List<Text>(), approved = 0, refused = 0
   for nest in nests {
+    for access in nest.accesses {
+      extent.check(access, effort)
+      if access.mode is not :read and extent.never_runs(access, effort) {
+        sections.push(report.never_runs(access))
+      }
+    }
+
     outermost = nest.loops.first() else continue
     var plan = Planner(nest.accesses, effort)
     sections.push(report.dependence_list(outermost, plan.dependences))
@@ -62,13 +70,12 @@ fn report_error(exit_code: u8, message: Str) -> u8 {
 fn main() -> u8 {
   options = cli.read<Options>("loopsafe") catch e { return cli.report(e) }
   source = read_source(options.file) catch e { return report_error(exit_bad_input, "{e}") }
-  nests = resolve.read_kernel(source) catch mistake {
+  outcome = analyze(resolve.read_kernel(source), options.effort) catch mistake {
     place = scan.position(source, mistake.at)
     name = options.file?.text() else "-"
     return report_error(exit_bad_input, "{name}:{place.line}:{place.column}: {mistake.message}")
   }
 
-  outcome = analyze(nests, options.effort)
   io.write_stdout(outcome.report) catch e {
     return report_error(exit_output_lost, "the output is incomplete: {e.text()}")
   }

@@ -169,6 +169,30 @@ test "a mistake is reported with its place, and exits with 2" with scenarios {
   })
 }
 
+test "nothing is approved in a kernel that leaves an array" with scenarios {
+  with_tool(() => {
+    expect run_on([
+      "array x[2][9]",
+      `parallel s for s in 0..2 { for f in 0..=9 {`,
+      "  x[s][f] = 0 } }",
+    ])
+      == CommandResult {
+        exit_code: 2,
+        stderr: "loopsafe: -:3:3: x[0][9] is outside the array x[2][9] when s=0 f=9\n",
+      }
+  })
+}
+
+test "a statement that never runs gets a warning" with scenarios {
+  with_tool(() => {
+    result = run_on([`scalar t parallel i for i in 9..0 { t = i }`])
+    expect result.exit_code == 0
+    expect result.stdout.starts_with(
+      "WARNING the assignment to t (line 1) never runs, because a range is empty\n"
+    )
+  })
+}
+
 test "a byte-order mark, CR LF and Latin-1 in a comment are accepted" with scenarios {
   with_tool(() => {
     write_file("in", concat(["\u{feff}// h", [0xe4], "\r\nfor i in 0..2 \{}\r\n"]))

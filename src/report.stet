@@ -12,6 +12,10 @@ pub fn dependence_list(outermost: Counter, dependences: [Dependence]) -> Text {
   "Loop {outermost.name} at line {outermost.line} has {count}\n{indented(rows)}"
 }
 
+pub fn never_runs(target: Access) -> Text {
+  "WARNING the assignment to {located(target)} never runs, because a range is empty\n"
+}
+
 pub fn decision(request: Request, verdict: Verdict) -> Text {
   heading = "{request.text} (line {request.line})"
   match verdict {

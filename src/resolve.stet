@@ -249,6 +249,7 @@ fn Resolver.access(self, reference: Reference, mode: Mode, statement: Size) -> A
     sizes: storage.sizes,
     mode,
     text: reference.text,
+    at: name.at,
     line: @lines.line_at(name.at),
     statement,
     parameters: @parameters,

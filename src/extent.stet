@@ -1,0 +1,68 @@
+// Checks that a subscript stays inside its array. The analysis compares subscripts one dimension at
+// a time, so it would miss the collisions of one that ran over into the next row or another array.
+import ./kernel { Access }
+import ./linear { Linear, Point }
+import ./solver { Answer, satisfies }
+import ./syntax { Mistake }
+
+pub spec fn stays_inside(access: Access) -> Bool {
+  every dimension in 0..access.sizes.size { stays_inside_in(access, dimension) }
+}
+
+spec fn stays_inside_in(access: Access, dimension: Int) -> Bool {
+  every iteration: Point {
+    index =
+      access.subscripts[access.subscripts.size - access.sizes.size + dimension].value(iteration)
+    not access.runs_in(iteration) or 0 <= index < access.sizes[dimension].value(iteration)
+  }
+}
+
+pub fn check(access: Access, effort: Size) {
+  claim if succeeds { stays_inside(access) }
+
+  for dimension, size in access.sizes {
+    invariant every done in 0..dimension { stays_inside_in(access, done) }
+
+    subscript = access.written_part(access.subscripts)[dimension]
+    {
+      refuse_if_below(subscript, linear.constant(0), access, effort)
+      refuse_if_below(size.plus_constant(-1), subscript, access, effort)
+    } catch linear.Overflow(_) {
+      fail undecided(access)
+    }
+  }
+}
+
+fn refuse_if_below(value: Linear, limit: Linear, access: Access, effort: Size) {
+  claim if succeeds {
+    every iteration: Point {
+      if access.runs_in(iteration) { value.value(iteration) >= limit.value(iteration) }
+    }
+  }
+
+  match solver.solve(access.rows() + [limit.minus(value).plus_constant(-1)], access.width, effort) {
+    :impossible => {}
+    :undecided => fail undecided(access)
+    :solution(values) => fail overrun(access, values)
+  }
+}
+
+fn undecided(access: Access) -> Mistake {
+  Mistake { at: access.at, message: "couldn't show that {access.text} stays inside its array" }
+}
+
+fn overrun(access: Access, values: [Int]) -> Mistake {
+  element = access.element_in(values) else panic("the solver's iteration is outside its loops")
+  declared = access.element_text(access.sizes.map(size => Int(size.evaluate(values))))
+  moment = if values.is_empty() { "" } else { " when {access.iteration_text(values)}" }
+  Mistake {
+    at: access.at,
+    message: "{access.element_text(element)} is outside the array {declared}{moment}",
+  }
+}
+
+// Any request is safe for a statement that never runs, but its bounds are likely to be a slip.
+pub fn never_runs(access: Access, effort: Size) -> Bool {
+  rows = access.rows() catch linear.Overflow(_) { return false }
+  solver.solve(rows, access.width, effort) is :impossible
+}
