@@ -137,6 +137,17 @@ test "a collision says which parameters it takes" with scenarios {
   })
 }
 
+test "a verdict says that earlier requests were taken into account" with scenarios {
+  with_tool(() => {
+    result = run_on([
+      `array x[9][9] parallel j swap i, j`,
+      `for i in 1..9 { for j in 1..9 { x[i][j] = x[i - 1][j - 1] } }`,
+    ])
+    expect result.stdout.contains("APPROVED parallel j (line 1)\n")
+    expect result.stdout.contains("REFUSED swap i, j (line 1), on top of 1 approved request\n")
+  })
+}
+
 test "what can't be decided is refused, with no iterations" with scenarios {
   with_tool(() => {
     lines = [`array x[9] parallel i for i in 0..9 { x[i] = 0 }`]

@@ -16,8 +16,13 @@ pub fn never_runs(target: Access) -> Text {
   "WARNING the assignment to {located(target)} never runs, because a range is empty\n"
 }
 
-pub fn decision(request: Request, verdict: Verdict) -> Text {
-  heading = "{request.text} (line {request.line})"
+// `applied` counts the nest's requests that were approved before this one.
+pub fn decision(request: Request, verdict: Verdict, applied: Int) -> Text {
+  var heading = "{request.text} (line {request.line})"
+  if applied > 0 {
+    heading.add(", on top of {applied.with_noun("approved request", "approved requests")}")
+  }
+
   match verdict {
     :approved(sums) => {
       notes = sums.map(
