@@ -1,0 +1,252 @@
+// Compares reports on random kernels with what happens when every iteration is tried.
+import ./sample_kernels { Event, Kernel, Position, Request, parameter_values, random_kernel }
+import ./solver
+
+// Returns the report's lines, with single spaces.
+fn report_on(kernel: Kernel) -> List<Text> {
+  analyze(kernel.source, solver.default_effort)
+    .report()
+    .lines()
+    .map(line => line.words().list().join(" "))
+}
+
+fn approvals(lines: [Text]) -> List<Bool> {
+  lines
+    .filter(line => line.starts_with("APPROVED") or line.starts_with("REFUSED"))
+    .map(line => line.starts_with("APPROVED"))
+}
+
+// The order of each band's loops, and those that are parallel.
+data Plan { bands: List<List<Text>>, parallel: List<Text> = [] }
+
+// Returns none if the loops aren't in one band.
+fn Plan.after(self, request: Request) -> Plan? {
+  if request.action == "parallel" { return Plan { ..self, parallel: @parallel + request.loops } }
+
+  var plan = copy self
+  edit band = try plan.bands.first_where(names => request.loops.all(name => names.has(name)))
+  var waiting = if request.action == "swap" {
+    band.filter(name => request.loops.has(name))
+  } else {
+    request.loops.reversed()
+  }
+
+  for edit name in band {
+    if request.loops.has(name) { name = try waiting.pop() }
+  }
+
+  plan
+}
+
+// Returns an event's loops in the plan's order. The branches stay at their depths.
+fn Plan.arrange(self, event: Event) -> List<Position> {
+  order = @bands.flat_map(names => names)
+  var positions = event.positions.sorted_by(
+    position => order.find(position.name) else panic("every loop has a band")
+  )
+  for depth, position in event.positions { positions[depth].branch = position.branch }
+  positions
+}
+
+fn direction(first: Position, second: Position) -> Str {
+  gap = (second.value - first.value) * first.step
+  if gap > 0 { "<" } else if gap == 0 { "=" } else { ">" }
+}
+
+fn Plan.is_sure_to_precede(self, first: Event, second: Event) -> Bool {
+  later = @arrange(second)
+  for depth, position in @arrange(first) {
+    way = direction(position, later[depth])
+    if way != "=" { return way == "<" and not @parallel.has(position.name) }
+    if position.branch != later[depth].branch { return position.branch < later[depth].branch }
+  }
+
+  panic("two events are the same")
+}
+
+data Touch { element: Text, verb: Text, reference: Text, is_declared: Bool = false }
+
+fn touches(event: Event, kernel: Kernel) -> List<Touch> {
+  assignment = event.assignment
+  input = Touch {
+    element: event.input,
+    verb: "reads",
+    reference: "{assignment.input.text} (line {assignment.line})",
+  }
+
+  write = Touch {
+    element: event.target,
+    verb: "writes",
+    reference: "{assignment.target.text} (line {assignment.line})",
+  }
+
+  match assignment.form {
+    :call => [input, write]
+    :times_equals => [input, Touch { ..write, verb: "reads" }, write]
+    :plus | :plus_equals => [
+      input,
+      Touch { ..write, verb: "adds to", is_declared: kernel.sums.has(assignment.target.name) },
+    ]
+  }
+}
+
+// Calls `visit` for each two uses of an element by different events, unless both are reads.
+fn each_conflict(kernel: Kernel, visit: fn(Event, Touch, Event, Touch)) {
+  for n in parameter_values {
+    events = kernel.events(n)
+    var history = Map<Text, List<(Int, Touch)>>()
+    for now, event in events {
+      for touch in touches(event, kernel) {
+        edit uses = history.get_or_insert(touch.element, [])
+        for (then, earlier) in uses {
+          if then < now and (earlier.verb != "reads" or touch.verb != "reads") {
+            visit(events[then], earlier, event, touch)
+          }
+        }
+
+        uses.push((now, touch))
+      }
+    }
+  }
+}
+
+fn keeps_every_dependence(kernel: Kernel, plan: Plan) -> Bool {
+  var is_safe = true
+  each_conflict(kernel, (first, source, second, sink) => {
+    if is_safe and not (source.is_declared and sink.is_declared) {
+      is_safe = plan.is_sure_to_precede(first, second)
+    }
+  })
+
+  is_safe
+}
+
+test "a request is approved exactly when every dependence keeps its order" (seed: u32) {
+  kernel = random_kernel(seed)
+  var plan = Plan { bands: kernel.root.bands() }, expected = List<Bool>()
+  for request in kernel.requests {
+    proposed = plan.after(request)
+    if proposed is some(next) and keeps_every_dependence(kernel, next) {
+      plan = next
+      expected.push(true)
+    } else {
+      expected.push(false)
+    }
+  }
+
+  expect approvals(report_on(kernel)) == expected
+}
+
+fn scrambled(value: u64) -> u64 { (value ^ (value >> 29)) *% 0xbf58_476d_1ce4_e5b9 +% 1 }
+
+// Runs the events on made-up numbers, and returns what's in memory afterward.
+fn memory_after(events: [Event]) -> Map<Text, u64> {
+  var memory = Map<Text, u64>()
+  for event in events {
+    input = memory.get(event.input) else 7
+    previous = memory.get(event.target) else 7
+    var amount = scrambled(input)
+    for position in event.positions { amount = scrambled(amount +% u64.wrap(position.value)) }
+    memory[event.target] = match event.assignment.form {
+      :call => amount
+      :plus | :plus_equals => previous +% amount
+      :times_equals => scrambled(previous) *% amount
+    }
+  }
+
+  memory
+}
+
+test "with all that's approved, a kernel computes what it did before" (seed: u32) {
+  kernel = random_kernel(seed)
+  var plan = Plan { bands: kernel.root.bands() }
+  for index, is_approved in approvals(report_on(kernel)) {
+    if is_approved {
+      plan = plan.after(kernel.requests[index]) else panic("they're not nested")
+    }
+  }
+
+  // A parallel loop may run in any order. Backward is the one that turns every pair around.
+  for n in parameter_values {
+    events = kernel.events(n)
+    rearranged = events.sorted_by(event => plan.arrange(event).map(position => {
+      step = if plan.parallel.has(position.name) { -position.step } else { position.step }
+      (position.value * step, position.branch)
+    }))
+
+    expect memory_after(rearranged) == memory_after(events)
+  }
+}
+
+fn iteration_text(n: Int, event: Event) -> Text {
+  "n={n} {event.positions.map(position => "{position.name}={position.value}").join(" ")}"
+}
+
+test "the iterations that are shown really run, and touch the same element" (seed: u32) {
+  kernel = random_kernel(seed)
+  var real = Set<(Text, Text)>()
+  for n in parameter_values {
+    for event in kernel.events(n) {
+      for touch in touches(event, kernel) {
+        _ = real.add((touch.reference, "{iteration_text(n, event)} {touch.verb} {touch.element}"))
+      }
+    }
+  }
+
+  lines = report_on(kernel)
+  for index, line in lines {
+    first = line.strip_prefix("first ") else continue
+    second = lines[index + 1].trim_prefix("then ")
+    pair = (lines[index - 1].cut_text(" dependence ").1 else "").cut_text(", direction").0
+    (source, sink) = pair.cut_text(" -> ")
+    expect real.has((source, first)) and real.has((sink else "", second))
+    expect first.words().first() == second.words().first()
+    expect first.words().last() == second.words().last()
+    expect not (first.contains("reads") and second.contains("reads"))
+  }
+}
+
+fn kind_of(source: Touch, sink: Touch) -> Str {
+  match (source.verb[..], sink.verb[..]) {
+    ("reads", _) => "anti"
+    (_, "writes") => "output"
+    ("adds to", "adds to") => "sum"
+    else => "flow"
+  }
+}
+
+test "the dependences and directions that are listed are those that happen" (seed: u32) {
+  kernel = random_kernel(seed)
+
+  // For each two touches and the loop that carries them, this has each shared loop's directions.
+  var seen = Map<(Text, Text, Int), Map<Text, Set<Text>>>()
+  each_conflict(kernel, (first, source, second, sink) => {
+    var ways = List<Text>()
+    for depth, position in first.positions {
+      if second.positions.get(depth)?.name == position.name {
+        ways.push(direction(position, second.positions[depth]))
+      }
+    }
+
+    subject = "{kind_of(source, sink)} {source.reference} -> {sink.reference}"
+    carrier = ways.find("<") else ways.size
+    edit loops = seen.get_or_insert((subject, source.verb + sink.verb, carrier), Map())
+    for depth, way in ways {
+      _ = loops.get_or_insert(first.positions[depth].name, Set()).add(way)
+    }
+  })
+
+  expected = seen.map((key, loops) => {
+    parts = loops.map(
+      (
+        name,
+        ways,
+      ) => "{name} {ways.keys().sorted().join("").replace("<=>", "*").replace("=>", ">=")}"
+    )
+    "{key.0} ({parts.join(", ")})"
+  })
+
+  listed =
+    report_on(kernel).filter(line => line.contains(" -> ") and not line.contains("dependence"))
+  expect listed.sorted() == expected.sorted()
+}
