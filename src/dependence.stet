@@ -54,6 +54,8 @@ pub type Dependence {
 }
   // Two reads never conflict.
   claim @source.mode is not :read or @sink.mode is not :read
+  claim @carrier < shared_loops(@source, @sink).size
+    or (@carrier == shared_loops(@source, @sink).size and @source.statement < @sink.statement)
 
 pub fn Dependence.loops(self) -> List<Counter> { shared_loops(@source, @sink) }
 

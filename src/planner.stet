@@ -53,6 +53,21 @@ pub spec fn is_kept(source: Access, sink: Access, carrier: Int, schedule: Schedu
   }
 }
 
+// Its iterations, if it has any, really depend on each other, and the schedule doesn't order them.
+pub spec fn Violation.is_real(self, schedule: Schedule) -> Bool {
+  some(pair) = @collision else return true
+  first = Point { values: pair.first }
+  second = Point { values: pair.second }
+  pair.source == @dependence.source
+    and pair.sink == @dependence.sink
+    and depends(pair.source, pair.sink, @dependence.carrier, first, second)
+    and not schedule.keeps_order(
+      schedule.order(shared_loops(pair.source, pair.sink)),
+      first,
+      second,
+    )
+}
+
 pub fn Planner.decide(edit self, change: Change) -> Verdict {
   claim @accesses == old @accesses
   claim @schedule
@@ -64,6 +79,13 @@ pub fn Planner.decide(edit self, change: Change) -> Verdict {
     }
   }
 
+  claim if result is :refused(violations) {
+    not violations.is_empty() and every violation in violations {
+      violation.is_real((old @schedule).after(change))
+        and not violation.dependence.is_declared_sum()
+    }
+  }
+
   moved = change.moved_loops()
   if moved.first_where(counter => counter.band != moved[0].band) is some(stray) {
     return :not_nested(moved[0], stray)
@@ -72,6 +94,10 @@ pub fn Planner.decide(edit self, change: Change) -> Verdict {
   proposed = @schedule.after(change)
   var violations = List<Violation>(), reordered_sums = Set<Text>()
   for index, listed in @dependences {
+    invariant every found in violations {
+      found.is_real(proposed) and not found.dependence.is_declared_sum()
+    }
+
     invariant if violations.is_empty() {
       every done in @dependences[..index] {
         done.is_declared_sum() or is_kept(done.source, done.sink, done.carrier, proposed)
@@ -98,14 +124,21 @@ fn find_violation(dependence: Dependence, schedule: Schedule, effort: Size) -> V
     is_kept(dependence.source, dependence.sink, dependence.carrier, schedule)
   }
 
+  claim if result is some(violation) {
+    violation.dependence == dependence and violation.is_real(schedule)
+  }
+
   loops = schedule.order(dependence.loops())
   var conditions = carried_by(dependence.loops(), dependence.carrier), doubt: Violation? = none
+  spec carried = conditions
   for depth, counter in loops {
     invariant every first: Point, second: Point {
-      if depends(dependence.source, dependence.sink, dependence.carrier, first, second)
-          and agree_outside(loops, depth, first, second) {
-        meet(conditions, first, second)
-      }
+      meet(conditions, first, second)
+        == (meet(carried, first, second) and agree_outside(loops, depth, first, second))
+    }
+
+    invariant if doubt is some(violation) {
+      violation.dependence == dependence and violation.collision is none
     }
 
     invariant doubt is not none or every first: Point, second: Point {
@@ -144,6 +177,15 @@ fn find_disorder(
         schedule.keeps_order_in(counter, first, second)
       }
     }
+  }
+
+  claim if result is :found(pair) {
+    first = Point { values: pair.first }
+    second = Point { values: pair.second }
+    pair.source == dependence.source
+      and pair.sink == dependence.sink
+      and meet(conditions, first, second)
+      and not schedule.keeps_order_in(counter, first, second)
   }
 
   backward = find_collision(
