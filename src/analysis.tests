@@ -1,4 +1,5 @@
 // Compares reports on random kernels with what happens when every iteration is tried.
+import random
 import ./sample_kernels { Event, Kernel, Position, Request, parameter_values, random_kernel }
 import ./solver
 
@@ -249,4 +250,46 @@ test "the dependences and directions that are listed are those that happen" (see
   listed =
     report_on(kernel).filter(line => line.contains(" -> ") and not line.contains("dependence"))
   expect listed.sorted() == expected.sorted()
+}
+
+// A mistake is a fine answer here. A panic isn't, and the solver's answers are checked by panics.
+fn survives(source: Str) {
+  _ = analyze(source, 20_000) catch mistake {
+    expect mistake.at <= source.size
+    return
+  }
+}
+
+test "damaged input gets a report or a mistake" (seed: u32, position: u16, new_byte: u8?) {
+  var input = copy random_kernel(seed).source.bytes
+  index = Int(position) % input.size
+  if new_byte is some(byte) { input[index] = byte } else { input.truncate(index) }
+  survives(input.utf8_lossy())
+}
+
+test "numbers of any size get a report or a mistake" (numbers: [Int; 8], shifts: [u8; 8]) {
+  n = List.filled_by(8, index => numbers[index] >> (shifts[index] % 64))
+  survives("""
+    array x[9223372036854775807]
+    parallel i swap i, j
+    for i in 0..={n[0]} \{ for j in {n[1]}..={n[2]} step {n[3]} \{
+      x[4611686018427387904 + {n[4]} * i + {n[5]} * j] = x[4611686018427387904 + {n[6]} * i + {n[7]} * j]
+    } }
+    """)
+}
+
+test "large random subscripts get a report" (seed: u32) {
+  var rng = random.new(seed)
+  n = List.filled_by(7, _ => rng.between(0, 1 << rng.below(40)))
+  result = analyze(
+    """
+      array x[9223372036854775807]
+      parallel i parallel j reorder k, j, i
+      for i in 0..64 \{ for j in 0..14 \{ for k in 0..3300 \{
+        x[{n[0]} * i + {n[1]} * j + {n[2]} * k] = x[{n[3]} * i + {n[4]} * j + {n[5]} * k + {n[6]}]
+      } } }
+      """,
+    20_000,
+  )
+  expect result.approved + result.refused == 3
 }
