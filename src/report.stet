@@ -48,7 +48,8 @@ pub fn new_order(band: [Counter], schedule: Schedule) -> Text {
 }
 
 pub fn totals(approved: Int, refused: Int) -> Text {
-  "{(approved + refused).with_noun("request", "requests")}: {approved} approved, {refused} refused\n"
+  outcomes = "{approved.with_commas()} approved, {refused.with_commas()} refused"
+  "{(approved + refused).with_noun("request", "requests")}: {outcomes}\n"
 }
 
 fn explanation(violation: Violation) -> Text {

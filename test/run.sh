@@ -18,9 +18,34 @@ expect_text() {
   grep -qF -- "$2" "$1" || { echo "expected '$2' in $1, but got: $(cat "$1")"; exit 1; }
 }
 
-echo 'array x[9] for i in 1..9 { x[i] = x[i - 1] }' > in
-expect_exit 0 "$PROGRAM" in
-expect_text out 'flow  x[i] (line 1) -> x[i - 1] (line 1)  (i <)'
+expect_exit 1 "$PROGRAM" "$(dirname "$0")/../examples/uplink.kernel"
+expect_text out 'REFUSED swap s, f (line 26)'
+expect_text out '7 requests: 6 approved, 1 refused'
+
+# The loops' sizes cost nothing: this one has a single collision in a trillion iterations.
+echo 'array x[2000000000000] parallel i for i in 0..1000000000000 { x[i] = x[i + 999999999999] }' > in
+expect_exit 1 "$PROGRAM" in
+expect_text out 'then   i=999999999999  writes x[999999999999]'
+
+# A long kernel.
+{
+  echo 'param n in 1..=3300 array x[64][14][3301]'
+  for _ in $(seq 2000); do
+    echo 'swap a, f parallel s'
+    echo 'for a in 1..64 { for s in 0..14 { for f in 0..n { x[a][s][f] = x[a - 1][s][f + 1] } } }'
+  done
+} > in
+expect_exit 1 "$PROGRAM" in
+expect_text out '4,000 requests: 2,000 approved, 2,000 refused'
+
+# An unrolled body, where every two statements have to be compared.
+{
+  echo 'array x[900000] parallel a swap a, s for a in 0..64 { for s in 0..14 {'
+  for k in $(seq 300); do echo "x[14000 * a + 1000 * s + $k] *= 2"; done
+  echo '} }'
+} > in
+expect_exit 0 "$PROGRAM" < in
+expect_text out 'has 0 dependences'
 
 expect_exit 2 "$PROGRAM" missing
 expect_text err 'no such file or folder'
