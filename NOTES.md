@@ -18,3 +18,19 @@
 5. Only additions to a sum that I declared may change their order. Any other use of that array keeps
    its place.
 6. When the analyzer can't decide, it says so and refuses. It never guesses.
+
+## Other rules that a user would notice
+- Outermost loops run one after another, so dependences between two of them aren't listed.
+- Dependences within one run of one statement aren't listed.
+- A dependence is listed once for each loop that carries it. Each inner loop's directions are found
+  separately, so not every combination of them has to happen.
+- A name is declared before it's used, and can't hide another. A request that could mean two loops
+  is a mistake, with exit code 2.
+- A constant's division rounds toward 0.
+- An array or scalar that's declared between two loops keeps them from changing places.
+- A swap is approved even if the inner loop's bounds use the outer counter. The report then says that
+  the bounds need rewriting, and doesn't work them out.
+- A statement that never runs gets a warning, which doesn't change the exit code.
+- If the tests can't decide whether a subscript stays inside its array, the kernel is rejected.
+- Only the first mistake in a kernel is reported, with no verdicts.
+- Integers have 64 bits. Loops, and parentheses, nest at most 500 deep, to protect the stack.
