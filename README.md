@@ -80,7 +80,8 @@ verdicts. They hold for every iteration and every value of the parameters.
   to a declared sum, under that request together with those approved before it. That includes the
   divisibility and bounds tests: what they call impossible has no solution.
 - A refused request changes nothing for the later ones.
-- No dependence within a nest is left off the list, and none on it is between two reads.
+- A nest's list has every dependence from one run of a statement to a later run of it or of another,
+  and none between two reads.
 - A subscript that passes the size check stays inside its array.
 
 **Checked on every call,** with a proof that the check is right and can't be skipped: colliding

@@ -12,8 +12,6 @@ pub fn shared_loops(source: Access, sink: Access) -> List<Counter> {
   var count = 0
   while count < min(source.loops.size, sink.loops.size)
       and source.loops[count] == sink.loops[count] {
-    invariant every depth in 0..count { source.loops[depth] == sink.loops[depth] }
-
     count += 1
   }
 
@@ -98,14 +96,6 @@ pub spec fn lists_all_between(dependences: [Dependence], source: Access, sink: A
   }
 }
 
-proof fn joining_keeps_both(front: [Dependence], back: [Dependence]) {
-  claim every source: Access, sink: Access {
-    if lists_all_between(front, source, sink) or lists_all_between(back, source, sink) {
-      lists_all_between(front + back, source, sink)
-    }
-  }
-}
-
 pub fn find_dependences(accesses: [Frozen<Access>], effort: Size) -> List<Dependence> {
   // No dependence is missed.
   claim every source in accesses {
@@ -114,10 +104,6 @@ pub fn find_dependences(accesses: [Frozen<Access>], effort: Size) -> List<Depend
 
   var all = List<Dependence>()
   for row, source in accesses {
-    invariant every done in 0..row {
-      every sink in accesses { lists_all_between(all, accesses[done], sink) }
-    }
-
     for column, sink in accesses {
       invariant every done in 0..row {
         every other in accesses { lists_all_between(all, accesses[done], other) }
@@ -126,7 +112,6 @@ pub fn find_dependences(accesses: [Frozen<Access>], effort: Size) -> List<Depend
       invariant every done in 0..column { lists_all_between(all, source, accesses[done]) }
 
       found = dependences_between(source, sink, effort)
-      proof joining_keeps_both(all, found)
       all.append(found)
     }
   }

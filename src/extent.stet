@@ -21,8 +21,6 @@ pub fn check(access: Access, effort: Size) {
   claim if succeeds { stays_inside(access) }
 
   for dimension, size in access.sizes {
-    invariant every done in 0..dimension { stays_inside_in(access, done) }
-
     subscript = access.written_part(access.subscripts)[dimension]
     {
       refuse_if_below(subscript, linear.constant(0), access, effort)

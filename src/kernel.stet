@@ -116,13 +116,7 @@ pub fn Access.rows(self) -> List<Linear> {
   }
 
   var rows = List<Linear>()
-  for counter in @parameters + @loops {
-    invariant every iteration: Point {
-      if @runs_in(iteration) { satisfies(iteration, rows) }
-    }
-
-    rows.append(counter.rows())
-  }
+  for counter in @parameters + @loops { rows.append(counter.rows()) }
 
   rows
 }

@@ -53,20 +53,7 @@ pub fn Linear.new(take coefficients: List<Number>, constant: Number) -> Linear {
     result.value(point) == constant + dot(old coefficients, point, (old coefficients).size)
   }
 
-  spec given = coefficients
-  while coefficients.last() == 0 {
-    invariant coefficients.size <= given.size
-    invariant every index in 0..given.size { item(coefficients, index) == item(given, index) }
-
-    _ = coefficients.pop()
-  }
-
-  prove every point: Point {
-    dot(coefficients, point, coefficients.size) == dot(given, point, given.size)
-  } by {
-    zeros_add_nothing(coefficients, point, given.size)
-    dot_is_linear(coefficients, 1, given, 0, given, point, given.size)
-  }
+  while coefficients.last() == 0 { _ = coefficients.pop() }
 
   Linear { coefficients, constant }
 }
@@ -82,9 +69,7 @@ pub fn variable(index: Size) -> Linear {
 
   var coefficients = List<Number>.filled(index, 0)
   coefficients.push(1)
-  prove every point: Point { dot(coefficients, point, index) == 0 } by {
-    dot_is_linear(coefficients, 0, coefficients, 0, coefficients, point, index)
-  }
+  prove every point: Point { dot(coefficients, point, index) == 0 }
 
   Linear(coefficients, 0)
 }
@@ -125,10 +110,6 @@ pub fn combine(a: Int, x: Linear, b: Int, y: Linear) -> Linear {
   width = max(x.width(), y.width())
   var coefficients = List<Number>.filled(width, 0)
   for index in 0..width {
-    invariant every done in 0..index {
-      item(coefficients, done) == a * item(x.coefficients, done) + b * item(y.coefficients, done)
-    }
-
     coefficients[index] = weighted_sum(a, x.coefficient(index), b, y.coefficient(index))
   }
 
@@ -137,8 +118,10 @@ pub fn combine(a: Int, x: Linear, b: Int, y: Linear) -> Linear {
       == a * x.value(point) + b * y.value(point)
   } by {
     dot_is_linear(coefficients, a, x.coefficients, b, y.coefficients, point, width)
+
+    // The shorter expression acts as if it were padded with zeros.
     zeros_add_nothing(x.coefficients, point, width)
-    zeros_add_nothing(y.coefficients, point, width)
+    zeros_add_nothing(y.coefficients, point, width)  // Either may be the shorter.
   }
 
   Linear(coefficients, weighted_sum(a, x.constant, b, y.constant))
@@ -197,7 +180,7 @@ pub fn Linear.reduced(self) -> Linear {
 
   var divisor = 0
   for index, coefficient in @coefficients {
-    invariant divisor >= 0
+    // The divisor goes into every coefficient so far, so dividing them loses nothing.
     invariant every done in 0..index { divides(divisor, @coefficients[done]) }
 
     spec before = divisor

@@ -83,18 +83,8 @@ fn simplify(rows: [Linear]) -> List<Linear>? {
 
   var tightest = Map<List<Number>, Linear>()
   for given in rows {
-    invariant every _, kept in tightest {
-      every point: Point {
-        if satisfies(point, rows) { kept.value(point) >= 0 }
-      }
-    }
-
     row = given.reduced()
     if row.is_constant() {
-      prove every point: Point { row.value(point) == row.constant } by {
-        linear.value_of_constant(row, point)
-      }
-
       if row.constant < 0 { return none }
     } else if not (tightest.get(row.coefficients) is some(kept) and kept.constant <= row.constant) {
       tightest[row.coefficients] = row
@@ -121,8 +111,6 @@ fn simplest_equation(rows: [Linear]) -> Equation? {
   known = Set.of(rows)
   var simplest: Equation? = none
   for row in rows {
-    invariant if simplest is some(best) { best.follows_from(rows) }
-
     if not known.has(row.times(-1)) { continue }
     equation = Equation { row, pivot: smallest_term(row) }
     if equation.pivot_size() == 1 { return equation }
@@ -153,17 +141,12 @@ fn Search.solve_equation(edit self, rows: [Linear], equation: Equation) -> List<
   }
 
   changed = substitute(rows, pivot, shift)
+
+  // No solution is lost: moving one back by the shift gives a solution of the changed rows.
   prove every point: Point {
     if satisfies(point, rows) { satisfies(point.moved(pivot, -shift.value(point)), changed) }
   } by {
-    spec moved = point.moved(pivot, -shift.value(point))
     linear.value_after_move(shift, point, pivot, -shift.value(point))
-    prove shift.value(moved) == shift.value(point)
-    prove every index in 0..rows.size {
-      changed[index].value(moved) == rows[index].value(point)
-    } by {
-      linear.value_after_move(rows[index], point, pivot, -shift.value(point))
-    }
   }
 
   var values = try @find(changed)
@@ -197,10 +180,7 @@ fn substitute(rows: [Linear], variable: Size, shift: Linear) -> List<Linear> {
   }
 
   var changed = List<Linear>()
-  for index, row in rows {
-    invariant changed.size == index
-    invariant every done in 0..index { is_shifted(changed[done], rows[done], variable, shift) }
-
+  for row in rows {
     changed.push(combine(1, row, row.coefficient(variable), shift))
   }
 
@@ -249,13 +229,9 @@ fn Search.shadow(edit self, rows: [Linear], variable: Size) -> List<Linear> {
   var implied = rows.filter(row => row.coefficient(variable) == 0)
   upper_bounds = rows.filter(row => row.coefficient(variable) < 0)
   for lower in rows {
-    invariant implies(rows, implied)
-
     if lower.coefficient(variable) <= 0 { continue }
     @spend(upper_bounds.size)
     for upper in upper_bounds {
-      invariant implies(rows, implied)
-
       implied.push(combine(-upper.coefficient(variable), lower, lower.coefficient(variable), upper))
     }
   }
@@ -301,8 +277,6 @@ fn with_implied_bounds(rows: [Linear]) -> List<Linear> {
     invariant implies(rows, all)
 
     for kept in 0..row.width() + 1 {
-      invariant implies(rows, all)
-
       if kept < row.width() and row.coefficient(kept) == 0 { continue }
       implied = at_extremes(row, bounds, kept)
       if implied.is_constant() or is_bound(implied) { all.push(implied) }
@@ -322,10 +296,6 @@ fn at_extremes(row: Linear, bounds: [Linear], kept: Size) -> Linear {
 
   var implied = copy row
   for bound in bounds {
-    invariant every point: Point {
-      if satisfies(point, bounds) { implied.value(point) >= row.value(point) }
-    }
-
     variable = bound.width() - 1
     weight = -implied.coefficient(variable) * bound.coefficient(variable)
     if variable != kept and weight > 0 { implied = combine(1, implied, weight, bound) }

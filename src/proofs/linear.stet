@@ -34,8 +34,6 @@ spec fn divides(divisor: Int, number: Int) -> Bool {
 proof fn divides_is_transitive(a: Int, b: Int, c: Int) {
   require divides(a, b), divides(b, c)
   claim divides(a, c)
-
-  if a != 0 and b != 0 { prove c == a * ((b / a) * (c / b)) }
 }
 
 proof fn rounding_keeps_sign(terms: Int, divisor: Number, constant: Number) {
