@@ -33,4 +33,4 @@
 - A statement that never runs gets a warning, which doesn't change the exit code.
 - If the tests can't decide whether a subscript stays inside its array, the kernel is rejected.
 - Only the first mistake in a kernel is reported, with no verdicts.
-- Integers have 64 bits. Loops, and parentheses, nest at most 500 deep, to protect the stack.
+- Integers have 64 bits. Loops, and parentheses, nest less than 500 deep, to protect the stack.

@@ -107,7 +107,7 @@ test "a sum is pointed out, and approved once it's declared" with scenarios {
       "    first  a=0  adds to power",
       "    then   a=1  adds to power",
       "    loop a could run these at the same time",
-      "    if these additions may come in any order, declare it before the loops: sum power",
+      "    if these additions may come in any order, declare above them: sum power",
       "",
       "Loop a at line 4 has 1 dependence",
       "  sum  power (line 4) -> power (line 4)  (a <)",

@@ -57,7 +57,7 @@ fn explanation(violation: Violation) -> Text {
   if violation.dependence.kind() is not :sum { return text }
 
   name = violation.dependence.source.name
-  "{text}  if these additions may come in any order, declare it before the loops: sum {name}\n"
+  "{text}  if these additions may come in any order, declare above them: sum {name}\n"
 }
 
 fn evidence(violation: Violation) -> Text {
