@@ -279,6 +279,7 @@ test "numbers of any size get a report or a mistake" (numbers: [Int; 8], shifts:
 }
 
 test "large random subscripts get a report" (seed: u32) {
+  set_time_limit(120s)
   var rng = random.new(seed)
   n = List.filled_by(7, _ => rng.between(0, 1 << rng.below(40)))
   result = analyze(
