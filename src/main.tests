@@ -95,6 +95,31 @@ test "a swap says what the new order is, or why there isn't one" with scenarios 
   })
 }
 
+test "bounds need rewriting if either end uses a loop that's now inside" with scenarios {
+  with_tool(() => {
+    range = each("i..9", "0..i", "8..=i step -1", "i..0 step -2")
+    result =
+      run_on(["array r[9][9] swap i, j for i in 0..9 \{ for j in {range} \{ r[i][j] = 0 } }"])
+    expect result.stdout.contains(text_of([
+      "APPROVED swap i, j (line 1)",
+      "  the order is now j, i",
+      "  the bounds need rewriting, since those of j use a loop that's now inside it",
+    ]))
+  })
+}
+
+test "loops that change places say which sum they rely on" with scenarios {
+  with_tool(() => {
+    request = each("swap i, j", "reorder j, i")
+    result = run_on(["scalar t sum t {request}", `for i in 0..9 { for j in 0..9 { t += 1 } }`])
+    expect result.stdout.contains(text_of([
+      "APPROVED {request} (line 1)",
+      "  relies on the declared sum t, whose additions may be reordered or overlap",
+      "  the order is now j, i",
+    ]))
+  })
+}
+
 test "a sum is pointed out, and approved once it's declared" with scenarios {
   with_tool(() => {
     nest = `parallel a for a in 0..4 { power = power + x[a] * x[a] }`
@@ -191,6 +216,26 @@ test "nothing is approved in a kernel that leaves an array" with scenarios {
         exit_code: 2,
         stderr: "loopsafe: -:3:3: x[0][9] is outside the array x[2][9] when s=0 f=9\n",
       }
+  })
+}
+
+test "a read or a sum can't leave its array either" with scenarios {
+  with_tool(() => {
+    (statement, column) = each(("x[s][f] = x[s][f + 1]", 11), ("x[s][f + 1] += 1", 1))
+    expect run_on([`array x[2][9] parallel s for s in 0..2 { for f in 0..9 {`, statement, "} }"])
+      == CommandResult {
+        exit_code: 2,
+        stderr: "loopsafe: -:2:{column}: x[0][9] is outside the array x[2][9] when s=0 f=8\n",
+      }
+  })
+}
+
+test "a statement outside the loops can't leave its array" with scenarios {
+  with_tool(() => {
+    expect run_on(["array x[9] x[0] = x[9]"]) == CommandResult {
+      exit_code: 2,
+      stderr: "loopsafe: -:1:19: x[9] is outside the array x[9]\n",
+    }
   })
 }
 

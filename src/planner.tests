@@ -20,6 +20,19 @@ test "a loop is parallel unless it carries a dependence" {
   expect answers(`parallel i for i in 0..9 { t = x[i] }`) == "no"
 }
 
+test "a read counts wherever it stands in a statement" {
+  value = each(
+    "max(0, x[i + 1])",
+    "f(x[i], 1, g(2, x[i + 1]))",
+    "x[i] * 2 / x[i + 1]",
+    "1 + 2 * (3 - x[i + 1])",
+    "-x[i + 1]",
+    "x[i] + 1 - x[i + 1]",
+  )
+  operator = each("=", "+=", "-=", "*=", "/=")
+  expect answers("parallel i for i in 0..9 \{ x[i] {operator} {value} }") == "no"
+}
+
 test "an outer loop keeps the order for those inside it" {
   expect answers(
     `parallel i parallel j for i in 1..9 { for j in 0..9 { y[i][j] = y[i - 1][j + 1] } }`
@@ -108,6 +121,8 @@ test "what only looks like a sum is refused" {
     "t = t + t",
     "t += t * i",
     "t *= i",
+    "t /= i",
+    "t /= i t += 1",
     "t = f(t + i)",
     "x[i] = x[i - 1] + 1",
     "x[i] += x[i - 1]",
