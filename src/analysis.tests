@@ -69,11 +69,11 @@ data Touch { element: Text, verb: Text, reference: Text, is_declared: Bool = fal
 
 fn touches(event: Event, kernel: Kernel) -> List<Touch> {
   assignment = event.assignment
-  input = Touch {
-    element: event.input,
+  reads = List.filled_by(event.inputs.size, index => Touch {
+    element: event.inputs[index],
     verb: "reads",
-    reference: "{assignment.input.text} (line {assignment.line})",
-  }
+    reference: "{assignment.inputs[index].text} (line {assignment.line})",
+  })
 
   write = Touch {
     element: event.target,
@@ -81,13 +81,11 @@ fn touches(event: Event, kernel: Kernel) -> List<Touch> {
     reference: "{assignment.target.text} (line {assignment.line})",
   }
 
-  match assignment.form {
-    :call => [input, write]
-    :times_equals => [input, Touch { ..write, verb: "reads" }, write]
-    :plus | :plus_equals => [
-      input,
-      Touch { ..write, verb: "adds to", is_declared: kernel.sums.has(assignment.target.name) },
-    ]
+  match assignment.form.effect {
+    :overwrite => reads + [write]
+    :update => reads + [Touch { ..write, verb: "reads" }, write]
+    :sum => reads
+      + [Touch { ..write, verb: "adds to", is_declared: kernel.sums.has(assignment.target.name) }]
   }
 }
 
@@ -144,14 +142,14 @@ fn scrambled(value: u64) -> u64 { (value ^ (value >> 29)) *% 0xbf58_476d_1ce4_e5
 fn memory_after(events: [Event]) -> Map<Text, u64> {
   var memory = Map<Text, u64>()
   for event in events {
-    input = memory.get(event.input) else 7
     previous = memory.get(event.target) else 7
-    var amount = scrambled(input)
+    var amount: u64 = 1
+    for input in event.inputs { amount = scrambled(amount +% (memory.get(input) else 7)) }
     for position in event.positions { amount = scrambled(amount +% u64.wrap(position.value)) }
-    memory[event.target] = match event.assignment.form {
-      :call => amount
-      :plus | :plus_equals => previous +% amount
-      :times_equals => scrambled(previous) *% amount
+    memory[event.target] = match event.assignment.form.effect {
+      :overwrite => amount
+      :sum => previous +% amount
+      :update => scrambled(previous) *% amount
     }
   }
 

@@ -5,11 +5,29 @@ import random { Rng }
 // The first factor is for the parameter n, and the rest are for the loops around it.
 pub data Formula { factors: List<Int>, offset: Int }
 pub data Place { name: Text, subscripts: List<Formula>, text: Text }
-pub type Form = call | plus_equals | plus | times_equals
-pub data Assignment { line: Int, form: Form, target: Place, input: Place }
+pub data Assignment { line: Int, form: Form, target: Place, inputs: List<Place> }
 pub data Loop { name: Text, start: Formula, end: Formula, step: Int, body: List<Node> }
 pub type Node = assignment(Assignment) | for_loop(Loop)
 pub data Request { action: Text, loops: List<Text> }
+
+// A sum only adds to its target, or takes from it. An update uses the old value in some other way.
+pub type Effect = overwrite | update | sum
+
+// The ways of writing an assignment. T stands for the target, and V for a value.
+pub table Form  | pattern: Str       | effect: Effect {
+  call          | "T = f(V)"         | :overwrite
+  product       | "T = 2 * V"        | :overwrite
+  plus_equals   | "T += V"           | :sum
+  minus_equals  | "T -= V"           | :sum
+  plus          | "T = 2 * V + T"    | :sum
+  minus         | "T = T - V"        | :sum
+  minus_twice   | "T = 1 - (V - T)"  | :sum
+  times_equals  | "T *= V"           | :update
+  divide_equals | "T /= V"           | :update
+  taken_away    | "T = f(V) - T"     | :update
+  negated       | "T = -(T + f(V))"  | :update
+  scaled        | "T = 2 * T + f(V)" | :update
+}
 
 pub data Kernel { source: Text, sums: List<Text>, requests: List<Request>, root: Loop }
 
@@ -34,6 +52,8 @@ pub fn random_kernel(seed: Int) -> Kernel {
   Kernel { source: writer.lines.join("\n"), sums, requests, root }
 }
 
+fn Writer.pick<T: Copy>(edit self, choices: [T]) -> T { choices[@rng.below(choices.size)] }
+
 fn Writer.request(edit self) -> Request {
   count = @rng.between(1, min(3, @loops.size))
   action = if count == 1 {
@@ -49,7 +69,7 @@ fn Writer.request(edit self) -> Request {
 
 fn Writer.formula(edit self, scope: [Text], choices: [Int], offset: Int) -> Formula {
   var factors = List<Int>()
-  for _ in scope { factors.push(choices[@rng.below(choices.size)]) }
+  for _ in scope { factors.push(@pick(choices)) }
   Formula { factors, offset }
 }
 
@@ -65,7 +85,7 @@ fn Formula.text(self, scope: [Text]) -> Text {
 fn Writer.for_loop(edit self, scope: [Text]) -> Loop {
   name = "i{@loops.size}"
   @loops.push(name)
-  step = [1, 1, 1, 2, -1, -2][@rng.below(6)]
+  step = @pick([1, 1, 1, 2, -1, -2])
   length = @rng.between(1, 3) * step
   first = @rng.between(-1, 1)
   start = @formula(scope, [0, 0, 0, 0, 0, 1], first)
@@ -84,7 +104,7 @@ fn Writer.for_loop(edit self, scope: [Text]) -> Loop {
 }
 
 fn Writer.place(edit self, scope: [Text]) -> Place {
-  rank = [0, 1, 1, 2, 2, 2][@rng.below(6)]
+  rank = @pick([0, 1, 1, 2, 2, 2])
   var subscripts = List<Formula>()
   for _ in 0..rank {
     offset = @rng.between(500, 502)
@@ -109,25 +129,47 @@ fn Writer.neighbor(edit self, place: Place, scope: [Text]) -> Place {
   place_of(place.name, subscripts, scope)
 }
 
+// Writes a value that reads all of the inputs.
+fn Writer.value(edit self, inputs: [Place], scope: [Text]) -> Text {
+  if inputs.is_empty() {
+    return if @rng.chance(0.5) { "0.5" } else { @pick(scope) }
+  }
+
+  if inputs.size == 1 and @rng.chance(0.6) { return inputs[0].text }
+
+  cut = @rng.between(0, inputs.size)
+  left = @value(inputs[..cut], scope)
+  right = @value(inputs[cut..], scope)
+  match @rng.below(4) {
+    0 => "max({left}, {right})"
+    1 => "g(1, {left}, -{right})"
+    else => "({left} {@pick(["+", "-", "*", "/"])} {right})"
+  }
+}
+
 fn Writer.assignment(edit self, scope: [Text]) -> Assignment {
   target = @place(scope)
-  input = if @rng.chance(0.5) { @neighbor(target, scope) } else { @place(scope) }
-  form = Form.all[@rng.below(4)]
-  @lines.push(match form {
-    :call => "{target.text} = f({input.text})"
-    :plus_equals => "{target.text} += {input.text}"
-    :plus => "{target.text} = 2 * {input.text} + {target.text}"
-    :times_equals => "{target.text} *= {input.text}"
-  })
+  var inputs = List<Place>()
+  for _ in 0..@pick([0, 1, 1, 1, 2, 3]) {
+    inputs.push(if @rng.chance(0.5) { @neighbor(target, scope) } else { @place(scope) })
+  }
 
-  Assignment { line: @lines.size, form, target, input }
+  form = @pick(Form.all)
+  value = @value(inputs, scope)
+  @lines.push(form.pattern.replace("T", target.text).replace("V", value))
+  Assignment { line: @lines.size, form, target, inputs }
 }
 
 // Where one loop around a statement has got to. `branch` is the statement's place in its body.
 pub data Position { name: Text, value: Int, step: Int, branch: Int }
 
 // One run of an assignment, with the elements that it uses, such as "x[503]".
-pub data Event { assignment: Assignment, positions: List<Position>, target: Text, input: Text }
+pub data Event {
+  assignment: Assignment,
+  positions: List<Position>,
+  target: Text,
+  inputs: List<Text>,
+}
 
 // Returns what the kernel does, in the order that it's written.
 pub fn Kernel.events(self, n: Int) -> List<Event> {
@@ -160,7 +202,7 @@ fn run_loop(current: Loop, n: Int, outer: [Position], edit events: List<Event>) 
             assignment,
             positions,
             target,
-            input: assignment.input.element(n, positions),
+            inputs: assignment.inputs.map(input => input.element(n, positions)),
           })
         }
       }
