@@ -1,6 +1,8 @@
 // Compares reports on random kernels with what happens when every iteration is tried.
 import random
-import ./sample_kernels { Event, Kernel, Position, Request, parameter_values, random_kernel }
+import ./sample_kernels {
+  Element, Event, Kernel, Position, Request, parameter_values, random_kernel,
+}
 import ./solver
 
 // Returns the report's lines, with single spaces.
@@ -65,9 +67,9 @@ fn Plan.is_sure_to_precede(self, first: Event, second: Event) -> Bool {
   panic("two events are the same")
 }
 
-data Touch { element: Text, verb: Text, reference: Text, is_declared: Bool = false }
+data Touch { element: Element, verb: Text, reference: Text, is_declared: Bool = false }
 
-fn touches(event: Event, kernel: Kernel) -> List<Touch> {
+fn touches(event: Event) -> List<Touch> {
   assignment = event.assignment
   reads = List.filled_by(event.inputs.size, index => Touch {
     element: event.inputs[index],
@@ -84,8 +86,7 @@ fn touches(event: Event, kernel: Kernel) -> List<Touch> {
   match assignment.form.effect {
     :overwrite => reads + [write]
     :update => reads + [Touch { ..write, verb: "reads" }, write]
-    :sum => reads
-      + [Touch { ..write, verb: "adds to", is_declared: kernel.sums.has(assignment.target.name) }]
+    :sum => reads + [Touch { ..write, verb: "adds to", is_declared: assignment.may_reorder }]
   }
 }
 
@@ -93,9 +94,9 @@ fn touches(event: Event, kernel: Kernel) -> List<Touch> {
 fn each_conflict(kernel: Kernel, visit: fn(Event, Touch, Event, Touch)) {
   for n in parameter_values {
     events = kernel.events(n)
-    var history = Map<Text, List<(Int, Touch)>>()
+    var history = Map<Element, List<(Int, Touch)>>()
     for now, event in events {
-      for touch in touches(event, kernel) {
+      for touch in touches(event) {
         edit uses = history.get_or_insert(touch.element, [])
         for (then, earlier) in uses {
           if then < now and (earlier.verb != "reads" or touch.verb != "reads") {
@@ -139,8 +140,8 @@ test "a request is approved exactly when every dependence keeps its order" (seed
 fn scrambled(value: u64) -> u64 { (value ^ (value >> 29)) *% 0xbf58_476d_1ce4_e5b9 +% 1 }
 
 // Runs the events on made-up numbers, and returns what's in memory afterward.
-fn memory_after(events: [Event]) -> Map<Text, u64> {
-  var memory = Map<Text, u64>()
+fn memory_after(events: [Event]) -> Map<Element, u64> {
+  var memory = Map<Element, u64>()
   for event in events {
     previous = memory.get(event.target) else 7
     var amount: u64 = 1
@@ -186,8 +187,10 @@ test "the iterations that are shown really run, and touch the same element" (see
   var real = Set<(Text, Text)>()
   for n in parameter_values {
     for event in kernel.events(n) {
-      for touch in touches(event, kernel) {
-        _ = real.add((touch.reference, "{iteration_text(n, event)} {touch.verb} {touch.element}"))
+      for touch in touches(event) {
+        _ = real.add(
+          (touch.reference, "{iteration_text(n, event)} {touch.verb} {touch.element.text}")
+        )
       }
     }
   }

@@ -4,9 +4,23 @@ import random { Rng }
 
 // The first factor is for the parameter n, and the rest are for the loops around it.
 pub data Formula { factors: List<Int>, offset: Int }
-pub data Place { name: Text, subscripts: List<Formula>, text: Text }
-pub data Assignment { line: Int, form: Form, target: Place, inputs: List<Place> }
-pub data Loop { name: Text, start: Formula, end: Formula, step: Int, body: List<Node> }
+
+// `owners` counts the loops around its declaration. Each of their iterations has its own copy.
+pub data Storage { name: Text, rank: Size, owners: Size = 0 }
+pub data Place { storage: Storage, subscripts: List<Formula>, text: Text }
+
+// `may_reorder` says that a `sum` for the target is in force.
+pub data Assignment { line: Int, form: Form, target: Place, inputs: List<Place>, may_reorder: Bool }
+
+pub data Loop {
+  name: Text,
+  start: Formula,
+  end: Formula,
+  step: Int,
+  has_storage: Bool,
+  body: List<Node>,
+}
+
 pub type Node = assignment(Assignment) | for_loop(Loop)
 pub data Request { action: Text, loops: List<Text> }
 
@@ -29,27 +43,40 @@ pub table Form  | pattern: Str       | effect: Effect {
   scaled        | "T = 2 * T + f(V)" | :update
 }
 
-pub data Kernel { source: Text, sums: List<Text>, requests: List<Request>, root: Loop }
+pub data Kernel { source: Text, requests: List<Request>, root: Loop }
 
 pub const parameter_values: List<Int> = [1, 2]
+
+// What a statement can use. `counters` begins with the parameter n.
+data Scope { counters: List<Text>, storage: List<Storage>, sums: List<Text> = [] }
 
 // The requests are all on line 2, and are filled in once the loops are known.
 type Writer { rng: Rng, lines: List<Text>, loops: List<Text> = [] }
 
 pub fn random_kernel(seed: Int) -> Kernel {
   var writer = Writer { rng: random.new(seed), lines: ["", ""] }
-  root = writer.for_loop(["n"])
-  var sums = List<Text>(), requests = List<Request>()
-  for name in ["t", "x", "y"] {
-    if writer.rng.chance(0.5) { sums.push(name) }
+  var scope = Scope {
+    counters: ["n"],
+    storage: List.filled_by(3, rank => Storage { name: ["t", "x", "y"][rank], rank }),
   }
 
+  for storage in copy scope.storage {
+    if writer.rng.chance(0.5) { scope.sums.push(storage.name) }
+  }
+
+  root = writer.for_loop(scope)
+  var requests = List<Request>()
   for _ in 0..4 { requests.push(writer.request()) }
 
-  declared = sums.map(name => " sum {name}").join("")
-  writer.lines[0] = "param n in 1..=2 scalar t array x[999] array y[999][999]{declared}"
+  declarations = scope.storage.map(declaration) + scope.sums.map(name => "sum {name}")
+  writer.lines[0] = "param n in 1..=2 {declarations.join(" ")}"
   writer.lines[1] = requests.map(asked => "{asked.action} {asked.loops.join(", ")}").join(" ")
-  Kernel { source: writer.lines.join("\n"), sums, requests, root }
+  Kernel { source: writer.lines.join("\n"), requests, root }
+}
+
+fn declaration(storage: Storage) -> Text {
+  kind = if storage.rank == 0 { "scalar" } else { "array" }
+  "{kind} {storage.name}{"[999]".repeat(storage.rank)}"
 }
 
 fn Writer.pick<T: Copy>(edit self, choices: [T]) -> T { choices[@rng.below(choices.size)] }
@@ -67,72 +94,96 @@ fn Writer.request(edit self) -> Request {
   Request { action, loops: @rng.sample(@loops, count) }
 }
 
-fn Writer.formula(edit self, scope: [Text], choices: [Int], offset: Int) -> Formula {
+fn Writer.formula(edit self, counters: [Text], choices: [Int], offset: Int) -> Formula {
   var factors = List<Int>()
-  for _ in scope { factors.push(@pick(choices)) }
+  for _ in counters { factors.push(@pick(choices)) }
   Formula { factors, offset }
 }
 
-fn Formula.text(self, scope: [Text]) -> Text {
+fn Formula.text(self, counters: [Text]) -> Text {
   var text = "{@offset}"
   for index, factor in @factors {
-    if factor != 0 { text.add(" + {factor} * {scope[index]}") }
+    if factor != 0 { text.add(" + {factor} * {counters[index]}") }
   }
 
   text
 }
 
-fn Writer.for_loop(edit self, scope: [Text]) -> Loop {
+fn Writer.for_loop(edit self, outer: Scope) -> Loop {
   name = "i{@loops.size}"
   @loops.push(name)
   step = @pick([1, 1, 1, 2, -1, -2])
   length = @rng.between(1, 3) * step
   first = @rng.between(-1, 1)
-  start = @formula(scope, [0, 0, 0, 0, 0, 1], first)
-  end = @formula(scope, [0, 0, 0, 0, 0, 1], first + length)
-  @lines.push("for {name} in {start.text(scope)}..{end.text(scope)} step {step} \{")
+  start = @formula(outer.counters, [0, 0, 0, 0, 0, 1], first)
+  end = @formula(outer.counters, [0, 0, 0, 0, 0, 1], first + length)
+  range = "{start.text(outer.counters)}..{end.text(outer.counters)}"
+  @lines.push("for {name} in {range} step {step} \{")
 
-  inner = scope + [name]
-  var body = List<Node>()
+  var scope = Scope { ..outer, counters: outer.counters + [name] }, body = List<Node>()
   for _ in 0..if @rng.chance(0.75) { 1 } else { 2 } {
-    is_loop = inner.size <= 3 and @rng.chance(0.8)
-    body.push(if is_loop { :for_loop(@for_loop(inner)) } else { :assignment(@assignment(inner)) })
+    @maybe_declare(edit scope)
+    is_loop = scope.counters.size <= 3 and @rng.chance(0.8)
+    body.push(if is_loop { :for_loop(@for_loop(scope)) } else { :assignment(@assignment(scope)) })
   }
 
+  // What's declared here comes too late for the statements above, and ends with the loop.
+  if @rng.chance(0.3) { @maybe_declare(edit scope) }
   @lines.push("}")
-  Loop { name, start, end, step, body }
+  Loop { name, start, end, step, has_storage: scope.storage.size > outer.storage.size, body }
 }
 
-fn Writer.place(edit self, scope: [Text]) -> Place {
-  rank = @pick([0, 1, 1, 2, 2, 2])
+fn Writer.maybe_declare(edit self, edit scope: Scope) {
+  if @rng.chance(0.15) {
+    // Loops that are side by side get variables with the same name.
+    name = "p{scope.storage.size}"
+    storage = Storage { name, rank: @rng.below(3), owners: scope.counters.size - 1 }
+    @lines.push(declaration(storage))
+    scope.storage.push(storage)
+  }
+
+  if @rng.chance(0.2) {
+    name = @storage(scope).name
+    @lines.push("sum {name}")
+    scope.sums.push(name)
+  }
+
+  if @rng.chance(0.1) { @lines.push("const c{@lines.size} = 1") }
+}
+
+fn Writer.storage(edit self, scope: Scope) -> Storage {
+  private = scope.storage.filter(storage => storage.owners > 0)
+  if not private.is_empty() and @rng.chance(0.6) { return @pick(private) }
+  scope.storage[@pick([0, 1, 1, 2, 2, 2])]
+}
+
+fn Writer.place(edit self, scope: Scope) -> Place {
+  storage = @storage(scope)
   var subscripts = List<Formula>()
-  for _ in 0..rank {
+  for _ in 0..storage.rank {
     offset = @rng.between(500, 502)
-    subscripts.push(@formula(scope, [0, 0, 0, 1, 1, -1, 2, 3], offset))
+    subscripts.push(@formula(scope.counters, [0, 0, 0, 1, 1, -1, 2, 3], offset))
   }
 
-  place_of(["t", "x", "y"][rank], subscripts, scope)
+  place_of(storage, subscripts, scope)
 }
 
-fn place_of(name: Str, subscripts: [Formula], scope: [Text]) -> Place {
-  Place {
-    name,
-    subscripts,
-    text: "{name}{subscripts.map(part => "[{part.text(scope)}]").join("")}",
-  }
+fn place_of(storage: Storage, subscripts: [Formula], scope: Scope) -> Place {
+  indexes = subscripts.map(part => "[{part.text(scope.counters)}]")
+  Place { storage, subscripts, text: storage.name + indexes.join("") }
 }
 
 // Stencils are where the directions matter most.
-fn Writer.neighbor(edit self, place: Place, scope: [Text]) -> Place {
+fn Writer.neighbor(edit self, place: Place, scope: Scope) -> Place {
   var subscripts = copy place.subscripts
   for edit subscript in subscripts { subscript.offset += @rng.between(-2, 2) }
-  place_of(place.name, subscripts, scope)
+  place_of(place.storage, subscripts, scope)
 }
 
 // Writes a value that reads all of the inputs.
-fn Writer.value(edit self, inputs: [Place], scope: [Text]) -> Text {
+fn Writer.value(edit self, inputs: [Place], scope: Scope) -> Text {
   if inputs.is_empty() {
-    return if @rng.chance(0.5) { "0.5" } else { @pick(scope) }
+    return if @rng.chance(0.5) { "0.5" } else { @pick(scope.counters) }
   }
 
   if inputs.size == 1 and @rng.chance(0.6) { return inputs[0].text }
@@ -147,7 +198,7 @@ fn Writer.value(edit self, inputs: [Place], scope: [Text]) -> Text {
   }
 }
 
-fn Writer.assignment(edit self, scope: [Text]) -> Assignment {
+fn Writer.assignment(edit self, scope: Scope) -> Assignment {
   target = @place(scope)
   var inputs = List<Place>()
   for _ in 0..@pick([0, 1, 1, 1, 2, 3]) {
@@ -157,18 +208,22 @@ fn Writer.assignment(edit self, scope: [Text]) -> Assignment {
   form = @pick(Form.all)
   value = @value(inputs, scope)
   @lines.push(form.pattern.replace("T", target.text).replace("V", value))
-  Assignment { line: @lines.size, form, target, inputs }
+  may_reorder = scope.sums.has(target.storage.name)
+  Assignment { line: @lines.size, form, target, inputs, may_reorder }
 }
 
 // Where one loop around a statement has got to. `branch` is the statement's place in its body.
 pub data Position { name: Text, value: Int, step: Int, branch: Int }
 
-// One run of an assignment, with the elements that it uses, such as "x[503]".
+// `text` is such as "x[503]". `owner` is the iteration whose private copy it's in, if there is one.
+pub data Element { text: Text, owner: List<(Text, Int)> }
+
+// One run of an assignment, with the elements that it uses.
 pub data Event {
   assignment: Assignment,
   positions: List<Position>,
-  target: Text,
-  inputs: List<Text>,
+  target: Element,
+  inputs: List<Element>,
 }
 
 // Returns what the kernel does, in the order that it's written.
@@ -184,8 +239,12 @@ fn Formula.value(self, n: Int, positions: [Position]) -> Int {
   total
 }
 
-fn Place.element(self, n: Int, positions: [Position]) -> Text {
-  @name + @subscripts.map(subscript => "[{subscript.value(n, positions)}]").join("")
+fn Place.element(self, n: Int, positions: [Position]) -> Element {
+  indexes = @subscripts.map(subscript => "[{subscript.value(n, positions)}]")
+  Element {
+    text: @storage.name + indexes.join(""),
+    owner: positions[..@storage.owners].map(position => (position.name, position.value)),
+  }
 }
 
 fn run_loop(current: Loop, n: Int, outer: [Position], edit events: List<Event>) {
@@ -215,6 +274,7 @@ fn run_loop(current: Loop, n: Int, outer: [Position], edit events: List<Event>) 
 // Groups the names of the loops that are perfectly nested, the outermost first.
 pub fn Loop.bands(self) -> List<List<Text>> {
   var bands = @body.flat_map(node => if node is :for_loop(inner) { inner.bands() } else { [] })
-  if @body is [:for_loop(_)] { bands[0].insert(0, @name) } else { bands.insert(0, [@name]) }
+  is_perfect = @body is [:for_loop(_)] and not @has_storage
+  if is_perfect { bands[0].insert(0, @name) } else { bands.insert(0, [@name]) }
   bands
 }
