@@ -1,8 +1,6 @@
 // Compares reports on random kernels with what happens when every iteration is tried.
 import random
-import ./sample_kernels {
-  Element, Event, Kernel, Position, Request, parameter_values, random_kernel,
-}
+import ./sample_kernels { Element, Event, Kernel, Position, Request, random_kernel }
 import ./solver
 
 // Returns the report's lines, with single spaces.
@@ -92,7 +90,7 @@ fn touches(event: Event) -> List<Touch> {
 
 // Calls `visit` for each two uses of an element by different events, unless both are reads.
 fn each_conflict(kernel: Kernel, visit: fn(Event, Touch, Event, Touch)) {
-  for n in parameter_values {
+  for n in kernel.parameter_values {
     events = kernel.events(n)
     var history = Map<Element, List<(Int, Touch)>>()
     for now, event in events {
@@ -167,7 +165,7 @@ test "with all that's approved, a kernel computes what it did before" (seed: u32
   }
 
   // A parallel loop may run in any order. Backward is the one that turns every pair around.
-  for n in parameter_values {
+  for n in kernel.parameter_values {
     events = kernel.events(n)
     rearranged = events.sorted_by(event => plan.arrange(event).map(position => {
       step = if plan.parallel.has(position.name) { -position.step } else { position.step }
@@ -185,7 +183,7 @@ fn iteration_text(n: Int, event: Event) -> Text {
 test "the iterations that are shown really run, and touch the same element" (seed: u32) {
   kernel = random_kernel(seed)
   var real = Set<(Text, Text)>()
-  for n in parameter_values {
+  for n in kernel.parameter_values {
     for event in kernel.events(n) {
       for touch in touches(event) {
         _ = real.add(

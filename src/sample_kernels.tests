@@ -16,13 +16,16 @@ pub data Loop {
   name: Text,
   start: Formula,
   end: Formula,
+  includes_end: Bool,
   step: Int,
   has_storage: Bool,
   body: List<Node>,
 }
 
 pub type Node = assignment(Assignment) | for_loop(Loop)
-pub data Request { action: Text, loops: List<Text> }
+pub data Request { action: Text, loops: List<Text>, line: Int }
+
+pub fn Request.text(self) -> Text { "{@action} {@loops.join(", ")}" }
 
 // A sum only adds to its target, or takes from it. An update uses the old value in some other way.
 pub type Effect = overwrite | update | sum
@@ -43,18 +46,25 @@ pub table Form  | pattern: Str       | effect: Effect {
   scaled        | "T = 2 * T + f(V)" | :update
 }
 
-pub data Kernel { source: Text, requests: List<Request>, root: Loop }
+// The requests are in the order in which they're written.
+pub data Kernel { source: Text, parameter_values: List<Int>, requests: List<Request>, root: Loop }
 
-pub const parameter_values: List<Int> = [1, 2]
+// Ranges for the parameter n, and the values in each.
+const parameter_ranges: List<(Text, List<Int>)> = [
+  ("1..=2", [1, 2]),
+  ("1..3", [1, 2]),
+  ("0..=3 step 2", [0, 2]),
+  ("-1..3 step 2", [-1, 1]),
+  ("2..=-1 step -3", [2, -1]),
+]
 
 // What a statement can use. `counters` begins with the parameter n.
 data Scope { counters: List<Text>, storage: List<Storage>, sums: List<Text> = [] }
 
-// The requests are all on line 2, and are filled in once the loops are known.
-type Writer { rng: Rng, lines: List<Text>, loops: List<Text> = [] }
+type Writer { rng: Rng, lines: List<Text>, loops: List<Text> = [], requests: List<Request> = [] }
 
 pub fn random_kernel(seed: Int) -> Kernel {
-  var writer = Writer { rng: random.new(seed), lines: ["", ""] }
+  var writer = Writer { rng: random.new(seed), lines: [] }
   var scope = Scope {
     counters: ["n"],
     storage: List.filled_by(3, rank => Storage { name: ["t", "x", "y"][rank], rank }),
@@ -64,14 +74,12 @@ pub fn random_kernel(seed: Int) -> Kernel {
     if writer.rng.chance(0.5) { scope.sums.push(storage.name) }
   }
 
-  root = writer.for_loop(scope)
-  var requests = List<Request>()
-  for _ in 0..4 { requests.push(writer.request()) }
-
+  (range, parameter_values) = writer.pick(parameter_ranges)
   declarations = scope.storage.map(declaration) + scope.sums.map(name => "sum {name}")
-  writer.lines[0] = "param n in 1..=2 {declarations.join(" ")}"
-  writer.lines[1] = requests.map(asked => "{asked.action} {asked.loops.join(", ")}").join(" ")
-  Kernel { source: writer.lines.join("\n"), requests, root }
+  writer.lines.push("param n in {range} {declarations.join(" ")}")
+  root = writer.for_loop(scope, 4)
+  requests = writer.requests.sorted_by(request => request.line)
+  Kernel { source: writer.lines.join("\n"), parameter_values, requests, root }
 }
 
 fn declaration(storage: Storage) -> Text {
@@ -81,8 +89,8 @@ fn declaration(storage: Storage) -> Text {
 
 fn Writer.pick<T: Copy>(edit self, choices: [T]) -> T { choices[@rng.below(choices.size)] }
 
-fn Writer.request(edit self) -> Request {
-  count = @rng.between(1, min(3, @loops.size))
+fn Writer.request(edit self, loops: [Text], line: Int) -> Request {
+  count = @rng.between(1, min(3, loops.size))
   action = if count == 1 {
     "parallel"
   } else if count == 2 and @rng.chance(0.7) {
@@ -91,7 +99,7 @@ fn Writer.request(edit self) -> Request {
     "reorder"
   }
 
-  Request { action, loops: @rng.sample(@loops, count) }
+  Request { action, loops: @rng.sample(loops, count), line }
 }
 
 fn Writer.formula(edit self, counters: [Text], choices: [Int], offset: Int) -> Formula {
@@ -109,28 +117,52 @@ fn Formula.text(self, counters: [Text]) -> Text {
   text
 }
 
-fn Writer.for_loop(edit self, outer: Scope) -> Loop {
-  name = "i{@loops.size}"
+fn Writer.for_loop(edit self, outer: Scope, request_count: Size) -> Loop {
+  // This line is for the requests, and is filled in once the loops inside this one are known.
+  @lines.push("")
+  request_line = @lines.size
+  earlier_loops = @loops.size
+
+  name = "i{earlier_loops}"
   @loops.push(name)
   step = @pick([1, 1, 1, 2, -1, -2])
   length = @rng.between(1, 3) * step
   first = @rng.between(-1, 1)
   start = @formula(outer.counters, [0, 0, 0, 0, 0, 1], first)
-  end = @formula(outer.counters, [0, 0, 0, 0, 0, 1], first + length)
-  range = "{start.text(outer.counters)}..{end.text(outer.counters)}"
-  @lines.push("for {name} in {range} step {step} \{")
+  includes_end = @rng.chance(0.3)
+  shortening = if includes_end { @rng.between(0, step.abs()) * step.sign() } else { 0 }
+  end = @formula(outer.counters, [0, 0, 0, 0, 0, 1], first + length - shortening)
+  dots = if includes_end { "..=" } else { ".." }
+  stride = if step == 1 and @rng.chance(0.5) { "" } else { " step {step}" }
+  @lines.push(
+    "for {name} in {start.text(outer.counters)}{dots}{end.text(outer.counters)}{stride} \{"
+  )
 
   var scope = Scope { ..outer, counters: outer.counters + [name] }, body = List<Node>()
   for _ in 0..if @rng.chance(0.75) { 1 } else { 2 } {
     @maybe_declare(edit scope)
     is_loop = scope.counters.size <= 3 and @rng.chance(0.8)
-    body.push(if is_loop { :for_loop(@for_loop(scope)) } else { :assignment(@assignment(scope)) })
+    body.push(
+      if is_loop {
+        :for_loop(@for_loop(scope, @pick([0, 0, 1, 2])))
+      } else {
+        :assignment(@assignment(scope))
+      }
+    )
   }
 
   // What's declared here comes too late for the statements above, and ends with the loop.
   if @rng.chance(0.3) { @maybe_declare(edit scope) }
   @lines.push("}")
-  Loop { name, start, end, step, has_storage: scope.storage.size > outer.storage.size, body }
+
+  var requests = List<Request>()
+  names = copy @loops[earlier_loops..]
+  for _ in 0..request_count { requests.push(@request(names, request_line)) }
+  @lines[request_line - 1] = requests.map(request => request.text()).join(" ")
+  @requests.append(requests)
+
+  has_storage = scope.storage.size > outer.storage.size
+  Loop { name, start, end, includes_end, step, has_storage, body }
 }
 
 fn Writer.maybe_declare(edit self, edit scope: Scope) {
@@ -250,7 +282,7 @@ fn Place.element(self, n: Int, positions: [Position]) -> Element {
 fn run_loop(current: Loop, n: Int, outer: [Position], edit events: List<Event>) {
   var value = current.start.value(n, outer)
   end = current.end.value(n, outer)
-  while if current.step > 0 { value < end } else { value > end } {
+  while (end - value) * current.step > 0 or (current.includes_end and value == end) {
     for branch, node in current.body {
       positions = outer + [Position { name: current.name, value, step: current.step, branch }]
       match node {
