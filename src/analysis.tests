@@ -176,8 +176,9 @@ test "with all that's approved, a kernel computes what it did before" (seed: u32
   }
 }
 
-fn iteration_text(n: Int, event: Event) -> Text {
-  "n={n} {event.positions.map(position => "{position.name}={position.value}").join(" ")}"
+fn use_text(event: Event, touch: Touch) -> Text {
+  counters = event.positions.map(position => "{position.name}={position.value}")
+  "n={event.n} {counters.join(" ")} {touch.verb} {touch.element.text}"
 }
 
 test "the iterations that are shown really run, and touch the same element" (seed: u32) {
@@ -185,11 +186,7 @@ test "the iterations that are shown really run, and touch the same element" (see
   var real = Set<(Text, Text)>()
   for n in kernel.parameter_values {
     for event in kernel.events(n) {
-      for touch in touches(event) {
-        _ = real.add(
-          (touch.reference, "{iteration_text(n, event)} {touch.verb} {touch.element.text}")
-        )
-      }
+      for touch in touches(event) { _ = real.add((touch.reference, use_text(event, touch))) }
     }
   }
 
@@ -215,19 +212,25 @@ fn kind_of(source: Touch, sink: Touch) -> Str {
   }
 }
 
+// Returns the direction of each loop that's around both events, as they're written.
+fn shared_directions(first: Event, second: Event) -> List<Text> {
+  var ways = List<Text>()
+  for depth, position in first.positions {
+    if second.positions.get(depth)?.name == position.name {
+      ways.push(direction(position, second.positions[depth]))
+    }
+  }
+
+  ways
+}
+
 test "the dependences and directions that are listed are those that happen" (seed: u32) {
   kernel = random_kernel(seed)
 
   // For each two touches and the loop that carries them, this has each shared loop's directions.
   var seen = Map<(Text, Text, Int), Map<Text, Set<Text>>>()
   each_conflict(kernel, (first, source, second, sink) => {
-    var ways = List<Text>()
-    for depth, position in first.positions {
-      if second.positions.get(depth)?.name == position.name {
-        ways.push(direction(position, second.positions[depth]))
-      }
-    }
-
+    ways = shared_directions(first, second)
     subject = "{kind_of(source, sink)} {source.reference} -> {sink.reference}"
     carrier = ways.find("<") else ways.size
     edit loops = seen.get_or_insert((subject, source.verb + sink.verb, carrier), Map())
@@ -249,6 +252,135 @@ test "the dependences and directions that are listed are those that happen" (see
   listed =
     report_on(kernel).filter(line => line.contains(" -> ") and not line.contains("dependence"))
   expect listed.sorted() == expected.sorted()
+}
+
+// Returns what a refusal says if it shows these two uses, whose order the plan doesn't keep.
+fn Plan.explanation(self, first: Event, source: Touch, second: Event, sink: Touch) -> Text {
+  ways = shared_directions(first, second)
+  vector = List.filled_by(ways.size, depth => "{first.positions[depth].name} {ways[depth]}")
+  kind = kind_of(source, sink)
+  var lines: List<Text> = [
+    "{kind} dependence {source.reference} -> {sink.reference}, direction ({vector.join(", ")})",
+    "first {use_text(first, source)}",
+    "then {use_text(second, sink)}",
+  ]
+
+  later = @arrange(second)
+  for depth, position in @arrange(first) {
+    way = direction(position, later[depth])
+    if way == "=" { continue }
+    harm = if way == ">" { "in the opposite order" } else { "at the same time" }
+    lines.push("loop {position.name} could run these {harm}")
+    break
+  }
+
+  if kind == "sum" {
+    name = first.assignment.target.storage.name
+    lines.push("if these additions may come in any order, declare above them: sum {name}")
+  }
+
+  lines.join("\n")
+}
+
+// What a plan does to a kernel. `broken` has every true explanation of a refusal, and names the
+// dependence that it's for. `sums` are the declared ones whose order changes.
+data Damage { broken: Map<Text, Text> = Map(), sums: Set<Text> = Set() }
+
+fn Plan.damage(self, kernel: Kernel) -> Damage {
+  var damage = Damage {}
+  each_conflict(kernel, (first, source, second, sink) => {
+    if @is_sure_to_precede(first, second) { return }
+    if source.is_declared and sink.is_declared {
+      _ = damage.sums.add(first.assignment.target.storage.name)
+      return
+    }
+
+    carrier = shared_directions(first, second).find("<") else panic("no loop tells them apart")
+    damage.broken[@explanation(first, source, second, sink)] =
+      "{source.verb} {source.reference}, {sink.verb} {sink.reference}, at depth {carrier}"
+  })
+
+  damage
+}
+
+// Returns the lines that an approval should have, once the plan has taken it in.
+fn Plan.approval_notes(self, kernel: Kernel, request: Request, sums: Set<Text>) -> List<Text> {
+  var notes = sums.map(
+    name => "relies on the declared sum {name}, whose additions may be reordered or overlap"
+  )
+  if request.action == "parallel" { return notes }
+
+  band = @band_of(request.loops[0])
+  notes.push("the order is now {band.join(", ")}")
+  for (name, used) in kernel.root.bound_uses() {
+    depth = band.find(name) else continue
+    if band[depth + 1..].any(inner => used.has(inner)) {
+      notes.push("the bounds need rewriting, since those of {name} use a loop that's now inside it")
+    }
+  }
+
+  notes
+}
+
+fn Plan.band_of(self, name: Text) -> List<Text> {
+  @bands.first_where(names => names.has(name)) else panic("every loop has a band")
+}
+
+// Splits a refusal's lines into an explanation for each dependence.
+fn explanations(lines: [Text]) -> List<Text> {
+  var found = List<Text>()
+  for line in lines {
+    if line.contains(" dependence ") {
+      found.push(line)
+    } else {
+      found[found.size - 1].add("\n{line}")
+    }
+  }
+
+  found
+}
+
+test "all that a verdict says is true, and it leaves nothing out" (seed: u32) {
+  kernel = random_kernel(seed)
+  sections = report_on(kernel).split_where(line => line.is_empty()).list()
+  verdicts = sections.filter(lines => not approvals(lines).is_empty())
+  expect verdicts.size == kernel.requests.size
+
+  var plan = Plan { bands: kernel.root.bands() }, applied = 0
+  for index, request in kernel.requests {
+    heading = verdicts[index][0]
+    details = verdicts[index][1..]
+    var subject = "{request.text()} (line {request.line})"
+    if applied > 0 { subject.add(", on top of {applied} approved request") }
+    if applied > 1 { subject.add("s") }
+
+    some(next) = plan.after(request) else {
+      band = plan.band_of(request.loops[0])
+      stray = request.loops.first_where(name => not band.has(name)) else panic("they're nested")
+      expect heading == "REFUSED {subject}"
+      expect details == [
+        "loops {request.loops[0]} and {stray} aren't perfectly nested, so they can't change places",
+      ]
+      continue
+    }
+
+    damage = next.damage(kernel)
+    if damage.broken.is_empty() {
+      expect heading == "APPROVED {subject}"
+      expect details.sorted() == next.approval_notes(kernel, request, damage.sums).sorted()
+      plan = next
+      applied += 1
+    } else {
+      // Any pair of iterations may be shown, but each broken dependence gets exactly one.
+      explained = explanations(details).map(text => damage.broken.get(text) else "false: {text}")
+      expect heading == "REFUSED {subject}"
+      expect explained.sorted() == Set.of(damage.broken.values()).keys().sorted()
+    }
+  }
+
+  refused = kernel.requests.size - applied
+  expect sections.last()
+    == ["{kernel.requests.size} requests: {applied} approved, {refused} refused"]
 }
 
 // A mistake is a fine answer here. A panic isn't, and the solver's answers are checked by panics.

@@ -253,6 +253,7 @@ pub data Element { text: Text, owner: List<(Text, Int)> }
 // One run of an assignment, with the elements that it uses.
 pub data Event {
   assignment: Assignment,
+  n: Int,
   positions: List<Position>,
   target: Element,
   inputs: List<Element>,
@@ -291,6 +292,7 @@ fn run_loop(current: Loop, n: Int, outer: [Position], edit events: List<Event>) 
           target = assignment.target.element(n, positions)
           events.push(Event {
             assignment,
+            n,
             positions,
             target,
             inputs: assignment.inputs.map(input => input.element(n, positions)),
@@ -309,4 +311,19 @@ pub fn Loop.bands(self) -> List<List<Text>> {
   is_perfect = @body is [:for_loop(_)] and not @has_storage
   if is_perfect { bands[0].insert(0, @name) } else { bands.insert(0, [@name]) }
   bands
+}
+
+// Returns each loop's name, with those of the loops around it that its start or end uses.
+pub fn Loop.bound_uses(self, outer: [Text] = []) -> List<(Text, List<Text>)> {
+  var used = List<Text>()
+  for depth, name in outer {
+    if @start.factors[depth + 1] != 0 or @end.factors[depth + 1] != 0 { used.push(name) }
+  }
+
+  var uses: List<(Text, List<Text>)> = [(@name, used)]
+  for node in @body {
+    if node is :for_loop(inner) { uses.append(inner.bound_uses(outer + [@name])) }
+  }
+
+  uses
 }
