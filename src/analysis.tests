@@ -4,17 +4,22 @@ import ./sample_kernels { Element, Event, Kernel, Position, Request, random_kern
 import ./solver
 
 // Returns the report's lines, with single spaces.
-fn report_on(kernel: Kernel) -> List<Text> {
-  analyze(kernel.source, solver.default_effort)
-    .report()
-    .lines()
-    .map(line => line.words().list().join(" "))
+fn report_on(kernel: Kernel, effort: Size = solver.default_effort) -> List<Text> {
+  analyze(kernel.source, effort).report().lines().map(line => line.words().list().join(" "))
 }
 
 fn approvals(lines: [Text]) -> List<Bool> {
   lines
     .filter(line => line.starts_with("APPROVED") or line.starts_with("REFUSED"))
     .map(line => line.starts_with("APPROVED"))
+}
+
+// Returns the lines of each verdict.
+fn verdicts_in(lines: [Text]) -> List<List<Text>> {
+  lines
+    .split_where(line => line.is_empty())
+    .filter(section => not approvals(section).is_empty())
+    .map(section => copy section)
 }
 
 // The order of each band's loops, and those that are parallel.
@@ -133,6 +138,27 @@ test "a request is approved exactly when every dependence keeps its order" (seed
   }
 
   expect approvals(report_on(kernel)) == expected
+  expect analyze(kernel.source, solver.default_effort).has_refusal() == expected.has(false)
+}
+
+test "with too little effort, a safe request is refused only as undecided" (seed: u32, effort: u8) {
+  kernel = random_kernel(seed)
+  lines = report_on(kernel, effort) catch mistake {
+    expect mistake.message.starts_with("couldn't show that")
+    return
+  }
+
+  var plan = Plan { bands: kernel.root.bands() }
+  for index, verdict in verdicts_in(lines) {
+    is_approved = verdict[0].starts_with("APPROVED")
+    proposed = plan.after(kernel.requests[index])
+    if proposed is some(next) and keeps_every_dependence(kernel, next) {
+      expect is_approved or explanations(verdict[1..]).all(text => text.contains("\nundecided: "))
+      if is_approved { plan = next }
+    } else {
+      expect not is_approved
+    }
+  }
 }
 
 fn scrambled(value: u64) -> u64 { (value ^ (value >> 29)) *% 0xbf58_476d_1ce4_e5b9 +% 1 }
@@ -342,8 +368,8 @@ fn explanations(lines: [Text]) -> List<Text> {
 
 test "all that a verdict says is true, and it leaves nothing out" (seed: u32) {
   kernel = random_kernel(seed)
-  sections = report_on(kernel).split_where(line => line.is_empty()).list()
-  verdicts = sections.filter(lines => not approvals(lines).is_empty())
+  lines = report_on(kernel)
+  verdicts = verdicts_in(lines)
   expect verdicts.size == kernel.requests.size
 
   var plan = Plan { bands: kernel.root.bands() }, applied = 0
@@ -379,8 +405,34 @@ test "all that a verdict says is true, and it leaves nothing out" (seed: u32) {
   }
 
   refused = kernel.requests.size - applied
-  expect sections.last()
-    == ["{kernel.requests.size} requests: {applied} approved, {refused} refused"]
+  expect lines.last() == "{kernel.requests.size} requests: {applied} approved, {refused} refused"
+}
+
+test "a kernel is rejected exactly when it uses an element past an array's end" (seed: u32) {
+  kernel = random_kernel(seed)
+  highest = kernel.all_events()
+      .flat_map(event => touches(event).flat_map(touch => touch.element.indexes))
+      .max()
+    else return
+
+  expect analyze(kernel.source_with_size(highest + 1), solver.default_effort) succeeds
+  _ = analyze(kernel.source_with_size(highest), solver.default_effort) catch mistake {
+    expect mistake.message.cut_text(" is outside the array ").0.contains("[{highest}]")
+    return
+  }
+
+  panic("an element at {highest} was overlooked")
+}
+
+test "exactly the statements that never run get a warning" (seed: u32) {
+  kernel = random_kernel(seed)
+  lines_that_run = Set.of(kernel.all_events().map(event => event.assignment.line))
+  expected = kernel.root.assignments()
+    .filter(assignment => not lines_that_run.has(assignment.line))
+    .map(
+      idle => "WARNING the assignment to {idle.target.text} (line {idle.line}) never runs, because a range is empty"
+    )
+  expect report_on(kernel).filter(line => line.starts_with("WARNING")) == expected
 }
 
 // A mistake is a fine answer here. A panic isn't, and the solver's answers are checked by panics.

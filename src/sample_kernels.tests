@@ -87,6 +87,9 @@ fn declaration(storage: Storage) -> Text {
   "{kind} {storage.name}{"[999]".repeat(storage.rank)}"
 }
 
+// Gives every dimension of every array this size.
+pub fn Kernel.source_with_size(self, size: Int) -> Text { @source.replace("[999]", "[{size}]") }
+
 fn Writer.pick<T: Copy>(edit self, choices: [T]) -> T { choices[@rng.below(choices.size)] }
 
 fn Writer.request(edit self, loops: [Text], line: Int) -> Request {
@@ -248,7 +251,7 @@ fn Writer.assignment(edit self, scope: Scope) -> Assignment {
 pub data Position { name: Text, value: Int, step: Int, branch: Int }
 
 // `text` is such as "x[503]". `owner` is the iteration whose private copy it's in, if there is one.
-pub data Element { text: Text, owner: List<(Text, Int)> }
+pub data Element { text: Text, indexes: List<Int>, owner: List<(Text, Int)> }
 
 // One run of an assignment, with the elements that it uses.
 pub data Event {
@@ -266,6 +269,8 @@ pub fn Kernel.events(self, n: Int) -> List<Event> {
   events
 }
 
+pub fn Kernel.all_events(self) -> List<Event> { @parameter_values.flat_map(n => @events(n)) }
+
 fn Formula.value(self, n: Int, positions: [Position]) -> Int {
   var total = @offset + @factors[0] * n
   for depth, position in positions { total += @factors[depth + 1] * position.value }
@@ -273,9 +278,10 @@ fn Formula.value(self, n: Int, positions: [Position]) -> Int {
 }
 
 fn Place.element(self, n: Int, positions: [Position]) -> Element {
-  indexes = @subscripts.map(subscript => "[{subscript.value(n, positions)}]")
+  indexes = @subscripts.map(subscript => subscript.value(n, positions))
   Element {
-    text: @storage.name + indexes.join(""),
+    text: @storage.name + indexes.map(index => "[{index}]").join(""),
+    indexes,
     owner: positions[..@storage.owners].map(position => (position.name, position.value)),
   }
 }
@@ -303,6 +309,13 @@ fn run_loop(current: Loop, n: Int, outer: [Position], edit events: List<Event>) 
 
     value += current.step
   }
+}
+
+pub fn Loop.assignments(self) -> List<Assignment> {
+  @body.flat_map(node => match node {
+    :assignment(assignment) => [assignment]
+    :for_loop(inner) => inner.assignments()
+  })
 }
 
 // Groups the names of the loops that are perfectly nested, the outermost first.
