@@ -27,7 +27,28 @@ pub fn Counter.variable_count(self) -> Size {
   if @skips_values() { 2 } else { 1 }
 }
 
+// Changing the other counter's value changes neither of this one's bounds.
+pub spec fn Counter.ignores(self, other: Counter) -> Bool {
+  every iteration: Point, distance: Int {
+    changed = iteration.moved(other.variable, distance)
+    @first.value(changed) == @first.value(iteration)
+      and @last.value(changed) == @last.value(iteration)
+  }
+}
+
 pub fn Counter.has_bound_with(self, other: Counter) -> Bool {
+  claim result or @ignores(other)
+
+  prove every iteration: Point, distance: Int {
+    changed = iteration.moved(other.variable, distance)
+    @first.value(changed) == @first.value(iteration) + @first.coefficient(other.variable) * distance
+      and @last.value(changed)
+        == @last.value(iteration) + @last.coefficient(other.variable) * distance
+  } by {
+    linear.value_after_move(@first, iteration, other.variable, distance)
+    linear.value_after_move(@last, iteration, other.variable, distance)
+  }
+
   @first.coefficient(other.variable) != 0 or @last.coefficient(other.variable) != 0
 }
 

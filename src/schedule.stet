@@ -23,6 +23,11 @@ pub fn Schedule.order(self, loops: [Counter]) -> List<Counter> {
   loops.sorted_by(counter => @place(counter))
 }
 
+// No two of the loops have the same id or the same place, as is so for those around a statement.
+pub spec fn Schedule.tells_apart(self, loops: [Counter]) -> Bool {
+  loops.all_distinct(counter => counter.at) and loops.all_distinct(counter => @place(counter))
+}
+
 pub fn Schedule.after(self, change: Change) -> Schedule {
   claim every counter: Counter {
     result.is_parallel(counter)
@@ -33,6 +38,34 @@ pub fn Schedule.after(self, change: Change) -> Schedule {
     result.place(one) == @place(other) and result.place(other) == @place(one)
   }
 
+  // A loop that the change doesn't move stays in its place.
+  claim every counter: Counter {
+    if every moved in change.moved_loops() { moved.at != counter.at } {
+      result.place(counter) == @place(counter)
+    }
+  }
+
+  // Reordered loops come in the order that was asked for, in the places that they held before.
+  claim if change is :reorder(loops) and @tells_apart(loops) {
+    every inner in 0..loops.size {
+      every outer in 0..inner { result.place(loops[outer]) < result.place(loops[inner]) }
+    }
+  }
+
+  claim if change is :reorder(loops) and @tells_apart(loops) {
+    every counter in loops {
+      any holder in loops { result.place(counter) == @place(holder) }
+    }
+  }
+
+  // Sorting them leaves no ties.
+  prove if change is :reorder(loops) and @tells_apart(loops) {
+    holders = @order(loops)
+    every inner in 0..holders.size {
+      every outer in 0..inner { @place(holders[outer]) < @place(holders[inner]) }
+    }
+  }
+
   var changed = copy self
   match change {
     :parallel(counter) => _ = changed.parallel.add(counter.at)
@@ -41,6 +74,16 @@ pub fn Schedule.after(self, change: Change) -> Schedule {
       changed.places[other.at] = @place(one)
     }
     :reorder(loops) => for index, holder in @order(loops) {
+      invariant if @tells_apart(loops) {
+        every done in 0..index { changed.place(loops[done]) == @place(@order(loops)[done]) }
+      }
+
+      invariant every counter: Counter {
+        if every moved in loops { moved.at != counter.at } {
+          changed.place(counter) == @place(counter)
+        }
+      }
+
       changed.places[loops[index].at] = @place(holder)
     }
   }
@@ -48,8 +91,31 @@ pub fn Schedule.after(self, change: Change) -> Schedule {
   changed
 }
 
+// So `after`'s claims apply to every later request too.
+pub proof fn loops_stay_apart(schedule: Schedule, change: Change, loops: [Counter]) {
+  require schedule.tells_apart(loops)
+  require every moved in change.moved_loops() { loops.has(moved) }
+  require change.moved_loops().all_distinct(counter => counter.at)
+  claim schedule.after(change).tells_apart(loops)
+}
+
 // Returns the loops of a band whose bounds mention a loop that's now inside them.
 pub fn Schedule.needing_new_bounds(self, band: [Counter]) -> List<Counter> {
+  claim every counter in band {
+    result.has(counter) == any inner in band {
+      @place(inner) > @place(counter)
+        and (counter.first.coefficient(inner.variable) != 0
+          or counter.last.coefficient(inner.variable) != 0)
+    }
+  }
+
+  // Any other loop can keep its bounds: they're the same whatever the loops inside it do.
+  claim every counter in band {
+    every inner in band {
+      if not result.has(counter) and @place(inner) > @place(counter) { counter.ignores(inner) }
+    }
+  }
+
   band.filter(
     counter => band.any(inner => @place(inner) > @place(counter) and counter.has_bound_with(inner))
   )
