@@ -68,20 +68,41 @@ pub spec fn Violation.is_real(self, schedule: Schedule) -> Bool {
     )
 }
 
+// The culprit is the outermost loop, in the schedule's order, in which the two iterations differ.
+// It either reaches the second one first, or is parallel.
+pub spec fn Violation.blames_right_loop(self, schedule: Schedule) -> Bool {
+  some(pair) = @collision else return true
+  first = Point { values: pair.first }
+  second = Point { values: pair.second }
+  loops = schedule.order(shared_loops(pair.source, pair.sink))
+  not schedule.keeps_order_in(@culprit, first, second) and any depth in 0..loops.size {
+    loops[depth] == @culprit and agree_outside(loops, depth, first, second)
+  }
+}
+
 pub fn Planner.decide(edit self, change: Change) -> Verdict {
   claim @accesses == old @accesses
   claim @schedule
     == if result is :approved(_) { (old @schedule).after(change) } else { old @schedule }
   claim if result is :approved(_) { is_safe(@accesses, @schedule) }
-  claim if result is :approved(_) {
-    every one in change.moved_loops() {
-      every other in change.moved_loops() { one.band == other.band }
+
+  // An approval names every sum whose order it changes.
+  claim if result is :approved(sums) {
+    every source in @accesses {
+      every sink in @accesses {
+        sums.has(source.name) or every carrier: Size { is_kept(source, sink, carrier, @schedule) }
+      }
     }
+  }
+
+  claim (result is not :not_nested(_, _)) == every one in change.moved_loops() {
+    every other in change.moved_loops() { one.band == other.band }
   }
 
   claim if result is :refused(violations) {
     not violations.is_empty() and every violation in violations {
       violation.is_real((old @schedule).after(change))
+        and violation.blames_right_loop((old @schedule).after(change))
         and not violation.dependence.is_declared_sum()
     }
   }
@@ -95,12 +116,15 @@ pub fn Planner.decide(edit self, change: Change) -> Verdict {
   var violations = List<Violation>(), reordered_sums = Set<Text>()
   for index, listed in @dependences {
     invariant every found in violations {
-      found.is_real(proposed) and not found.dependence.is_declared_sum()
+      found.is_real(proposed)
+        and found.blames_right_loop(proposed)
+        and not found.dependence.is_declared_sum()
     }
 
     invariant if violations.is_empty() {
       every done in @dependences[..index] {
-        done.is_declared_sum() or is_kept(done.source, done.sink, done.carrier, proposed)
+        (done.is_declared_sum() and reordered_sums.has(done.source.name))
+          or is_kept(done.source, done.sink, done.carrier, proposed)
       }
     }
 
@@ -125,7 +149,9 @@ fn find_violation(dependence: Dependence, schedule: Schedule, effort: Size) -> V
   }
 
   claim if result is some(violation) {
-    violation.dependence == dependence and violation.is_real(schedule)
+    violation.dependence == dependence
+      and violation.is_real(schedule)
+      and violation.blames_right_loop(schedule)
   }
 
   loops = schedule.order(dependence.loops())
