@@ -1,14 +1,36 @@
 // Takes a kernel from its source to the finished report.
-import ./extent
+import ./extent { stays_inside }
 import ./kernel { Nest }
-import ./planner { Planner }
+import ./planner { Planner, is_safe }
 import ./report
 import ./resolve
+import ./schedule { Schedule }
 
 pub type Analysis { sections: List<Text> = [], approved: Int = 0, refused: Int = 0 }
 
+// The way that a nest runs when all of these requests are applied, one after another.
+spec fn schedule_with(requests: [kernel.Request]) -> Schedule {
+  last = requests.last() else return Schedule()
+  schedule_with(requests[..requests.size - 1]).after(last.change)
+}
+
+spec fn is_safe_as_requested(nest: Nest) -> Bool {
+  nest.requests.is_empty() or is_safe(nest.accesses, schedule_with(nest.requests))
+}
+
+spec fn stays_inside_arrays(nest: Nest) -> Bool {
+  every access in nest.accesses { stays_inside(access) }
+}
+
 // Fails with a Mistake if the kernel isn't valid.
 pub fn analyze(source: Str, effort: Size) -> Analysis {
+  // Every access passes the size check. If nothing is refused, the requests are safe together.
+  claim if succeeds and resolve.read_kernel(source) returns nests {
+    every nest in nests {
+      stays_inside_arrays(nest) and (result.has_refusal() or is_safe_as_requested(nest))
+    }
+  }
+
   var analysis = Analysis {}
   for nest in resolve.read_kernel(source) { analysis.add_nest(nest, effort) }
   analysis
@@ -21,6 +43,17 @@ pub fn Analysis.report(self) -> Text {
 }
 
 fn Analysis.add_nest(edit self, nest: Nest, effort: Size) {
+  claim if succeeds { stays_inside_arrays(nest) }
+  claim @refused >= old @refused
+  claim if succeeds and @refused == old @refused { is_safe_as_requested(nest) }
+
+  // Each verdict in the report is the planner's own, for that request.
+  claim before report.decision(request, verdict, _) {
+    last Planner.decide(_, change) returned decided
+      and change == request.change
+      and identical(decided, verdict)
+  }
+
   for access in nest.accesses {
     extent.check(access, effort)
     if access.mode is not :read and extent.never_runs(access, effort) {
@@ -31,7 +64,13 @@ fn Analysis.add_nest(edit self, nest: Nest, effort: Size) {
   outermost = nest.loops.first() else return
   var plan = Planner(nest.accesses, effort), applied = 0
   @sections.push(report.dependence_list(outermost, plan.dependences))
-  for request in nest.requests {
+  for index, request in nest.requests {
+    invariant plan.accesses == nest.accesses and applied <= index
+    invariant if applied == index {
+      identical(plan.schedule, schedule_with(nest.requests[..index]))
+        and (index == 0 or is_safe(nest.accesses, plan.schedule))
+    }
+
     verdict = plan.decide(request.change)
     var section = report.decision(request, verdict, applied)
     if verdict is :approved(_) {

@@ -191,4 +191,4 @@ pub data Nest {
   loops: List<Counter> = [],
   accesses: List<Frozen<Access>> = [],
   requests: List<Request> = [],
-}
+} where requests.is_empty() or not loops.is_empty()

@@ -1,6 +1,7 @@
 // Approves or refuses a nest's requests, each on top of those that were approved before it.
 import ./collision { Collision, Condition, Direction, direction_in, find_collision, meet }
 import ./dependence { Dependence, carried_by, depends, lists_all_between, shared_loops }
+import ./extent { stays_inside }
 import ./kernel { Access, Change, Counter }
 import ./linear { Point }
 import ./schedule { Schedule, agree_outside }
@@ -25,7 +26,9 @@ pub type Planner {
   }
 
 pub fn Planner.new(accesses: [Frozen<Access>], effort: Size) -> Planner {
-  claim result.accesses == accesses
+  // A subscript that left its array would hide collisions.
+  proved require every access in accesses { stays_inside(access) }
+  claim result.accesses == accesses and identical(result.schedule, Schedule())
 
   Planner {
     accesses,
@@ -82,8 +85,10 @@ pub spec fn Violation.blames_right_loop(self, schedule: Schedule) -> Bool {
 
 pub fn Planner.decide(edit self, change: Change) -> Verdict {
   claim @accesses == old @accesses
-  claim @schedule
-    == if result is :approved(_) { (old @schedule).after(change) } else { old @schedule }
+  claim identical(
+    @schedule,
+    if result is :approved(_) { (old @schedule).after(change) } else { old @schedule },
+  )
   claim if result is :approved(_) { is_safe(@accesses, @schedule) }
 
   // An approval names every sum whose order it changes.
