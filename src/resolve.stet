@@ -220,7 +220,19 @@ fn Resolver.is_element(self, value: Expression, target: Access) -> Bool {
     and @access(reference, :read, target.statement).subscripts == target.subscripts
 }
 
+// Each array or scalar that the value mentions is among the accesses, as a read by this statement.
+spec fn Resolver.lists_reads(self, value: Expression, statement: Size, accesses: [Access]) -> Bool {
+  every reference: Reference {
+    if value.mentions(reference) and @names.get(reference.name.text) is some(:storage(_)) {
+      @access(reference, :read, statement) returns read and accesses.has(read)
+    }
+  }
+}
+
 fn Resolver.add_reads(self, value: Expression, statement: Size, edit accesses: List<Access>) {
+  claim (old accesses).is_prefix_of(accesses)
+  claim if succeeds { @lists_reads(value, statement, accesses) }
+
   match value.shape {
     :number(_) => {}
     :reference(reference) => {

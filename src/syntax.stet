@@ -48,6 +48,17 @@ pub data Reference { name: Name, subscripts: List<Expression>, text: Text }
 pub data Term { is_negated: Bool, value: Expression }
 pub data Factor { is_divisor: Bool, value: Expression }
 
+// The reference is somewhere in the expression, other than in a subscript.
+pub spec fn Expression.mentions(self, reference: Reference) -> Bool {
+  match @shape {
+    :number(_) => false
+    :reference(own) => identical(own, reference)
+    :call(arguments) => any argument in arguments { argument.mentions(reference) }
+    :sum(terms) => any term in terms { term.value.mentions(reference) }
+    :product(factors) => any factor in factors { factor.value.mentions(reference) }
+  }
+}
+
 // Returns what's added up and taken away, looking inside parentheses.
 pub fn Expression.terms(self, is_negated: Bool = false) -> List<Term> {
   :sum(terms) = @shape else return [Term { is_negated, value: self }]
