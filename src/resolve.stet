@@ -199,16 +199,41 @@ fn Resolver.assignment(edit self, assignment: Assignment) {
   }
 }
 
+// Whatever their values, the assignment does nothing but add these terms to its target, or take
+// them from it.
+spec fn Resolver.only_adds(self, assignment: Assignment, target: Access, terms: [Term]) -> Bool {
+  match assignment.operator {
+    :add | :subtract => assignment.value.consists_of(terms, false)
+    :multiply | :divide => false
+    :set => any own: Term {
+      @is_old_value(own, target) and assignment.value.consists_of([own] + terms, false)
+    }
+  }
+}
+
+spec fn Resolver.is_old_value(self, term: Term, target: Access) -> Bool {
+  not term.is_negated
+    and term.value.shape is :reference(reference)
+    and reference.name.text == target.name
+    and @access(reference, :read, target.statement) returns read
+    and read.subscripts == target.subscripts
+}
+
 // Recognizes a sum: `t += e`, `t -= e`, or `t = …` where t's own element is one of the terms that
 // are added. Returns the other terms. They may mention t again, and that's then an ordinary read.
 fn Resolver.added_terms(self, assignment: Assignment, target: Access) -> List<Term>? {
+  claim if succeeds and result is some(terms) { @only_adds(assignment, target, terms) }
+
   var terms = assignment.value.terms()
   match assignment.operator {
     :add | :subtract => terms
     :multiply | :divide => none
     :set => {
       own = try terms.find_where(term => not term.is_negated and @is_element(term.value, target))
+      spec old_value = terms[own]
       _ = terms.remove(own)
+      prove @is_old_value(old_value, target)
+      prove assignment.value.consists_of([old_value] + terms, false)
       if terms.is_empty() { none } else { terms }
     }
   }

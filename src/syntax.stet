@@ -59,10 +59,55 @@ pub spec fn Expression.mentions(self, reference: Reference) -> Bool {
   }
 }
 
+// The expression's value, where `operands` gives a value to each part of it that isn't a sum.
+pub spec fn Expression.total(self, operands: Map<Size, Int>) -> Int {
+  :sum(terms) = @shape else return operands.get(@at) else 0
+  terms.sum(term => signed(term.is_negated, term.value.total(operands)))
+}
+
+pub spec fn total_of(terms: [Term], operands: Map<Size, Int>) -> Int {
+  terms.sum(term => signed(term.is_negated, term.value.total(operands)))
+}
+
+pub spec fn signed(is_negated: Bool, value: Int) -> Int {
+  if is_negated { -value } else { value }
+}
+
+// The terms always add up to the expression, or to its negative, and mention all that it does.
+pub spec fn Expression.consists_of(self, terms: [Term], is_negated: Bool) -> Bool {
+  every operands: Map<Size, Int> {
+    total_of(terms, operands) == signed(is_negated, @total(operands))
+  }
+    and every reference: Reference {
+      if @mentions(reference) {
+        any term in terms { term.value.mentions(reference) }
+      }
+    }
+}
+
 // Returns what's added up and taken away, looking inside parentheses.
 pub fn Expression.terms(self, is_negated: Bool = false) -> List<Term> {
+  claim @consists_of(result, is_negated)
+
   :sum(terms) = @shape else return [Term { is_negated, value: self }]
-  terms.flat_map(term => term.value.terms(term.is_negated != is_negated))
+  var all = List<Term>()
+  for index, term in terms {
+    invariant every operands: Map<Size, Int> {
+      total_of(all, operands) == signed(is_negated, total_of(terms[..index], operands))
+    }
+
+    invariant every reference: Reference {
+      every done in 0..index {
+        if terms[done].value.mentions(reference) {
+          any found in all { found.value.mentions(reference) }
+        }
+      }
+    }
+
+    all.append(term.value.terms(term.is_negated != is_negated))
+  }
+
+  all
 }
 
 const digits = ascii_set("0123456789")
