@@ -174,12 +174,78 @@ fn Resolver.declare_counter(edit self, name: Name, range: syntax.Range, band: Si
   counter
 }
 
+spec fn is_same_use(one: Access, other: Access) -> Bool {
+  one.array == other.array and one.subscripts == other.subscripts and one.mode == other.mode
+}
+
+// The access is by this statement, in the loops that the resolver has reached.
+spec fn Resolver.is_here(self, access: Access, statement: Size) -> Bool {
+  access.statement == statement and access.loops == @loops and access.parameters == @parameters
+}
+
 fn Resolver.assignment(edit self, assignment: Assignment) {
+  claim (old @nest.accesses).is_prefix_of(@nest.accesses)
+  claim if succeeds and (old self).accesses_in(assignment) returns accesses {
+    every access in accesses {
+      any listed in @nest.accesses {
+        is_same_use(listed, access) and (old self).is_here(listed, assignment.target.name.at)
+      }
+    }
+  }
+
+  // A statement that reads an element twice has the same dependences as if it read it once.
+  var seen = Set<(Size, List<Linear>, Mode)>()
+  for access in take @accesses_in(assignment) {
+    if seen.add((access.array, access.subscripts, access.mode)) {
+      @nest.accesses.push(Frozen.of(access))
+    }
+  }
+}
+
+// The accesses have the target as a write, and all that the assignment reads.
+spec fn Resolver.lists_write(
+  self,
+  assignment: Assignment,
+  target: Access,
+  accesses: [Access],
+) -> Bool {
+  accesses.has(target)
+    and @lists_reads(assignment.value, target.statement, accesses)
+    and (assignment.operator is :set or accesses.has(Access { ..target, mode: :read }))
+}
+
+// The accesses have the target as a sum, which is declared only if a `sum` for it is in force, and
+// all that the added terms read.
+spec fn Resolver.lists_sum(self, terms: [Term], target: Access, accesses: [Access]) -> Bool {
+  mode: Mode = if @sums.has(target.array) { :declared_sum } else { :undeclared_sum }
+  accesses.has(Access { ..target, mode })
+    and every term in terms { @lists_reads(term.value, target.statement, accesses) }
+}
+
+fn Resolver.accesses_in(self, assignment: Assignment) -> List<Access> {
+  claim if succeeds
+      and @access(assignment.target, :write, assignment.target.name.at) returns target {
+    if @added_terms(assignment, target) is some(terms) {
+      @lists_sum(terms, target, result)
+    } else {
+      @lists_write(assignment, target, result)
+    }
+  }
+
+  claim if succeeds {
+    every access in result { @is_here(access, assignment.target.name.at) }
+  }
+
   statement = assignment.target.name.at
   target = @access(assignment.target, :write, statement)
   var accesses = List<Access>()
   if @added_terms(assignment, target) is some(terms) {
-    for term in terms { @add_reads(term.value, statement, edit accesses) }
+    for index, term in terms {
+      invariant every done in 0..index { @lists_reads(terms[done].value, statement, accesses) }
+
+      @add_reads(term.value, statement, edit accesses)
+    }
+
     accesses.push(Access {
       ..target,
       mode: if @sums.has(target.array) { :declared_sum } else { :undeclared_sum },
@@ -190,13 +256,7 @@ fn Resolver.assignment(edit self, assignment: Assignment) {
     accesses.push(target)
   }
 
-  // A statement that reads an element twice has the same dependences as if it read it once.
-  var seen = Set<(Size, List<Linear>, Mode)>()
-  for access in take accesses {
-    if seen.add((access.array, access.subscripts, access.mode)) {
-      @nest.accesses.push(Frozen.of(access))
-    }
-  }
+  accesses
 }
 
 // Whatever their values, the assignment does nothing but add these terms to its target, or take
@@ -256,6 +316,7 @@ spec fn Resolver.lists_reads(self, value: Expression, statement: Size, accesses:
 
 fn Resolver.add_reads(self, value: Expression, statement: Size, edit accesses: List<Access>) {
   claim (old accesses).is_prefix_of(accesses)
+  claim every access in accesses[(old accesses).size..] { @is_here(access, statement) }
   claim if succeeds { @lists_reads(value, statement, accesses) }
 
   match value.shape {
