@@ -1,3 +1,5 @@
+import random { Rng }
+
 fn accesses_in(source: Str) -> List<Text> {
   read_kernel(source)
     .flat_map(nest => nest.accesses.map(access => "{access.mode.verb} {access.text}"))
@@ -25,6 +27,80 @@ test "subscripts and bounds become linear expressions" {
   expect (j.variable, j.first, j.last) == (2, linear.variable(0), linear.constant(24))
   expect nest.accesses[0].subscripts == [Linear([12, 0, 2], -12)]
   expect nest.accesses[0].line == 4
+}
+
+// An integer expression, and its value when n, i and j have the values in `point`.
+data Written { text: Text, value: Int }
+
+const point: List<Int> = [10_007, -101, 13]
+
+// Only a constant can be divided or be a second factor, so that the result is linear.
+fn random_sum(edit rng: Rng, depth: Int, is_constant: Bool) -> Written {
+  var sum = random_product(edit rng, depth, is_constant)
+  for _ in 0..rng.below(3) {
+    term = random_product(edit rng, depth, is_constant)
+    sum = if rng.chance(0.5) {
+      Written { text: "{sum.text} + {term.text}", value: sum.value + term.value }
+    } else {
+      Written { text: "{sum.text} - {term.text}", value: sum.value - term.value }
+    }
+  }
+
+  sum
+}
+
+fn random_product(edit rng: Rng, depth: Int, is_constant: Bool) -> Written {
+  count = rng.between(1, 3)
+  variable_at = if is_constant { count } else { rng.below(count) }
+  var product = random_operand(edit rng, depth, variable_at != 0)
+  for index in 1..count {
+    factor = random_operand(edit rng, depth, variable_at != index)
+    product = if index < variable_at and factor.value != 0 and rng.chance(0.5) {
+      Written { text: "{product.text} / {factor.text}", value: product.value / factor.value }
+    } else {
+      Written { text: "{product.text} * {factor.text}", value: product.value * factor.value }
+    }
+  }
+
+  product
+}
+
+fn random_operand(edit rng: Rng, depth: Int, is_constant: Bool) -> Written {
+  if rng.chance(0.2) {
+    negated = random_operand(edit rng, depth, is_constant)
+    return Written { text: "-{negated.text}", value: -negated.value }
+  }
+
+  if depth > 0 and rng.chance(0.3) {
+    inner = random_sum(edit rng, depth - 1, is_constant)
+    return Written { text: "({inner.text})", value: inner.value }
+  }
+
+  if not is_constant and rng.chance(0.8) {
+    variable = rng.below(3)
+    return Written { text: ["n", "i", "j"][variable], value: point[variable] }
+  }
+
+  number = rng.below(8)
+  Written { text: if number == 7 { "seven" } else { "{number}" }, value: number }
+}
+
+test "a subscript, a bound and a size have the value that was written" (seed: u32) {
+  var rng = random.new(seed)
+  Written { text, value } = random_sum(edit rng, 2, false)
+  [nest] = read_kernel("""
+    const seven = 7 param n in 0..9
+    for i in 0..9 \{ for j in 0..9 \{
+      array x[{text}] for k in {text}..={text} \{ x[{text}] = 0 }
+    } }
+    """)
+    else panic("expected one nest")
+
+  write = nest.accesses[0]
+  k = nest.loops[2]
+  for read in [write.subscripts[2], write.sizes[0], k.first, k.last] {
+    expect read.evaluate(point) == value
+  }
 }
 
 expect accesses_in("array x[9] scalar t for i in 0..3 \{ t *= f(x[i], i) / x[i + 0] - x[2] }")
