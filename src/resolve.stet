@@ -325,7 +325,14 @@ fn Resolver.add_reads(self, value: Expression, statement: Size, edit accesses: L
       is_integer = @meaning(reference.name) is :integer(_) and reference.subscripts.is_empty()
       if not is_integer { accesses.push(@access(reference, :read, statement)) }
     }
-    :call(arguments) => for argument in arguments { @add_reads(argument, statement, edit accesses) }
+    :call(name, arguments) => {
+      // Other languages index with x(i). Taking that for a call would hide the read.
+      if @names.get(name.text) is some(:storage(storage)) and not storage.sizes.is_empty() {
+        fail about(name, "is an array, so its subscripts go in square brackets")
+      }
+
+      for argument in arguments { @add_reads(argument, statement, edit accesses) }
+    }
     :sum(terms) => for term in terms { @add_reads(term.value, statement, edit accesses) }
     :product(factors) => for factor in factors {
       @add_reads(factor.value, statement, edit accesses)
@@ -381,7 +388,7 @@ fn Resolver.linear_value(self, expression: Expression) -> Linear {
       if not reference.subscripts.is_empty() { fail about(reference.name, "isn't an array") }
       value
     }
-    :call(_) => fail not_linear(at, "calls a function")
+    :call(_, _) => fail not_linear(at, "calls a function")
     :sum(terms) => {
       var total = linear.constant(0)
       for term in terms {

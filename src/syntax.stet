@@ -39,7 +39,7 @@ pub data Expression { at: Size, shape: Shape }
 pub type Shape =
   | number(Text)
   | reference(Reference)
-  | call(arguments: List<Expression>)
+  | call(Name, arguments: List<Expression>)
   | sum(List<Term>)
   | product(List<Factor>)
 
@@ -53,7 +53,7 @@ pub spec fn Expression.mentions(self, reference: Reference) -> Bool {
   match @shape {
     :number(_) => false
     :reference(own) => identical(own, reference)
-    :call(arguments) => any argument in arguments { argument.mentions(reference) }
+    :call(_, arguments) => any argument in arguments { argument.mentions(reference) }
     :sum(terms) => any term in terms { term.value.mentions(reference) }
     :product(factors) => any factor in factors { factor.value.mentions(reference) }
   }
@@ -305,7 +305,7 @@ fn parse_operand(edit input: Scanner) -> Expression {
 
   name = parse_name(edit input, "a value")
   if input.eat_token("(") {
-    return Expression { at, shape: :call(parse_arguments(edit input)) }
+    return Expression { at, shape: :call(name, parse_arguments(edit input)) }
   }
 
   Expression { at, shape: :reference(parse_reference(edit input, name)) }

@@ -3,7 +3,7 @@ fn bracketed(expression: Expression) -> Text {
   match expression.shape {
     :number(text) => text
     :reference(reference) => reference.text
-    :call(arguments) => "call({arguments.map(bracketed).join(", ")})"
+    :call(_, arguments) => "call({arguments.map(bracketed).join(", ")})"
     :sum(terms) => {
       parts = terms.map(term => "{if term.is_negated { "-" } else { "+" }}{bracketed(term.value)}")
       "({parts.join(" ")})"
