@@ -435,6 +435,18 @@ test "exactly the statements that never run get a warning" (seed: u32) {
   expect report_on(kernel).filter(line => line.starts_with("WARNING")) == expected
 }
 
+test "a nest gets the same report when other nests come before it" (seed: u32) {
+  kernel = random_kernel(seed)
+  lines = kernel.source.lines()
+
+  // The copy goes at the end of the declarations' line, so that no line's number changes.
+  nest = lines[1..]
+  longer = Kernel { ..kernel, source: "{lines[0]} {nest.join(" ")} t = 0\n{nest.join("\n")}" }
+  alone = report_on(kernel)
+  together = report_on(longer)
+  expect together.last_items(alone.size)[..alone.size - 1] == alone[..alone.size - 1]
+}
+
 // A mistake is a fine answer here. A panic isn't, and the solver's answers are checked by panics.
 fn survives(source: Str) {
   _ = analyze(source, 20_000) catch mistake {

@@ -35,3 +35,8 @@ test "only the loops around both accesses have directions" {
 test "a dependence that can't be ruled out is listed" {
   expect dependences_in("for i in 1..9 \{ x[i] = 0 }", effort: 0) == ["output? x[i] x[i] <"]
 }
+
+test "private variables in two loops are different, even with the same name" {
+  inner = `for j in 0..9 { scalar u u = 1 }`
+  expect dependences_in("for i in 0..9 \{ {inner} {inner} }") == []
+}

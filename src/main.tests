@@ -108,6 +108,18 @@ test "bounds need rewriting if either end uses a loop that's now inside" with sc
   })
 }
 
+test "the new order has just the loops that are perfectly nested with those that moved"
+    with scenarios {
+  with_tool(() => {
+    result = run_on([
+      `for a in 0..9 { scalar u reorder k, i`,
+      `  for i in 0..9 { for j in 0..9 { for k in 0..9 { scalar v for b in 0..9 { v = u } } } }`,
+      "}",
+    ])
+    expect result.stdout.contains("APPROVED reorder k, i (line 1)\n  the order is now k, j, i\n\n")
+  })
+}
+
 test "loops that change places say which sum they rely on" with scenarios {
   with_tool(() => {
     request = each("swap i, j", "reorder j, i")
@@ -190,6 +202,17 @@ test "what can't be decided is refused, with no iterations" with scenarios {
         "1 request: 0 approved, 1 refused",
       ]),
     }
+  })
+}
+
+test "the list marks an undecided dependence at any depth" with scenarios {
+  with_tool(() => {
+    result = run_on([`scalar t for i in 0..9 { for j in 0..9 { t = 0 } }`], "--effort 0")
+    expect result.stdout.starts_with(text_of([
+      "Loop i at line 1 has 2 dependences",
+      "  output  t (line 1) -> t (line 1)  (i <, j *)  undecided",
+      "  output  t (line 1) -> t (line 1)  (i =, j <)  undecided",
+    ]))
   })
 }
 
