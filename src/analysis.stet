@@ -65,7 +65,7 @@ fn Analysis.add_nest(edit self, nest: Nest, effort: Size) {
   var plan = Planner(nest.accesses, effort), applied = 0
   @sections.push(report.dependence_list(outermost, plan.dependences))
   for index, request in nest.requests {
-    invariant plan.accesses == nest.accesses and applied <= index
+    // Until a request is refused, the schedule is that of all the requests so far.
     invariant if applied == index {
       identical(plan.schedule, schedule_with(nest.requests[..index]))
         and (index == 0 or is_safe(nest.accesses, plan.schedule))

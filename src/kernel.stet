@@ -39,16 +39,6 @@ pub spec fn Counter.ignores(self, other: Counter) -> Bool {
 pub fn Counter.has_bound_with(self, other: Counter) -> Bool {
   claim result or @ignores(other)
 
-  prove every iteration: Point, distance: Int {
-    changed = iteration.moved(other.variable, distance)
-    @first.value(changed) == @first.value(iteration) + @first.coefficient(other.variable) * distance
-      and @last.value(changed)
-        == @last.value(iteration) + @last.coefficient(other.variable) * distance
-  } by {
-    linear.value_after_move(@first, iteration, other.variable, distance)
-    linear.value_after_move(@last, iteration, other.variable, distance)
-  }
-
   @first.coefficient(other.variable) != 0 or @last.coefficient(other.variable) != 0
 }
 

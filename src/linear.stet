@@ -185,6 +185,8 @@ pub fn Linear.reduced(self) -> Linear {
 
     spec before = divisor
     divisor = divisor.gcd(coefficient)
+
+    // The new divisor goes into the old one, and so into all that the old one did.
     prove every done in 0..index { divides(divisor, @coefficients[done]) } by {
       divides_is_transitive(divisor, before, @coefficients[done])
     }

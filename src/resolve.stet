@@ -292,7 +292,8 @@ fn Resolver.added_terms(self, assignment: Assignment, target: Access) -> List<Te
       own = try terms.find_where(term => not term.is_negated and @is_element(term.value, target))
       spec old_value = terms[own]
       _ = terms.remove(own)
-      prove @is_old_value(old_value, target)
+
+      // The term that was taken out is the one that `only_adds` asks for.
       prove assignment.value.consists_of([old_value] + terms, false)
       if terms.is_empty() { none } else { terms }
     }

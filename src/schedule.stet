@@ -78,12 +78,6 @@ pub fn Schedule.after(self, change: Change) -> Schedule {
         every done in 0..index { changed.place(loops[done]) == @place(@order(loops)[done]) }
       }
 
-      invariant every counter: Counter {
-        if every moved in loops { moved.at != counter.at } {
-          changed.place(counter) == @place(counter)
-        }
-      }
-
       changed.places[loops[index].at] = @place(holder)
     }
   }

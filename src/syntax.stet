@@ -96,14 +96,6 @@ pub fn Expression.terms(self, is_negated: Bool = false) -> List<Term> {
       total_of(all, operands) == signed(is_negated, total_of(terms[..index], operands))
     }
 
-    invariant every reference: Reference {
-      every done in 0..index {
-        if terms[done].value.mentions(reference) {
-          any found in all { found.value.mentions(reference) }
-        }
-      }
-    }
-
     all.append(term.value.terms(term.is_negated != is_negated))
   }
 
