@@ -342,6 +342,14 @@ fn Resolver.add_reads(self, value: Expression, statement: Size, edit accesses: L
 }
 
 fn Resolver.access(self, reference: Reference, mode: Mode, statement: Size) -> Access {
+  // The claims above call this function, so they rely on these.
+  claim if succeeds { result.mode == mode and @is_here(result, statement) }
+  claim if succeeds {
+    @names.get(reference.name.text) is some(:storage(named))
+      and result.array == named.id
+      and result.sizes == named.sizes
+  }
+
   name = reference.name
   storage = @storage(name)
   if reference.subscripts.size != storage.sizes.size {
