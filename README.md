@@ -72,24 +72,46 @@ If many large coefficients or 64-bit overflow keep them from finishing, the depe
 
 ## What's proved, and what's tested
 
-The proofs start from the loops, subscripts and sums as the analyzer has read them, and end at its
-verdicts. They hold for every iteration and every value of the parameters.
+The proofs start from the parsed kernel, and end at the verdicts that are handed to the report. They
+hold for every iteration and every value of the parameters.
 
-**Proved:**
+**Proved about a statement,** given what its names mean and what its subscripts come to:
+- Every array and scalar that it reads is counted as a read, wherever it stands in the value. Its
+  target is counted as a write or a sum, and `*=` and `/=` read it too.
+- It's taken for a sum only if all that it does is add to its target or take from it. Any further
+  mention of the target is an ordinary read. The sum is a declared one only if the analyzer has a
+  `sum` in force for that array.
+
+**Proved about a nest,** given its loops, accesses and requests as the analyzer has read them:
 - A request is approved only when every possible dependence in its nest keeps its order or belongs
   to a declared sum, under that request together with those approved before it. That includes the
   divisibility and bounds tests: what they call impossible has no solution.
-- A refused request changes nothing for the later ones.
+- If nothing in a kernel is refused, each nest is safe with all of its requests applied. A refused
+  request changes nothing for the later ones.
+- A kernel gets verdicts only if every subscript, of a read, a write or a sum, stays inside its array.
+- `swap` exchanges its two loops. `reorder` puts its loops in the order that was asked for, in the
+  places that they held between them. No request moves a loop that it doesn't name. This takes it
+  that nested loops were read as different loops at different depths.
+- An approval names every sum whose order may change.
+- A refusal that shows iterations blames the outermost loop, in the new order, in which they differ.
+- The loops whose bounds need rewriting are exactly those whose start or end uses a loop that's now
+  inside them, among the perfectly nested loops that are asked about.
 - A nest's list has every dependence from one run of a statement to a later run of it or of another,
   and none between two reads.
-- A subscript that passes the size check stays inside its array.
 
 **Checked on every call,** with a proof that the check is right and can't be skipped: colliding
 iterations lie within the loop bounds, address exactly the same element, and would really lose their
 order. If the search ever proposed any others, the program would stop.
 
-**Only tested:** reading the kernel, recognizing sums, private variables and perfect nests, the order
-that `reorder` gives, the inner loops' directions in the list, the printed report, and that safe
-requests do get approved. Besides examples, the tests compare reports on small random kernels with
-trying every iteration, and run those kernels with the approved requests applied to see that they
-compute the same values.
+**Only tested:**
+- Reading the kernel: parsing it, working out subscripts, bounds and sizes, and gathering its
+  statements, loops and requests into nests.
+- How far a name or a `sum` reaches, private variables, and which loops are perfectly nested.
+- That safe requests do get approved, and that valid kernels and real sums are accepted.
+- That the list has no dependence that can't happen, and its inner loops' directions.
+- The printed report, its warnings and the exit code.
+
+Besides examples, the tests make small random kernels with every kind of statement, declaration,
+range and request. They compare the list, the warnings, the size check and every line of each verdict
+with trying every iteration, and check that too little effort never leads to a wrong approval. They
+also run those kernels with the approved requests applied, to see that they compute the same values.
