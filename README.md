@@ -94,8 +94,8 @@ hold for every iteration and every value of the parameters.
   that nested loops were read as different loops at different depths.
 - An approval names every sum whose order may change.
 - A refusal that shows iterations blames the outermost loop, in the new order, in which they differ.
-- The loops whose bounds need rewriting are exactly those whose start or end uses a loop that's now
-  inside them, among the perfectly nested loops that are asked about.
+- Among some perfectly nested loops, those whose bounds need rewriting are exactly those whose start
+  or end uses one that's now inside them. Picking out those loops for the report is only tested.
 - A nest's list has every dependence from one run of a statement to a later run of it or of another,
   and none between two reads.
 
