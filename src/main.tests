@@ -279,6 +279,20 @@ test "a byte-order mark, CR LF and Latin-1 in a comment are accepted" with scena
   })
 }
 
+test "a comment ends at a carriage return" with scenarios {
+  with_tool(() => {
+    result = run_on([
+      `array x[10] parallel i for i in 0..9 {`,
+      "  x[i] = 1  // Start with ones.\r  x[i] = x[i + 1]",
+      "}",
+    ])
+    expect result.stdout.contains(
+      "REFUSED parallel i (line 1)\n  anti dependence x[i + 1] (line 3)"
+    )
+    expect result.exit_code == 1
+  })
+}
+
 test "lost output exits with 3" with scenarios {
   with_tool(() => {
     write_file("in", "for i in 0..2 \{}")
