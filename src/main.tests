@@ -1,5 +1,7 @@
 // These tests run the real main on a simulated machine.
+import random
 import server/scenarios { CommandResult, run_command, start_command, write_file }
+import ./sample_kernels { random_kernel }
 
 fn with_tool(scene: fn()) { scenarios.run(main, autostart: false, scene) }
 
@@ -290,6 +292,24 @@ test "a comment ends at a carriage return" with scenarios {
       "REFUSED parallel i (line 1)\n  anti dependence x[i + 1] (line 3)"
     )
     expect result.exit_code == 1
+  })
+}
+
+// These are all of the ways to end a line in the Unicode standard's section 5.8.
+const newlines: List<Text> = ["\n", "\r\n", "\r", "\u{85}", "\u{2028}", "\u{2029}"]
+
+test "comments and the way that lines end change nothing" (seed: u32, has_mistake: Bool)
+    with scenarios {
+  var rng = random.new(seed), plain = "", dressed = ""
+  for line in random_kernel(seed).source.lines() {
+    plain.add("{line}\n")
+    comment = if rng.chance(0.5) { "// t = 0 }" } else { "" }
+    dressed.add("{line} {comment}{newlines[rng.below(newlines.size)]}")
+  }
+
+  last_line = if has_mistake { "t = unknown" } else { "" }
+  with_tool(() => {
+    expect run_on([dressed + last_line]) == run_on([plain + last_line])
   })
 }
 
