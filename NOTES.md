@@ -27,6 +27,7 @@
 - A name is declared before it's used, and can't hide another. A request that could mean two loops
   is a mistake, with exit code 2.
 - A function can't have an array's name. `x(i)` is a mistake, since it may be meant as a read of `x[i]`.
+- A line, and so a comment, ends at LF, CR LF, CR, or Unicode's next-line, line or paragraph separator.
 - A constant's division rounds toward 0.
 - An array or scalar that's declared between two loops keeps them from changing places.
 - A swap is approved even if the inner loop's bounds use the outer counter. The report then says that

@@ -20,10 +20,16 @@ const exit_refused = 1
 const exit_bad_input = 2
 const exit_output_lost = 3
 
+// The parser only ends a line at LF, so after any of these a comment would run on and hide code.
+// CR LF has to come before CR.
+const other_newlines: List<Text> = ["\r\n", "\r", "\u{85}", "\u{2028}", "\u{2029}"]
+
 // Bytes that aren't UTF-8 are harmless in a comment, and the parser refuses them anywhere else.
 fn read_source(file: cli.FileOrDash?) -> Text {
   path = if file is some(named) { named.path() } else { none }
-  io.reader_or_stdin(path).read_all().utf8_lossy().trim_prefix("\u{feff}")
+  var source: Text = io.reader_or_stdin(path).read_all().utf8_lossy().trim_prefix("\u{feff}")
+  for newline in other_newlines { source = source.replace(newline, "\n") }
+  source
 }
 
 fn report_error(exit_code: u8, message: Str) -> u8 {
