@@ -54,3 +54,8 @@ expect mistake_in("array x") == "7: expected the array's size, such as [64]"
 expect mistake_in("while x \{}") == "0: no statement begins with while"
 expect mistake_in("x = " + "(".repeat(100_000)) == "504: this is nested too deeply"
 expect mistake_in("parallel i x = 1") == "11: expected a loop after the request"
+
+test "a variable called step can be assigned just after a parameter" {
+  expect parse("param n in 1..9\nstep = 2") is [:parameter(_, range), :assignment(_)]
+    and range.step is none
+}
