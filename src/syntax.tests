@@ -59,3 +59,39 @@ test "a variable called step can be assigned just after a parameter" {
   expect parse("param n in 1..9\nstep = 2") is [:parameter(_, range), :assignment(_)]
     and range.step is none
 }
+
+const keywords: List<Text> = [
+  "const", "param", "array", "scalar", "sum", "for", "in", "step", "parallel", "swap", "reorder",
+]
+
+// Every kind of statement, with N wherever a name can stand.
+const patterns: List<Text> = [
+  "const N = N",
+  "param N in N..N",
+  "param N in N..=N step N",
+  "param N in 9..0 step -N",
+  "param N in 0..9 step (N)",
+  "array N[N]",
+  "scalar N",
+  "sum N",
+  `for N in N..N { N = N }`,
+  `for N in N..N step N {}`,
+  `parallel N swap N, N reorder N, N for N in 0..9 {}`,
+  "N = N",
+  "N += N(N)",
+  "N -= N[N]",
+  "N *= 2",
+  "N /= 2",
+  "N[N] = -N",
+]
+
+test "a keyword can be any name, and doesn't change where a statement ends" {
+  name = each(keywords)
+  for first in patterns {
+    for second in patterns {
+      together = parse("{first}\n{second}".replace("N", name))
+      expect together.size == 2
+      expect together == parse("{first};{second}".replace("N", name))
+    }
+  }
+}
