@@ -26,6 +26,7 @@
   separately, so not every combination of them has to happen.
 - A name is declared before it's used, and can't hide another. A request that could mean two loops
   is a mistake, with exit code 2.
+- No word is reserved, so a variable may be called `sum` or `step`.
 - A function can't have an array's name. `x(i)` is a mistake, since it may be meant as a read of `x[i]`.
 - A line, and so a comment, ends at LF, CR LF, CR, or Unicode's next-line, line or paragraph separator.
 - A constant's division rounds toward 0.

@@ -222,8 +222,20 @@ fn parse_range(edit input: Scanner) -> Range {
   expect_symbol(edit input, "..")
   includes_end = input.eat("=")
   end = parse_expression(edit input)
-  step = if eat_keyword(edit input, "step") { parse_expression(edit input) } else { none }
+  step = if eat_step(edit input) { parse_expression(edit input) } else { none }
   Range { start, end, includes_end, step }
+}
+
+// Nothing closes a parameter's range, so `step` may instead be the next statement's target.
+fn eat_step(edit input: Scanner) -> Bool {
+  var ahead = input
+  if not eat_keyword(edit ahead, "step") { return false }
+
+  _ = ahead.skip_to_token()
+  is_target = ahead.rest.starts_with("[")
+    or Operator.all.any(operator => ahead.rest.starts_with(operator.symbol))
+  if not is_target { input = ahead }
+  not is_target
 }
 
 fn parse_assignment(edit input: Scanner, name: Name) -> Assignment {
