@@ -218,6 +218,19 @@ test "the list marks an undecided dependence at any depth" with scenarios {
   })
 }
 
+test "an inner loop's direction that wasn't decided is marked" with scenarios {
+  with_tool(() => {
+    lines = [`array x[9][9] for i in 1..9 { for j in 0..9 { x[i][j] = x[i - 1][j] } }`]
+    for effort in 10..400 by 10 {
+      row = run_on(lines, "--effort {effort}").stdout
+          .lines()
+          .first_where(line => line.contains("flow") and line.contains("(i <"))
+        else panic("the dependence isn't listed")
+      expect row.ends_with("(i <, j =)") or row.ends_with("undecided")
+    }
+  })
+}
+
 test "a mistake is reported with its place, and exits with 2" with scenarios {
   with_tool(() => {
     write_file("fir.kernel", "array x[9]\nx[0] = y")
