@@ -14,6 +14,10 @@ fn approvals(lines: [Text]) -> List<Bool> {
     .map(line => line.starts_with("APPROVED"))
 }
 
+fn dependence_rows(lines: [Text]) -> List<Text> {
+  lines.filter(line => line.contains(" -> ") and not line.contains("dependence"))
+}
+
 // Returns the lines of each verdict.
 fn verdicts_in(lines: [Text]) -> List<List<Text>> {
   lines
@@ -275,9 +279,20 @@ test "the dependences and directions that are listed are those that happen" (see
     "{key.0} ({parts.join(", ")})"
   })
 
-  listed =
-    report_on(kernel).filter(line => line.contains(" -> ") and not line.contains("dependence"))
-  expect listed.sorted() == expected.sorted()
+  expect dependence_rows(report_on(kernel)).sorted() == expected.sorted()
+}
+
+test "with too little effort, what's listed is exact unless it's marked" (seed: u32) {
+  kernel = random_kernel(seed)
+  exact = dependence_rows(report_on(kernel))
+  for effort in [25, 50, 100, 200, 400, 800] {
+    lines = report_on(kernel, effort) catch mistake {
+      expect mistake.message.starts_with("couldn't show that")
+      continue
+    }
+
+    for row in dependence_rows(lines) { expect exact.has(row) or row.ends_with(" undecided") }
+  }
 }
 
 // Returns what a refusal says if it shows these two uses, whose order the plan doesn't keep.

@@ -40,6 +40,21 @@ pub spec fn depends(
     }
 }
 
+// Some two iterations that depend on each other have this direction in the shared loop at `depth`.
+spec fn happens(
+  source: Access,
+  sink: Access,
+  carrier: Int,
+  depth: Int,
+  direction: Direction,
+) -> Bool {
+  loops = shared_loops(source, sink)
+  0 <= depth < loops.size and any first: Point, second: Point {
+    depends(source, sink, carrier, first, second)
+      and direction_in(loops[depth], first, second) == direction
+  }
+}
+
 // Stands for all the iterations for which `depends` holds. `directions` has, for each shared loop,
 // every direction that wasn't ruled out. If it isn't certain, the solver couldn't tell whether
 // there are any such iterations.
@@ -54,6 +69,25 @@ pub type Dependence {
   claim @source.mode is not :read or @sink.mode is not :read
   claim @carrier < shared_loops(@source, @sink).size
     or (@carrier == shared_loops(@source, @sink).size and @source.statement < @sink.statement)
+
+  // No direction is left out.
+  claim @directions.size == shared_loops(@source, @sink).size
+  claim every depth in 0..@directions.size {
+    every direction: Direction {
+      if happens(@source, @sink, @carrier, depth, direction) { @directions[depth].has(direction) }
+    }
+  }
+
+  // What's called certain isn't a guess: the dependence happens, and so does each direction.
+  claim if @is_certain {
+    any first: Point, second: Point { depends(@source, @sink, @carrier, first, second) }
+  }
+
+  claim if @is_certain {
+    every depth in 0..@directions.size {
+      every direction in @directions[depth] { happens(@source, @sink, @carrier, depth, direction) }
+    }
+  }
 
 pub fn Dependence.loops(self) -> List<Counter> { shared_loops(@source, @sink) }
 
