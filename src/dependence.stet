@@ -55,9 +55,34 @@ spec fn happens(
   }
 }
 
+// The list has every direction that happens in the loop at `depth`, and if it's exact, no other.
+spec fn describes(
+  directions: [Direction],
+  is_exact: Bool,
+  source: Access,
+  sink: Access,
+  carrier: Int,
+  depth: Int,
+) -> Bool {
+  every direction: Direction {
+    if happens(source, sink, carrier, depth, direction) {
+      directions.has(direction)
+    } else {
+      not (is_exact and directions.has(direction))
+    }
+  }
+}
+
+// Any collision that first differs at `carrier`, and goes forward there, would be a dependence.
+spec fn may_depend(source: Access, sink: Access, carrier: Int) -> Bool {
+  depth = shared_loops(source, sink).size
+  (source.mode is not :read or sink.mode is not :read)
+    and (carrier < depth or (carrier == depth and source.statement < sink.statement))
+}
+
 // Stands for all the iterations for which `depends` holds. `directions` has, for each shared loop,
 // every direction that wasn't ruled out. If it isn't certain, the solver couldn't tell whether
-// there are any such iterations.
+// there are any such iterations, or any with one of those directions.
 pub type Dependence {
   pub readonly source: Frozen<Access>,
   pub readonly sink: Frozen<Access>,
@@ -70,23 +95,14 @@ pub type Dependence {
   claim @carrier < shared_loops(@source, @sink).size
     or (@carrier == shared_loops(@source, @sink).size and @source.statement < @sink.statement)
 
-  // No direction is left out.
-  claim @directions.size == shared_loops(@source, @sink).size
-  claim every depth in 0..@directions.size {
-    every direction: Direction {
-      if happens(@source, @sink, @carrier, depth, direction) { @directions[depth].has(direction) }
-    }
-  }
-
-  // What's called certain isn't a guess: the dependence happens, and so does each direction.
+  // What's called certain isn't a guess.
   claim if @is_certain {
     any first: Point, second: Point { depends(@source, @sink, @carrier, first, second) }
   }
 
-  claim if @is_certain {
-    every depth in 0..@directions.size {
-      every direction in @directions[depth] { happens(@source, @sink, @carrier, depth, direction) }
-    }
+  claim @directions.size == shared_loops(@source, @sink).size
+  claim every depth in 0..@directions.size {
+    describes(@directions[depth], @is_certain, @source, @sink, @carrier, depth)
   }
 
 pub fn Dependence.loops(self) -> List<Counter> { shared_loops(@source, @sink) }
@@ -173,38 +189,83 @@ fn dependences_between(
     }
 
     if carrier == loops.size and source.statement >= sink.statement { continue }
-    conditions = carried_by(loops, carrier)
-    finding = find_collision(source, sink, conditions, effort)
-    if finding is :impossible { continue }
-
-    directions = possible_directions(source, sink, conditions, effort)
-    dependences.push(Dependence {
-      source,
-      sink,
-      carrier,
-      directions,
-      is_certain: finding is :found(_),
-    })
+    dependence = dependence_at(source, sink, carrier, effort) else continue
+    dependences.push(dependence)
   }
 
   dependences
 }
 
-// `outer` fixes the directions of the outer loops. Each inner loop is tried separately.
-fn possible_directions(
+// Returns none if it's ruled out.
+fn dependence_at(
   source: Frozen<Access>,
   sink: Frozen<Access>,
-  outer: [Condition],
+  carrier: Size,
   effort: Size,
-) -> List<List<Direction>> {
-  var directions = List<List<Direction>>()
-  for condition in outer { directions.push([condition.direction]) }
-  for counter in shared_loops(source, sink)[outer.size..] {
-    directions.push(Direction.all.filter(direction => {
-      find_collision(source, sink, outer + [Condition { counter, direction }], effort)
-        is not :impossible
-    }))
+) -> Dependence? {
+  proved require may_depend(source, sink, carrier)
+  claim if result is some(found) {
+    found.source == source and found.sink == sink and found.carrier == carrier
+  } else {
+    every first: Point, second: Point { not depends(source, sink, carrier, first, second) }
   }
 
-  directions
+  loops = shared_loops(source, sink)
+  conditions = carried_by(loops, carrier)
+  finding = find_collision(source, sink, conditions, effort)
+  if finding is :impossible { return none }
+
+  var directions = List<List<Direction>>(), is_certain = finding is :found(_)
+  for depth in 0..loops.size {
+    invariant directions.size == depth
+    invariant if is_certain { finding is :found(_) }
+    invariant every done in 0..depth {
+      describes(directions[done], is_certain, source, sink, carrier, done)
+    }
+
+    if depth < conditions.size {
+      directions.push([conditions[depth].direction])
+    } else {
+      (possible, is_exact) = inner_directions(source, sink, carrier, depth, effort)
+      directions.push(possible)
+      is_certain = is_certain and is_exact
+    }
+  }
+
+  Dependence { source, sink, carrier, directions, is_certain }
+}
+
+// Returns the directions that aren't ruled out for one loop, and whether each of them was found.
+fn inner_directions(
+  source: Frozen<Access>,
+  sink: Frozen<Access>,
+  carrier: Size,
+  depth: Size,
+  effort: Size,
+) -> (List<Direction>, Bool) {
+  proved require may_depend(source, sink, carrier) and depth < shared_loops(source, sink).size
+  claim describes(result.0, result.1, source, sink, carrier, depth)
+
+  loops = shared_loops(source, sink)
+  var possible = List<Direction>(), is_exact = true
+  for index, direction in Direction.all {
+    invariant every done in Direction.all[..index] {
+      if happens(source, sink, carrier, depth, done) { possible.has(done) }
+    }
+
+    invariant if is_exact {
+      every listed in possible { happens(source, sink, carrier, depth, listed) }
+    }
+
+    conditions = carried_by(loops, carrier) + [Condition { counter: loops[depth], direction }]
+    match find_collision(source, sink, conditions, effort) {
+      :impossible => continue
+      :found(_) => {}
+      :undecided => is_exact = false
+    }
+
+    possible.push(direction)
+  }
+
+  (possible, is_exact)
 }
