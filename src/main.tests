@@ -231,6 +231,14 @@ test "an inner loop's direction that wasn't decided is marked" with scenarios {
   })
 }
 
+test "parameters that a nest doesn't use don't use up its effort" with scenarios {
+  with_tool(() => {
+    unused = List.filled_by(each(0, 10), index => "param p{index} in 12..=96 step 12").join(" ")
+    nest = `array x[14][99] parallel f for s in 1..14 { for f in 0..99 { x[s][f] = x[s - 1][f] } }`
+    expect run_on([unused, nest], "--effort 1000").stdout.contains("APPROVED parallel f")
+  })
+}
+
 test "a mistake is reported with its place, and exits with 2" with scenarios {
   with_tool(() => {
     write_file("fir.kernel", "array x[9]\nx[0] = y")

@@ -47,6 +47,13 @@ expect_text out '4,000 requests: 2,000 approved, 2,000 refused'
 expect_exit 0 "$PROGRAM" < in
 expect_text out 'has 0 dependences'
 
+# A long header of parameters, of which the nest uses one.
+{
+  for k in $(seq 60); do echo "param p$k in 12..=96 step 12"; done
+  echo 'array x[14][99] parallel f for s in 1..14 { for f in 0..p1 { x[s][f] = x[s - 1][f] } }'
+} > in
+expect_exit 0 "$PROGRAM" in
+
 expect_exit 2 "$PROGRAM" missing
 expect_text err 'no such file or folder'
 
