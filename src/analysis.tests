@@ -462,6 +462,23 @@ test "a nest gets the same report when other nests come before it" (seed: u32) {
   expect together.last_items(alone.size)[..alone.size - 1] == alone[..alone.size - 1]
 }
 
+// Returns the report or the mistake, without the values of the parameters that begin with "unused".
+fn outcome_of(source: Str, effort: Size) -> List<Text> {
+  text = analyze(source, effort).report() catch mistake { mistake.message }
+  text.words().filter(word => not word.starts_with("unused")).map(word => "{word}")
+}
+
+test "at any effort, unused parameters change nothing" (seed: u32, count: u8, effort: u8) {
+  source = random_kernel(seed).source
+  ranges = ["1..=64", "12..=3276 step 12", "5..=5", "9..0 step -2"]
+  unused = List.filled_by(1 + count % 6, index => "param unused{index} in {ranges[index % 4]} ")
+
+  // Settling an unused parameter takes a little effort too.
+  for enough in [100 + Int(effort), 1000 + 16 * Int(effort)] {
+    expect outcome_of(unused.join("") + source, enough) == outcome_of(source, enough)
+  }
+}
+
 // A mistake is a fine answer here. A panic isn't, and the solver's answers are checked by panics.
 fn survives(source: Str) {
   _ = analyze(source, 20_000) catch mistake {
