@@ -35,5 +35,7 @@
   the bounds need rewriting, and doesn't work them out.
 - A statement that never runs gets a warning, which doesn't change the exit code.
 - If the tests can't decide whether a subscript stays inside its array, the kernel is rejected.
+- Parameters and loops that have nothing to do with each other get `--effort` separately, so unused
+  parameters don't make a question harder.
 - Only the first mistake in a kernel is reported, with no verdicts.
 - Integers have 64 bits. Loops, and parentheses, nest less than 500 deep, to protect the stack.

@@ -6,6 +6,10 @@
 // Every row is divided by its coefficients' greatest common divisor on the way. That settles
 // ordinary subscripts at once, whatever the loops' sizes. Many large coefficients can make it
 // overflow or multiply the rows, and then a second search halves the variables' ranges first.
+//
+// Rows that have no variables in common are searched apart, so that an unused parameter or an
+// unrelated loop can't make a question harder.
+import graph { UnionFind }
 import ./linear { Linear, Number, Point, combine }
 
 pub type Answer = solution(List<Int>) | impossible | undecided
@@ -41,10 +45,60 @@ pub fn solve(rows: [Linear], width: Size, effort: Size) -> Answer {
   require rows.all(row => row.width() <= width)
   claim if result is :impossible { has_no_solution(rows) }
 
-  // When elimination works, it needs few rows, so it only gets a small share.
+  groups = independent_groups(simplify(rows) else return :impossible)
+
+  // When elimination works, it needs few rows, so it only gets a small share. Every group has this
+  // quick try first, since one that's impossible saves the long search on all the others.
   share = effort / 20
-  answer = attempt(rows, width, :eliminate, share)
-  if answer is :undecided { attempt(rows, width, :bisect, effort - share) } else { answer }
+  var values = List.filled(width, 0), hard_groups = List<List<Linear>>()
+  for group in groups {
+    invariant every hard in hard_groups { implies(rows, hard) }
+
+    match attempt(group, width, :eliminate, share) {
+      :solution(own) => merge(edit values, own)
+      :impossible => return :impossible
+      :undecided => hard_groups.push(group)
+    }
+  }
+
+  var is_decided = true
+  for group in hard_groups {
+    match attempt(group, width, :bisect, effort - share) {
+      :solution(own) => merge(edit values, own)
+      :impossible => return :impossible
+      :undecided => is_decided = false
+    }
+  }
+
+  if is_decided { :solution(values) } else { :undecided }
+}
+
+// Divides the rows, none of which is constant, so that no two groups have a variable in common.
+fn independent_groups(rows: [Linear]) -> List<List<Linear>> {
+  claim every group in result { implies(rows, group) }
+
+  var linked = UnionFind()
+  for row in rows {
+    for variable, coefficient in row.coefficients {
+      if coefficient != 0 { _ = linked.union(variable, row.width() - 1) }
+    }
+  }
+
+  var groups = Map<Size, List<Linear>>()
+  for row in rows {
+    invariant every _, group in groups { implies(rows, group) }
+
+    groups.get_or_insert(linked.find(row.width() - 1), []).push(row)
+  }
+
+  groups.values()
+}
+
+// A group's solution has 0 for the variables of all the other groups.
+fn merge(edit values: [Int], own: [Int]) {
+  for variable, value in own {
+    if value != 0 { values[variable] = value }
+  }
 }
 
 fn attempt(rows: [Linear], width: Size, strategy: Strategy, effort: Size) -> Answer {

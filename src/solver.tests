@@ -73,6 +73,23 @@ test "each strategy agrees with trying every point" (seed: u32, strategy: Strate
   }
 }
 
+test "unrelated problems can be solved together exactly when each can alone" (seed: u32) {
+  var rng = random.new(seed)
+  one = random_rows(edit rng, 2)
+  other = random_rows(edit rng, 2)
+  rows = one.map(row => row.on(:first)) + other.map(row => row.on(:second))
+  is_possible = has_small_solution(one, 2, []) and has_small_solution(other, 2, [])
+
+  // With less effort, one group or both are left to bisection, or are undecided.
+  for effort in [5, 19, 60, 200, default_effort] {
+    match solve(rows, 4, effort) {
+      :solution(values) => expect is_solution(rows, values)
+      :impossible => expect not is_possible
+      :undecided => expect effort < default_effort
+    }
+  }
+}
+
 test "bisection settles an equation that's too much for elimination" {
   weights: List<Number> = [41_113, -27_449, 33_331, -48_271, 19_997, -37_003, 45_007, -12_347]
   var box = List<Linear>()
