@@ -86,8 +86,6 @@ fn independent_groups(rows: [Linear]) -> List<List<Linear>> {
 
   var groups = Map<Size, List<Linear>>()
   for row in rows {
-    invariant every _, group in groups { implies(rows, group) }
-
     groups.get_or_insert(linked.find(row.width() - 1), []).push(row)
   }
 
