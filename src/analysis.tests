@@ -468,13 +468,14 @@ fn outcome_of(source: Str, effort: Size) -> List<Text> {
   text.words().filter(word => not word.starts_with("unused")).map(word => "{word}")
 }
 
-test "at any effort, unused parameters change nothing" (seed: u32, count: u8, effort: u8) {
+test "unused parameters take no effort from a nest" (seed: u32, count: u8, effort: u8) {
   source = random_kernel(seed).source
-  ranges = ["1..=64", "12..=3276 step 12", "5..=5", "9..0 step -2"]
+  ranges = ["1..=64", "5..=5", "12..=3276 step 12", "9..0 step -2"]
   unused = List.filled_by(1 + count % 6, index => "param unused{index} in {ranges[index % 4]} ")
 
-  // Settling an unused parameter takes a little effort too.
-  for enough in [100 + Int(effort), 1000 + 16 * Int(effort)] {
+  // An unused parameter still needs a value, and finding one takes more effort if it has a step.
+  least = if unused.size <= 2 { 10 } else { 160 }
+  for enough in [least + Int(effort), 1000 + 16 * Int(effort)] {
     expect outcome_of(unused.join("") + source, enough) == outcome_of(source, enough)
   }
 }
