@@ -59,6 +59,8 @@ than the second, `=` in the same and `>` in a later one. `<=`, `>=`, `<>` and `*
   Only constants can be divided. `//` begins a comment, and `;` is optional.
 - A request stands just before a loop, and names that loop or those inside it. Only perfectly nested
   loops change places.
+- When the report says that the bounds need rewriting, that includes the loops that they used.
+  After `swap i, j`, the loops `i in 0..9` and `j in 0..=i` become `j in 0..9` and `i in j..9`.
 - Each request is judged on top of those approved before it, so the approved ones are safe together.
 - `t += e`, `t -= e` and `t = … + t + …` are recognized as sums. If you haven't declared one, the
   refusal says so. A parallel sum needs atomic additions or partial sums, and its rounding may change.
@@ -67,8 +69,9 @@ than the second, `=` in the same and `>` in a later one. `<=`, `>=`, `<>` and `*
   computes a value from its arguments.
 
 The divisibility and bounds tests are exact when they finish, and don't step through the iterations.
-If many large coefficients or 64-bit overflow keep them from finishing, the dependence is marked
-`undecided`, and a request that might break it is refused. `--effort N` lets them work longer.
+If many large coefficients or 64-bit overflow keep them from settling a dependence or one of its
+directions, it's marked `undecided`, and a request that might break it is refused. `--effort N` lets
+them work longer.
 
 ## What's proved, and what's tested
 
@@ -94,10 +97,12 @@ hold for every iteration and every value of the parameters.
   that nested loops were read as different loops at different depths.
 - An approval names every sum whose order may change.
 - A refusal that shows iterations blames the outermost loop, in the new order, in which they differ.
-- Among some perfectly nested loops, those whose bounds need rewriting are exactly those whose start
-  or end uses one that's now inside them. Picking out those loops for the report is only tested.
+- Among some perfectly nested loops, those named as a reason to rewrite the bounds are exactly those
+  whose start or end uses one that's now inside them. Picking them out for the report is only tested.
 - A nest's list has every dependence from one run of a statement to a later run of it or of another,
   and none between two reads.
+- A listed dependence has every direction that can happen. Unless it's undecided, it really happens,
+  and so does each of its directions.
 
 **Checked on every call,** with a proof that the check is right and can't be skipped: colliding
 iterations lie within the loop bounds, address exactly the same element, and would really lose their
@@ -108,10 +113,11 @@ order. If the search ever proposed any others, the program would stop.
   statements, loops and requests into nests.
 - How far a name or a `sum` reaches, private variables, and which loops are perfectly nested.
 - That safe requests do get approved, and that valid kernels and real sums are accepted.
-- That the list has no dependence that can't happen, and its inner loops' directions.
-- The printed report, its warnings and the exit code.
+- That ordinary questions get decided. The proofs would allow `undecided` for any of them.
+- The printed report, the kinds of its dependences, its warnings and the exit code.
 
 Besides examples, the tests make small random kernels with every kind of statement, declaration,
 range and request. They compare the list, the warnings, the size check and every line of each verdict
 with trying every iteration, and check that too little effort never leads to a wrong approval. They
-also run those kernels with the approved requests applied, to see that they compute the same values.
+also run those kernels with the approved requests applied, to see that they compute the same values,
+and check that comments, line ends and unused parameters don't change a report.

@@ -103,7 +103,8 @@ pub fn Schedule.needing_new_bounds(self, band: [Counter]) -> List<Counter> {
     }
   }
 
-  // Any other loop can keep its bounds: they're the same whatever the loops inside it do.
+  // Any other loop's bounds are the same whatever the loops inside it do. They may still have to
+  // change, to take over a limit from a loop that has moved outside it.
   claim every counter in band {
     every inner in band {
       if not result.has(counter) and @place(inner) > @place(counter) { counter.ignores(inner) }
