@@ -6,6 +6,16 @@
 - Are several requests alternatives, or all to be applied? A swap and a parallel loop can each be
   safe alone and unsafe together. We take the safer reading: each request is judged together with
   those approved before it.
+- Should a parameter with no values be a mistake? After the slip `param n in 64..64`, no statement
+  below it runs, so even an unsafe loop is approved, with a warning and exit code 0. And
+  `param k in 4..n` leaves out every n up to 4, with no warning, since k then has no value. We check
+  only the runs that can happen. The alternative is to reject both kernels.
+- May a function have a scalar's name? We allow it, for `max = max(max, x[i])`. But then `g (i + 1)`,
+  with its `*` forgotten, is a call and not a read of g, so a loop that also adds to a declared sum g
+  is approved. The alternative is to reject it, as for an array.
+- Should a long unrolled body get a shorter list? We list and judge every pair of accesses, so the
+  work grows with the square of the body: 64 additions to one element take about 2 seconds, and 256
+  take about 30 and print 6 MB. The alternative is one line for all the statements that are alike.
 
 ## Rules that must always hold
 1. A request is approved only when every possible dependence keeps its order or belongs to a
