@@ -285,6 +285,60 @@ test "a statement outside the loops can't leave its array" with scenarios {
   })
 }
 
+test "a scalar with a forgotten * after it is a mistake" with scenarios {
+  with_tool(() => {
+    expect run_on([
+      "scalar g",
+      "sum g",
+      "array y[8]",
+      "parallel i",
+      `for i in 0..8 { g += 1; y[i] = g (i + 1) }`,
+    ])
+      == CommandResult { exit_code: 2, stderr: "loopsafe: -:5:32: g is a scalar, not a function\n" }
+  })
+}
+
+test "a scalar can't share its name with a function that's called" with scenarios {
+  with_tool(() => {
+    expect run_on([
+      "array x[8]",
+      "parallel i",
+      `for i in 0..8 {`,
+      "  scalar max",
+      "  max = 1 + abs(max(max, x[i]))",
+      "}",
+    ])
+      == CommandResult {
+        exit_code: 2,
+        stderr: "loopsafe: -:5:17: max is a scalar, not a function\n",
+      }
+  })
+}
+
+test "a function may have the name of a scalar that isn't in scope" with scenarios {
+  with_tool(() => {
+    result = run_on([
+      "array x[8]",
+      "array y[8]",
+      `for i in 0..8 { scalar max; max = x[i] }`,
+      "parallel i",
+      `for i in 0..8 { y[i] = max(min(x[i], 1), 0) }`,
+      "scalar min",
+    ])
+    expect result == CommandResult {
+      stdout: text_of([
+        "Loop i at line 3 has 0 dependences",
+        "",
+        "Loop i at line 5 has 0 dependences",
+        "",
+        "APPROVED parallel i (line 4)",
+        "",
+        "1 request: 1 approved, 0 refused",
+      ]),
+    }
+  })
+}
+
 test "a statement that never runs gets a warning" with scenarios {
   with_tool(() => {
     result = run_on([`scalar t parallel i for i in 9..0 { t = i }`])

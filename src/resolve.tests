@@ -124,7 +124,7 @@ expect mistake_in("x[4294967296 * 4294967296] = 0") == "4: this doesn't fit in 6
 expect mistake_in("y[i] = 0") == "y: y isn't declared"
 expect mistake_in("t = f(x)") == "x: x needs 1 subscript"
 expect mistake_in("x[i] = x(i + 1)") == "x: x is an array, so its subscripts go in square brackets"
-expect mistake_in("scalar max max = max(max, x[i])") == "none"
+expect mistake_in("scalar max max = max(max, x[i])") == "m: max is a scalar, not a function"
 expect mistake_in("t[i] = 0") == "t: t needs 0 subscripts"
 expect mistake_in("i = 0") == "i: i isn't an array or a scalar"
 expect mistake_in("x[i[0]] = 0") == "i: i isn't an array"
