@@ -150,3 +150,29 @@ expect mistake_in(`parallel k, m for k in 0..3 { for m in 0..3 {} }`)
   == "p: parallel takes one loop"
 
 expect mistake_in("param n in 0..3") == "n: n is a parameter, so it belongs outside the loops"
+
+// Each kind of place in a value, with V where an operand can stand.
+const places: List<Text> = [
+  "V", "-V", "1 + V", "V + x[i]", "x[i] - V", "2 * V", "1 / (V)", "f(i, V)",
+]
+
+fn statement_with(operand: Str) -> Text {
+  value = each(places).replace("V", each(places + ["x[V]", "x[1 - 2 * V]"])).replace("V", operand)
+  "x[i] {each("=", "+=", "*=")} {value}"
+}
+
+test "a scalar can't be called anywhere in a value" {
+  expect mistake_in(statement_with(each("t()", "t (i + 1)"))) == "t: t is a scalar, not a function"
+}
+
+test "any other call in a subscript or a range just isn't linear" {
+  for statement in ["x[t(i)] = 0", "x[t(i)] += 1", `for k in 0..t(i) {}`, "array y[t(i)]"] {
+    expect mistake_in(statement) == "t: {not_linear_start} calls a function"
+  }
+
+  expect mistake_in("t = x[x(i)]") == "x: {not_linear_start} calls a function"
+  expect mistake_in("t = x[j(i)]") == "j: {not_linear_start} calls a function"
+}
+
+expect mistake_in("const c = 2 t = c(1) + i(1)") == "none"
+expect mistake_in("t = y + t(i)") == "y: y isn't declared"

@@ -48,12 +48,17 @@ pub data Reference { name: Name, subscripts: List<Expression>, text: Text }
 pub data Term { is_negated: Bool, value: Expression }
 pub data Factor { is_divisor: Bool, value: Expression }
 
-// The reference is somewhere in the expression, other than in a subscript.
+// The reference is somewhere in the expression, other than in a subscript. A name counts even if
+// it's called, since the parenthesis after it may be a slip.
 pub spec fn Expression.mentions(self, reference: Reference) -> Bool {
   match @shape {
     :number(_) => false
     :reference(own) => identical(own, reference)
-    :call(_, arguments) => any argument in arguments { argument.mentions(reference) }
+    :call(name, arguments) => identical(reference, Reference {
+      name,
+      subscripts: [],
+      text: name.text,
+    }) or any argument in arguments { argument.mentions(reference) }
     :sum(terms) => any term in terms { term.value.mentions(reference) }
     :product(factors) => any factor in factors { factor.value.mentions(reference) }
   }
