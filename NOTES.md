@@ -10,9 +10,6 @@
   below it runs, so even an unsafe loop is approved, with a warning and exit code 0. And
   `param k in 4..n` leaves out every n up to 4, with no warning, since k then has no value. We check
   only the runs that can happen. The alternative is to reject both kernels.
-- May a function have a scalar's name? We allow it, for `max = max(max, x[i])`. But then `g (i + 1)`,
-  with its `*` forgotten, is a call and not a read of g, so a loop that also adds to a declared sum g
-  is approved. The alternative is to reject it, as for an array.
 - Should a long unrolled body get a shorter list? We list and judge every pair of accesses, so the
   work grows with the square of the body: 64 additions to one element take about 2 seconds, and 256
   take about 30 and print 6 MB. The alternative is one line for all the statements that are alike.
@@ -28,6 +25,8 @@
 5. Only additions to a sum that I declared may change their order. Any other use of that array keeps
    its place.
 6. When the analyzer can't decide, it says so and refuses. It never guesses.
+7. If my kernel gets verdicts, every array or scalar that's named in a value was counted, even where
+   a parenthesis follows its name.
 
 ## Other rules that a user would notice
 - Outermost loops run one after another, so dependences between two of them aren't listed.
@@ -37,7 +36,8 @@
 - A name is declared before it's used, and can't hide another. A request that could mean two loops
   is a mistake, with exit code 2.
 - No word is reserved, so a variable may be called `sum` or `step`.
-- A function can't have an array's name. `x(i)` is a mistake, since it may be meant as a read of `x[i]`.
+- A scalar that's called anywhere in a value, even in a subscript, gets `g is a scalar, not a
+  function`. One that's declared later, or whose loop has ended, doesn't count.
 - A line, and so a comment, ends at LF, CR LF, CR, or Unicode's next-line, line or paragraph separator.
 - A constant's division rounds toward 0.
 - An array or scalar that's declared between two loops keeps them from changing places.

@@ -65,6 +65,8 @@ than the second, `=` in the same and `>` in a later one. `<=`, `>=`, `<>` and `*
 - `t += e`, `t -= e` and `t = … + t + …` are recognized as sums. If you haven't declared one, the
   refusal says so. A parallel sum needs atomic additions or partial sums, and its rounding may change.
 - A kernel with a subscript that can leave its array is rejected, since it would hide collisions.
+- A function can't have the name of an array or a scalar that's in scope, since `x(i)` may be meant
+  as `x[i]`, and `g (i + 1)` as `g * (i + 1)`. For `max = max(max, x[i])`, rename the scalar.
 - The analysis assumes that different arrays don't overlap, and that a function such as `conj` only
   computes a value from its arguments.
 
@@ -79,8 +81,9 @@ The proofs start from the parsed kernel, and end at the verdicts that are handed
 hold for every iteration and every value of the parameters.
 
 **Proved about a statement,** given what its names mean and what its subscripts come to:
-- Every array and scalar that it reads is counted as a read, wherever it stands in the value. Its
-  target is counted as a write or a sum, and `*=` and `/=` read it too.
+- If it's accepted, every array and scalar that its value names is counted as a read, wherever it
+  stands, and even if a parenthesis follows. That one inside a subscript is rejected is only tested.
+- Its target is counted as a write or a sum, and `*=` and `/=` read it too.
 - It's taken for a sum only if all that it does is add to its target or take from it. Any further
   mention of the target is an ordinary read. The sum is a declared one only if the analyzer has a
   `sum` in force for that array.

@@ -327,8 +327,10 @@ fn Resolver.add_reads(self, value: Expression, statement: Size, edit accesses: L
       if not is_integer { accesses.push(@access(reference, :read, statement)) }
     }
     :call(name, arguments) => {
+      @reject_called_scalar(name)
+
       // Other languages index with x(i). Taking that for a call would hide the read.
-      if @names.get(name.text) is some(:storage(storage)) and not storage.sizes.is_empty() {
+      if @names.get(name.text) is some(:storage(_)) {
         fail about(name, "is an array, so its subscripts go in square brackets")
       }
 
@@ -338,6 +340,13 @@ fn Resolver.add_reads(self, value: Expression, statement: Size, edit accesses: L
     :product(factors) => for factor in factors {
       @add_reads(factor.value, statement, edit accesses)
     }
+  }
+}
+
+// `g (i + 1)` may be a product with its `*` forgotten. Taking that for a call would hide the read.
+fn Resolver.reject_called_scalar(self, name: Name) {
+  if @names.get(name.text) is some(:storage(storage)) and storage.sizes.is_empty() {
+    fail about(name, "is a scalar, not a function")
   }
 }
 
@@ -356,10 +365,11 @@ fn Resolver.access(self, reference: Reference, mode: Mode, statement: Size) -> A
     fail about(name, "needs {storage.sizes.size.with_noun("subscript", "subscripts")}")
   }
 
+  written = reference.subscripts.map(subscript => @integer(subscript, is_in_value: mode is :read))
   Access {
     array: storage.id,
     name: name.text,
-    subscripts: storage.owners + reference.subscripts.map(subscript => @integer(subscript)),
+    subscripts: storage.owners + written,
     sizes: storage.sizes,
     mode,
     text: reference.text,
@@ -381,11 +391,12 @@ fn Resolver.constant(self, expression: Expression) -> Number {
   value.constant
 }
 
-fn Resolver.integer(self, expression: Expression) -> Linear {
-  @linear_value(expression) catch linear.Overflow(_) { fail too_large(expression.at) }
+// `is_in_value` says that the expression is a subscript in an assignment's value.
+fn Resolver.integer(self, expression: Expression, is_in_value: Bool = false) -> Linear {
+  @linear_value(expression, is_in_value) catch linear.Overflow(_) { fail too_large(expression.at) }
 }
 
-fn Resolver.linear_value(self, expression: Expression) -> Linear {
+fn Resolver.linear_value(self, expression: Expression, is_in_value: Bool) -> Linear {
   at = expression.at
   match expression.shape {
     :number(text) => {
@@ -397,11 +408,14 @@ fn Resolver.linear_value(self, expression: Expression) -> Linear {
       if not reference.subscripts.is_empty() { fail about(reference.name, "isn't an array") }
       value
     }
-    :call(_, _) => fail not_linear(at, "calls a function")
+    :call(name, _) => {
+      if is_in_value { @reject_called_scalar(name) }
+      fail not_linear(at, "calls a function")
+    }
     :sum(terms) => {
       var total = linear.constant(0)
       for term in terms {
-        value = @linear_value(term.value)
+        value = @linear_value(term.value, is_in_value)
         total = if term.is_negated { total.minus(value) } else { total.plus(value) }
       }
 
@@ -410,7 +424,7 @@ fn Resolver.linear_value(self, expression: Expression) -> Linear {
     :product(factors) => {
       var product = linear.constant(1)
       for factor in factors {
-        product = apply_factor(product, factor, @linear_value(factor.value))
+        product = apply_factor(product, factor, @linear_value(factor.value, is_in_value))
       }
 
       product
