@@ -285,6 +285,75 @@ test "a statement outside the loops can't leave its array" with scenarios {
   })
 }
 
+fn rejection(message: Str) -> CommandResult {
+  CommandResult { exit_code: 2, stderr: "loopsafe: -:{message}\n" }
+}
+
+test "an unused parameter can't take a value from an earlier one" with scenarios {
+  with_tool(() => {
+    expect run_on([
+      "param n in 4..=8",
+      "param k in 4..n",
+      "array x[16]",
+      "parallel f",
+      `for f in 0..5 { x[f] = x[f + n] }`,
+    ]) == rejection("2:7: k has no values when n=4")
+  })
+}
+
+test "a parameter with an empty range is a mistake, even at the end" with scenarios {
+  with_tool(() => {
+    expect run_on([
+      "param n in 64..64",
+      "array x[65]",
+      "parallel f",
+      `for f in 0..n { x[f + 1] = x[f] }`,
+    ]) == rejection("1:7: n has no values")
+    expect run_on([
+      "array x[8]",
+      "parallel f",
+      `for f in 0..8 { x[f] = 1 }`,
+      "param k in 1..=8 step -1",
+    ]) == rejection("4:7: k has no values")
+  })
+}
+
+test "one empty range is found among a billion times a billion" with scenarios {
+  with_tool(() => {
+    expect run_on([
+      "param a in 1..=1000000000",
+      "param b in 1..=1000000000",
+      "param k in a + b..2000000000",
+    ]) == rejection("3:7: k has no values when a=1000000000 b=1000000000")
+  })
+}
+
+test "a value that a step skips is no reason to reject, and nor is an empty loop" with scenarios {
+  with_tool(() => {
+    result = run_on([
+      "param n in 0..=20 step 12",
+      "param k in n..=12",
+      "array x[24]",
+      "parallel f",
+      `for f in 0..n { x[f] = x[f + k] }`,
+      `for f in 8..0 { x[f] = 0 }`,
+    ])
+    expect result == CommandResult {
+      stdout: text_of([
+        "Loop f at line 5 has 0 dependences",
+        "",
+        "APPROVED parallel f (line 4)",
+        "",
+        "WARNING the assignment to x[f] (line 6) never runs, because a range is empty",
+        "",
+        "Loop f at line 6 has 0 dependences",
+        "",
+        "1 request: 1 approved, 0 refused",
+      ]),
+    }
+  })
+}
+
 test "a scalar with a forgotten * after it is a mistake" with scenarios {
   with_tool(() => {
     expect run_on([
@@ -293,8 +362,7 @@ test "a scalar with a forgotten * after it is a mistake" with scenarios {
       "array y[8]",
       "parallel i",
       `for i in 0..8 { g += 1; y[i] = g (i + 1) }`,
-    ])
-      == CommandResult { exit_code: 2, stderr: "loopsafe: -:5:32: g is a scalar, not a function\n" }
+    ]) == rejection("5:32: g is a scalar, not a function")
   })
 }
 
@@ -307,11 +375,7 @@ test "a scalar can't share its name with a function that's called" with scenario
       "  scalar max",
       "  max = 1 + abs(max(max, x[i]))",
       "}",
-    ])
-      == CommandResult {
-        exit_code: 2,
-        stderr: "loopsafe: -:5:17: max is a scalar, not a function\n",
-      }
+    ]) == rejection("5:17: max is a scalar, not a function")
   })
 }
 
