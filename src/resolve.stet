@@ -3,6 +3,7 @@
 import scan { LineIndex }
 import ./kernel { Access, Change, Counter, Mode, Nest, Request }
 import ./linear { Linear, Number }
+import ./parameters { Parameters }
 import ./syntax { Assignment, Expression, Factor, Mistake, Name, Reference, Statement, Term }
 
 pub fn read_kernel(source: Str) -> List<Nest> {
@@ -26,7 +27,7 @@ data Storage { id: Size, owners: List<Linear>, sizes: List<Linear> }
 // `names`, `sums`, `loops` and `width` are about the place that it has reached.
 type Resolver {
   lines: LineIndex,
-  parameters: List<Counter> = [],
+  parameters: Parameters = Parameters(),
   names: Map<Text, Meaning> = Map(),
   sums: List<Size> = [],
   loops: List<Counter> = [],
@@ -44,7 +45,7 @@ fn Resolver.statement(edit self, statement: Statement, band: Size?) {
       }
 
       parameter = @declare_counter(name, range, name.at)
-      @parameters.push(parameter)
+      @parameters.add(parameter)
     }
     :storage(name, sizes) => {
       owners = @loops.map(counter => linear.variable(counter.variable))
@@ -180,7 +181,9 @@ spec fn is_same_use(one: Access, other: Access) -> Bool {
 
 // The access is by this statement, in the loops that the resolver has reached.
 spec fn Resolver.is_here(self, access: Access, statement: Size) -> Bool {
-  access.statement == statement and access.loops == @loops and access.parameters == @parameters
+  access.statement == statement
+    and access.loops == @loops
+    and access.parameters == @parameters.counters
 }
 
 fn Resolver.assignment(edit self, assignment: Assignment) {
@@ -376,7 +379,7 @@ fn Resolver.access(self, reference: Reference, mode: Mode, statement: Size) -> A
     at: name.at,
     line: @lines.line_at(name.at),
     statement,
-    parameters: @parameters,
+    parameters: @parameters.counters,
     loops: @loops,
     width: @width,
   }
