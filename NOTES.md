@@ -6,10 +6,6 @@
 - Are several requests alternatives, or all to be applied? A swap and a parallel loop can each be
   safe alone and unsafe together. We take the safer reading: each request is judged together with
   those approved before it.
-- Should a parameter with no values be a mistake? After the slip `param n in 64..64`, no statement
-  below it runs, so even an unsafe loop is approved, with a warning and exit code 0. And
-  `param k in 4..n` leaves out every n up to 4, with no warning, since k then has no value. We check
-  only the runs that can happen. The alternative is to reject both kernels.
 - Should a long unrolled body get a shorter list? We list and judge every pair of accesses, so the
   work grows with the square of the body: 64 additions to one element take about 2 seconds, and 256
   take about 30 and print 6 MB. The alternative is one line for all the statements that are alike.
@@ -27,6 +23,8 @@
 6. When the analyzer can't decide, it says so and refuses. It never guesses.
 7. If my kernel gets verdicts, every array or scalar that's named in a value was counted, even where
    a parenthesis follows its name.
+8. If my kernel gets verdicts, they cover every value that I declared for each parameter. No later
+   parameter takes any of them away.
 
 ## Other rules that a user would notice
 - Outermost loops run one after another, so dependences between two of them aren't listed.
@@ -45,7 +43,13 @@
   the bounds need rewriting, and doesn't work them out.
 - A statement that never runs gets a warning, which doesn't change the exit code.
 - If the tests can't decide whether a subscript stays inside its array, the kernel is rejected.
+- An empty range gets `n has no values` if it uses no parameter, and one that cancels out, as in
+  `n - n`, isn't used. Otherwise the message gives a value for every parameter above, used or not.
+- If the tests can't decide whether a parameter's range can be empty, the kernel is rejected with
+  `couldn't show that k always has a value`. Too little `--effort` can cause that, and so can 64-bit
+  overflow, as in `n..=9223372036854775807`. A constant range is always decided.
 - Parameters and loops that have nothing to do with each other get `--effort` separately, so unused
   parameters don't make a question harder.
-- Only the first mistake in a kernel is reported, with no verdicts.
+- Only the first mistake in a kernel is reported, with no verdicts. Its syntax is checked first, then
+  its names and ranges, including a parameter with no values, and last its arrays' sizes.
 - Integers have 64 bits. Loops, and parentheses, nest less than 500 deep, to protect the stack.

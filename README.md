@@ -65,6 +65,9 @@ than the second, `=` in the same and `>` in a later one. `<=`, `>=`, `<>` and `*
 - `t += e`, `t -= e` and `t = … + t + …` are recognized as sums. If you haven't declared one, the
   refusal says so. A parallel sum needs atomic additions or partial sums, and its rounding may change.
 - A kernel with a subscript that can leave its array is rejected, since it would hide collisions.
+- A parameter needs a value for every allowed combination of those above it, even if nothing uses
+  it. After `param n in 4..=8`, `param k in 4..n` is rejected with `k has no values when n=4`. A loop
+  may be empty.
 - A function can't have the name of an array or a scalar that's in scope, since `x(i)` may be meant
   as `x[i]`, and `g (i + 1)` as `g * (i + 1)`. For `max = max(max, x[i])`, rename the scalar.
 - The analysis assumes that different arrays don't overlap, and that a function such as `conj` only
@@ -88,6 +91,10 @@ hold for every iteration and every value of the parameters.
   mention of the target is an ordinary read. The sum is a declared one only if the analyzer has a
   `sum` in force for that array.
 
+**Proved about the parameters,** given what their ranges come to:
+- No accepted parameter takes a value from those above it. Whatever values the first few are allowed,
+  there's a run in which they have those and every later one has a value too.
+
 **Proved about a nest,** given its loops, accesses and requests as the analyzer has read them:
 - A request is approved only when every possible dependence in its nest keeps its order or belongs
   to a declared sum, under that request together with those approved before it. That includes the
@@ -109,7 +116,8 @@ hold for every iteration and every value of the parameters.
 
 **Checked on every call,** with a proof that the check is right and can't be skipped: colliding
 iterations lie within the loop bounds, address exactly the same element, and would really lose their
-order. If the search ever proposed any others, the program would stop.
+order. The values that are given for a parameter with none are allowed, and really leave its range
+empty. If the search ever proposed any others, the program would stop.
 
 **Only tested:**
 - Reading the kernel: parsing it, working out subscripts, bounds and sizes, and gathering its
@@ -123,4 +131,5 @@ Besides examples, the tests make small random kernels with every kind of stateme
 range and request. They compare the list, the warnings, the size check and every line of each verdict
 with trying every iteration, and check that too little effort never leads to a wrong approval. They
 also run those kernels with the approved requests applied, to see that they compute the same values,
-and check that comments, line ends and unused parameters don't change a report.
+and check that comments, line ends and unused parameters don't change a report. Random lists of
+parameters are compared with listing all of their values.

@@ -25,14 +25,14 @@ spec fn stays_inside_arrays(nest: Nest) -> Bool {
 // Fails with a Mistake if the kernel isn't valid.
 pub fn analyze(source: Str, effort: Size) -> Analysis {
   // Every access passes the size check. If nothing is refused, the requests are safe together.
-  claim if succeeds and resolve.read_kernel(source) returns nests {
+  claim if succeeds and resolve.read_kernel(source, effort) returns nests {
     every nest in nests {
       stays_inside_arrays(nest) and (result.has_refusal() or is_safe_as_requested(nest))
     }
   }
 
   var analysis = Analysis {}
-  for nest in resolve.read_kernel(source) { analysis.add_nest(nest, effort) }
+  for nest in resolve.read_kernel(source, effort) { analysis.add_nest(nest, effort) }
   analysis
 }
 

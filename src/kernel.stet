@@ -82,6 +82,24 @@ pub fn Counter.takes_value_in(self, values: [Int]) -> Bool {
       or value == linear.weighted_sum(1, first, @step, values[@variable + 1]))
 }
 
+pub fn rows_of(counters: [Counter]) -> List<Linear> {
+  claim if succeeds {
+    every iteration: Point {
+      if every counter in counters { counter.allows(iteration) } { satisfies(iteration, result) }
+    }
+  }
+
+  var rows = List<Linear>()
+  for counter in counters { rows.append(counter.rows()) }
+
+  rows
+}
+
+// Such as "n=64 i=0 j=3".
+pub fn values_text(counters: [Counter], values: [Int]) -> Text {
+  counters.map(counter => "{counter.name}={values[counter.variable]}").join(" ")
+}
+
 // A sum reads and writes its element, only to add something to it.
 pub table Mode   | verb: Str | is_sum: Bool {
   read           | "reads"   | false
@@ -126,15 +144,11 @@ pub fn Access.rows(self) -> List<Linear> {
     }
   }
 
-  var rows = List<Linear>()
-  for counter in @parameters + @loops { rows.append(counter.rows()) }
-
-  rows
+  rows_of(@parameters + @loops)
 }
 
-// Such as "n=64 i=0 j=3".
 pub fn Access.iteration_text(self, values: [Int]) -> Text {
-  (@parameters + @loops).map(counter => "{counter.name}={values[counter.variable]}").join(" ")
+  values_text(@parameters + @loops, values)
 }
 
 pub fn Access.element_text(self, element: [Int]) -> Text {

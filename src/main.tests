@@ -328,6 +328,13 @@ test "one empty range is found among a billion times a billion" with scenarios {
   })
 }
 
+test "a parameter that can't be shown to have a value is a mistake" with scenarios {
+  with_tool(() => {
+    expect run_on(["param n in 1..=8", "param k in 0..n"], "--effort 0")
+      == rejection("2:7: couldn't show that k always has a value")
+  })
+}
+
 test "a value that a step skips is no reason to reject, and nor is an empty loop" with scenarios {
   with_tool(() => {
     result = run_on([

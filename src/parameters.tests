@@ -1,7 +1,6 @@
 // Compares what's said about random parameters with what listing all of their values shows.
 import random { Rng }
 import ./analysis { analyze }
-import ./solver
 
 // There's a factor for each parameter above.
 data Bound { offset: Int, factors: List<Int> }
@@ -118,5 +117,53 @@ test "a collision counts at any declared value, whatever parameters follow" (see
     }
 
     expect outcome.has_refusal()
+  }
+}
+
+test "a constant range is settled with no effort, however wide it is" {
+  most = Int.max_value()
+  for range in ["0..={most}", "-{most}..={most}", "{most}..=-{most} step -1", "{most}..={most}"] {
+    expect problem_in("param n in {range}", effort: 0) == "none"
+  }
+
+  expect problem_in("param n in 0..9 step 2 param k in {most}..=-{most}", effort: 0)
+    == "k has no values"
+}
+
+test "what can't be decided is rejected" {
+  message = "couldn't show that k always has a value"
+  expect problem_in("param n in 1..=8 param k in 0..n") == "none"
+  expect problem_in("param n in 1..=8 param k in 0..n", effort: 0) == message
+  expect problem_in("param n in 1..=8 param k in -{Int.max_value()} * n..n") == message
+}
+
+test "the values that are shown are those of every parameter above, and of nothing else" {
+  source = """
+    param unused in 7..=7 const c = 3 for i in 0..9 step 2 \{}
+    param n in 1..=20 step 6 param k in n..19 param later in 0..0
+    """
+
+  expect problem_in(source) == "k has no values when unused=7 n=19"
+}
+
+test "a range uses a parameter unless it cancels out" {
+  expect problem_in("param n in 5..=5 param k in n..n") == "k has no values when n=5"
+  expect problem_in("param n in 5..=5 param k in n - n..0") == "k has no values"
+}
+
+expect problem_in("param n in 0..0 t = 1") == "n has no values"
+
+test "ranges of any size get a report or a mistake" (numbers: [Int; 8], shifts: [u8; 8]) {
+  n = List.filled_by(8, index => numbers[index] >> (shifts[index] % 64))
+  source = """
+    param a in {n[0]}..={n[1]} step {n[2]}
+    param b in a..={n[3]} step {n[4]}
+    param k in {n[5]} * a..{n[6]} * b + {n[7]}
+    """
+
+  // The solver's values are checked by panics.
+  _ = analyze(source, 20_000) catch mistake {
+    expect mistake.at <= source.size
+    return
   }
 }

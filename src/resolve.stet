@@ -4,10 +4,12 @@ import scan { LineIndex }
 import ./kernel { Access, Change, Counter, Mode, Nest, Request }
 import ./linear { Linear, Number }
 import ./parameters { Parameters }
+import ./solver
 import ./syntax { Assignment, Expression, Factor, Mistake, Name, Reference, Statement, Term }
 
-pub fn read_kernel(source: Str) -> List<Nest> {
-  var resolver = Resolver { lines: LineIndex(source) }, nests = List<Nest>()
+// `effort` is for showing that each parameter always has a value.
+pub fn read_kernel(source: Str, effort: Size = solver.default_effort) -> List<Nest> {
+  var resolver = Resolver { lines: LineIndex(source), effort }, nests = List<Nest>()
   for statement in syntax.parse(source) {
     resolver.statement(statement, none)
     var nest = replace(edit resolver.nest, Nest {})
@@ -27,6 +29,7 @@ data Storage { id: Size, owners: List<Linear>, sizes: List<Linear> }
 // `names`, `sums`, `loops` and `width` are about the place that it has reached.
 type Resolver {
   lines: LineIndex,
+  effort: Size,
   parameters: Parameters = Parameters(),
   names: Map<Text, Meaning> = Map(),
   sums: List<Size> = [],
@@ -45,7 +48,7 @@ fn Resolver.statement(edit self, statement: Statement, band: Size?) {
       }
 
       parameter = @declare_counter(name, range, name.at)
-      @parameters.add(parameter)
+      @parameters.add(parameter, @effort)
     }
     :storage(name, sizes) => {
       owners = @loops.map(counter => linear.variable(counter.variable))

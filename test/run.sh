@@ -54,6 +54,16 @@ expect_text out 'has 0 dependences'
 } > in
 expect_exit 0 "$PROGRAM" in
 
+# A long chain of parameters with a billion values, of which only the last can be left with none.
+{
+  echo 'param p0 in 12..=1000000000 step 12'
+  for k in $(seq 60); do echo "param p$k in p$((k - 1))..=1000000000"; done
+  echo 'param k in p60..1000000000'
+} > in
+expect_exit 2 "$PROGRAM" in
+expect_text err 'in:62:7: k has no values when p0='
+expect_text err ' p60=1000000000'
+
 expect_exit 2 "$PROGRAM" missing
 expect_text err 'no such file or folder'
 
