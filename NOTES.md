@@ -1,14 +1,7 @@
 # Notes
 
 ## Open questions
-- SPEC.md doesn't define the kernel language, so this project does, in README.md. If the developers
-  already have a syntax, the parser has to follow it.
-- Are several requests alternatives, or all to be applied? A swap and a parallel loop can each be
-  safe alone and unsafe together. We take the safer reading: each request is judged together with
-  those approved before it.
-- Should a long unrolled body get a shorter list? We list and judge every pair of accesses, so the
-  work grows with the square of the body: 64 additions to one element take about 2 seconds, and 256
-  take about 30 and print 6 MB. The alternative is one line for all the statements that are alike.
+None.
 
 ## Rules that must always hold
 1. A request is approved only when every possible dependence keeps its order or belongs to a

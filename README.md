@@ -78,6 +78,9 @@ If many large coefficients or 64-bit overflow keep them from settling a dependen
 directions, it's marked `undecided`, and a request that might break it is refused. `--effort N` lets
 them work longer.
 
+Every pair of accesses to an array is compared, so the list and the time can grow with the square of
+the number of accesses to one array, as in a long unrolled body.
+
 ## What's proved, and what's tested
 
 The proofs start from the parsed kernel, and end at the verdicts that are handed to the report. They
@@ -123,9 +126,10 @@ empty. If the search ever proposed any others, the program would stop.
 - Reading the kernel: parsing it, working out subscripts, bounds and sizes, and gathering its
   statements, loops and requests into nests.
 - How far a name or a `sum` reaches, private variables, and which loops are perfectly nested.
-- That safe requests do get approved, and that valid kernels and real sums are accepted.
+- That safe requests do get approved, and that valid kernels, parameters and real sums are accepted.
 - That ordinary questions get decided. The proofs would allow `undecided` for any of them.
-- The printed report, the kinds of its dependences, its warnings and the exit code.
+- The printed report, the kinds of its dependences, its warnings, the messages for mistakes and the
+  exit code.
 
 Besides examples, the tests make small random kernels with every kind of statement, declaration,
 range and request. They compare the list, the warnings, the size check and every line of each verdict
