@@ -68,16 +68,6 @@ proof fn dot_after_move(
 pub proof fn value_is_same(form: Linear, one: Point, other: Point) {
   require every index in 0..form.width() { one.at(index) == other.at(index) }
   claim form.value(one) == form.value(other)
-
-  dot_is_same(form.coefficients, one, other, form.width())
-}
-
-proof fn dot_is_same(coefficients: [Number], one: Point, other: Point, count: Size) {
-  require every index in 0..count { one.at(index) == other.at(index) }
-  claim dot(coefficients, one, count) == dot(coefficients, other, count)
-  decreases count
-
-  if count > 0 { dot_is_same(coefficients, one, other, count - 1) }
 }
 
 pub proof fn value_of_constant(form: Linear, point: Point) {
