@@ -36,8 +36,8 @@ None.
   the bounds need rewriting, and doesn't work them out.
 - A statement that never runs gets a warning, which doesn't change the exit code.
 - If the tests can't decide whether a subscript stays inside its array, the kernel is rejected.
-- An empty range gets `n has no values` if it uses no parameter, and one that cancels out, as in
-  `n - n`, isn't used. Otherwise the message gives a value for every parameter above, used or not.
+- A parameter whose range is empty and uses no other gets `n has no values`. One that cancels out,
+  as in `n - n`, isn't used. Otherwise the message gives a value for every parameter above.
 - If the tests can't decide whether a parameter's range can be empty, the kernel is rejected with
   `couldn't show that k always has a value`. Too little `--effort` can cause that, and so can 64-bit
   overflow, as in `n..=9223372036854775807`. A constant range is always decided.
