@@ -18,6 +18,11 @@ None.
    a parenthesis follows its name.
 8. If my kernel gets verdicts, they cover every value that I declared for each parameter. No later
    parameter takes any of them away.
+9. Every verdict is about the iterations that my kernel really runs and the elements that it really
+   touches, with negative operands too. Nothing is approved on an approximation of `/`, `%`, `min` or
+   `max`.
+10. A kernel that was valid before those four could take variables gets the same report, and is no
+    slower.
 
 ## Other rules that a user would notice
 - Outermost loops run one after another, so dependences between two of them aren't listed.
@@ -30,7 +35,16 @@ None.
 - A scalar that's called anywhere in a value, even in a subscript, gets `g is a scalar, not a
   function`. One that's declared later, or whose loop has ended, doesn't count.
 - A line, and so a comment, ends at LF, CR LF, CR, or Unicode's next-line, line or paragraph separator.
-- A constant's division rounds toward 0.
+- In an integer expression, a divisor that uses a counter or a parameter gets `this has to be a
+  constant`, and one of 0 gets `this divides by 0`. One that isn't an integer expression at all, such
+  as a scalar or `0.5`, gets the message that it would as a `step`. In a value, any divisor will do.
+- In an integer expression, `min` with other than two arguments gets `min takes two integers`, and
+  likewise `max`. If a scalar or an array of that name is in scope, the call gets the message that it
+  would in a value. A constant, a parameter or a counter of that name doesn't get in the way.
+- Two subscripts are the same, as a sum needs, if they apply the same operations to the same operands
+  once terms are gathered. `min(a, b)` is the same as `min(b, a)`, but `f / 1` isn't the same as `f`.
+- A counter or a parameter inside `/`, `%`, `min` or `max` counts as used, even in `i % 1`, unless it
+  cancels out when terms are gathered, as in `(i - i) / 2` or `i / 2 - i / 2`.
 - An array or scalar that's declared between two loops keeps them from changing places.
 - A swap is approved even if the inner loop's bounds use the outer counter. The report then says that
   the bounds need rewriting, and doesn't work them out.
