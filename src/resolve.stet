@@ -440,12 +440,13 @@ fn Resolver.linear_value(self, expression: Expression, is_in_value: Bool) -> Lin
 
 fn apply_factor(product: Linear, factor: Factor, value: Linear) -> Linear {
   at = factor.value.at
-  if factor.is_divisor {
+  if factor.role is not :multiplier {
     if not (product.is_constant() and value.is_constant()) {
       fail not_linear(at, "is a division with a variable")
     }
 
     if value.constant == 0 { fail Mistake { at, message: "this divides by 0" } }
+    if factor.role is :modulus { return linear.constant(product.constant % value.constant) }
     return linear.constant(product.constant / value.constant)
   }
 

@@ -106,6 +106,21 @@ test "a subscript, a bound and a size have the value that was written" (seed: u3
 expect accesses_in("array x[9] scalar t for i in 0..3 \{ t *= f(x[i], i) / x[i + 0] - x[2] }")
   == ["reads t", "reads x[i]", "reads x[2]", "writes t"]
 
+test "in a value, % reads its operands, and any divisor will do" {
+  expect accesses_in("array x[9] scalar t t = t % 4 + 1") == ["reads t", "writes t"]
+  expect accesses_in("array x[9] scalar t t = x[0] % x[1] % 0 / 0.5")
+    == ["reads x[0]", "reads x[1]", "writes t"]
+}
+
+fn constant_called(text: Str) -> Int {
+  read_kernel("const c = {text} for i in c..0 \{}")[0].loops[0].first.constant
+}
+
+test "a constant's division rounds toward 0, and % is what it leaves" {
+  expect ["-7 / 2", "7 / -2", "-7 % 2", "7 % -2", "-7 % -2", "2 * 7 % 4 * 3"].map(constant_called)
+    == [-3, -3, -1, 1, -1, 6]
+}
+
 test "a counter's name is free again after its loop" {
   nests = read_kernel("scalar t for i in 0..3 \{ t = 1 } t = 2 for i in 0..4 \{ t = 3 }")
   expect nests.map(nest => nest.loops.map(counter => counter.variable)) == [[0], [], [0]]
@@ -119,6 +134,7 @@ expect mistake_in("x[x[i]] = 0") == "x: {not_linear_start} depends on stored dat
 expect mistake_in("x[f(i)] = 0") == "f: {not_linear_start} calls a function"
 expect mistake_in("x[0.5] = 0") == "0: {not_linear_start} isn't an integer"
 expect mistake_in("x[1 / 0] = 0") == "0: this divides by 0"
+expect mistake_in("x[1 % 0] = 0") == "0: this divides by 0"
 expect mistake_in("x[9223372036854775808] = 0") == "9: this doesn't fit in 64 bits"
 expect mistake_in("x[4294967296 * 4294967296] = 0") == "4: this doesn't fit in 64 bits"
 expect mistake_in("y[i] = 0") == "y: y isn't declared"
@@ -153,7 +169,7 @@ expect mistake_in("param n in 0..3") == "n: n is a parameter, so it belongs outs
 
 // Each kind of place in a value, with V where an operand can stand.
 const places: List<Text> = [
-  "V", "-V", "1 + V", "V + x[i]", "x[i] - V", "2 * V", "1 / (V)", "f(i, V)",
+  "V", "-V", "1 + V", "V + x[i]", "x[i] - V", "2 * V", "1 / (V)", "V % 2", "2 % V", "f(i, V)",
 ]
 
 fn statement_with(operand: Str) -> Text {

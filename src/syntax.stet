@@ -46,7 +46,10 @@ pub type Shape =
 // `text` is how the reference was written, on one line.
 pub data Reference { name: Name, subscripts: List<Expression>, text: Text }
 pub data Term { is_negated: Bool, value: Expression }
-pub data Factor { is_divisor: Bool, value: Expression }
+pub data Factor { role: Role, value: Expression }
+
+// What a factor does to the product of those before it.
+pub type Role = multiplier | divisor | modulus
 
 // The reference is somewhere in the expression, other than in a subscript. A name counts even if
 // it's called, since the parenthesis after it may be a slip.
@@ -282,12 +285,19 @@ fn parse_expression(edit input: Scanner) -> Expression {
   if terms.size == 1 { first } else { Expression { at: first.at, shape: :sum(terms) } }
 }
 
+table role_after(sign: u8) -> Role? {
+  '*'  => :multiplier
+  '/'  => :divisor
+  '%'  => :modulus
+  else => none
+}
+
 fn parse_product(edit input: Scanner) -> Expression {
   first = parse_operand(edit input)
-  var factors: List<Factor> = [Factor { is_divisor: false, value: first }]
-  while input.skip_to_token() is some(sign) and sign is '*' | '/' {
+  var factors: List<Factor> = [Factor { role: :multiplier, value: first }]
+  while input.skip_to_token() is some(sign) and role_after(sign) is some(role) {
     _ = input.next()
-    factors.push(Factor { is_divisor: sign == '/', value: parse_operand(edit input) })
+    factors.push(Factor { role, value: parse_operand(edit input) })
   }
 
   if factors.size == 1 { first } else { Expression { at: first.at, shape: :product(factors) } }

@@ -9,8 +9,7 @@ fn bracketed(expression: Expression) -> Text {
       "({parts.join(" ")})"
     }
     :product(factors) => {
-      parts =
-        factors.map(part => "{if part.is_divisor { "/" } else { "*" }}{bracketed(part.value)}")
+      parts = factors.map(part => "{["*", "/", "%"][Int(part.role)]}{bracketed(part.value)}")
       "({parts.join(" ")})"
     }
   }
@@ -27,6 +26,7 @@ fn mistake_in(source: Str) -> Text {
 }
 
 expect value_of("y = a - b * c / 2 + -d") == "(+a -(*b *c /2) +(-d))"
+expect value_of("y = a + -b * c % d / e % 2") == "(+a +(*(-b) *c %d /e %2))"
 
 expect value_of("y = (a + b) * conj(x[i][j + 1], 0.5, 1e-3)")
   == "(*(+a +b) *call(x[i][j + 1], 0.5, 1e-3))"
@@ -50,6 +50,7 @@ expect mistake_in("x[i, j] = 1") == "3: expected ]"
 expect mistake_in("x[2i] = 1") == "3: expected an operator after the number"
 expect mistake_in("x = f(1 2)") == "8: expected , or )"
 expect mistake_in("x + 1") == "2: expected =, +=, -=, *= or /="
+expect mistake_in("x %= 2") == "2: expected =, +=, -=, *= or /="
 expect mistake_in("array x") == "7: expected the array's size, such as [64]"
 expect mistake_in("while x \{}") == "0: no statement begins with while"
 expect mistake_in("x = " + "(".repeat(100_000)) == "504: this is nested too deeply"
