@@ -1,0 +1,177 @@
+// The integer expressions of subscripts, bounds and sizes: a linear expression, plus multiples of
+// quotients, remainders, minimums and maximums. The arithmetic is exact, or else fails with
+// Overflow.
+import ./linear { Linear, Number, Point, weighted_sum }
+
+// The terms are gathered and sorted, so `==` says whether two formulas apply the same operations to
+// the same operands.
+pub type Formula { pub readonly linear: Linear, pub readonly terms: List<Term> }
+
+pub data Term { factor: Number, operation: Frozen<Operation> }
+pub type Divisor = Number where it != 0
+
+pub type Operation =
+  | quotient(Formula, Divisor)
+  | remainder(Formula, Divisor)
+  | min(Formula, Formula)
+  | max(Formula, Formula)
+
+pub spec fn Formula.value(self, point: Point) -> Int {
+  @linear.value(point) + @terms.sum(term => term.factor * term.operation.value_at(point))
+}
+
+// Division rounds toward 0.
+pub spec fn Operation.value_at(self, point: Point) -> Int {
+  match self {
+    :quotient(dividend, divisor) => dividend.value(point) / divisor
+    :remainder(dividend, divisor) => dividend.value(point) % divisor
+    :min(one, other) => min(one.value(point), other.value(point))
+    :max(one, other) => max(one.value(point), other.value(point))
+  }
+}
+
+pub fn constant(number: Number) -> Formula {
+  claim every point: Point { result.value(point) == number }
+
+  Formula { linear: linear.constant(number), terms: [] }
+}
+
+pub fn variable(index: Size) -> Formula {
+  claim every point: Point { result.value(point) == point.at(index) }
+
+  Formula { linear: linear.variable(index), terms: [] }
+}
+
+pub fn Formula.is_constant(self) -> Bool { @linear.is_constant() and @terms.is_empty() }
+
+// On constants, an operation gives a constant.
+pub fn apply(take operation: Operation) -> Formula {
+  claim if succeeds {
+    every point: Point { result.value(point) == (old operation).value_at(point) }
+  }
+
+  if operation.has_constant_operands() { return constant(operation.evaluate([])) }
+
+  sorted: Operation = match take operation {
+    :min(one, other) if other.sort_key() < one.sort_key() => :min(other, one)
+    :max(one, other) if other.sort_key() < one.sort_key() => :max(other, one)
+    as_written => as_written
+  }
+
+  Formula { linear: linear.constant(0), terms: [Term { factor: 1, operation: Frozen.of(sorted) }] }
+}
+
+fn Operation.has_constant_operands(self) -> Bool {
+  match self {
+    :quotient(dividend, _) | :remainder(dividend, _) => dividend.is_constant()
+    :min(one, other) | :max(one, other) => one.is_constant() and other.is_constant()
+  }
+}
+
+// Only equal formulas have the same key. The order that it gives them means nothing.
+fn Formula.sort_key(self) -> List<Int> {
+  var key: List<Int> = [@terms.size, @linear.width(), @linear.constant]
+  for coefficient in @linear.coefficients { key.push(coefficient) }
+  for term in @terms {
+    key.push(term.factor)
+    key.append(term.operation.sort_key())
+  }
+
+  key
+}
+
+fn Operation.sort_key(self) -> List<Int> {
+  match self {
+    :quotient(dividend, divisor) => [0, divisor] + dividend.sort_key()
+    :remainder(dividend, divisor) => [1, divisor] + dividend.sort_key()
+    :min(one, other) => [2] + one.sort_key() + other.sort_key()
+    :max(one, other) => [3] + one.sort_key() + other.sort_key()
+  }
+}
+
+// Returns a * x + b * y.
+pub fn combine(a: Int, x: Formula, b: Int, y: Formula) -> Formula {
+  claim if succeeds {
+    every point: Point {
+      result.value(point) == a * x.value(point) + b * y.value(point)
+    }
+  }
+
+  var terms = List<Term>()
+  if a != 0 {
+    for term in x.terms {
+      terms.push(Term { ..term, factor: weighted_sum(a, term.factor, 0, 0) })
+    }
+  }
+
+  if b != 0 {
+    for term in y.terms { gather(edit terms, b, term) }
+  }
+
+  Formula { linear: linear.combine(a, x.linear, b, y.linear), terms }
+}
+
+// Adds a multiple of a term to some sorted ones.
+fn gather(edit terms: List<Term>, weight: Int, added: Term) {
+  key = added.operation.sort_key()
+  place = terms.partition_point(term => term.operation.sort_key() < key)
+  is_there = place < terms.size and terms[place].operation == added.operation
+  factor =
+    weighted_sum(1, if is_there { terms.remove(place).factor } else { 0 }, weight, added.factor)
+  if factor != 0 { terms.insert(place, Term { ..added, factor }) }
+}
+
+pub fn Formula.plus(self, other: Formula) -> Formula {
+  claim if succeeds {
+    every point: Point { result.value(point) == @value(point) + other.value(point) }
+  }
+
+  combine(1, self, 1, other)
+}
+
+pub fn Formula.minus(self, other: Formula) -> Formula {
+  claim if succeeds {
+    every point: Point { result.value(point) == @value(point) - other.value(point) }
+  }
+
+  combine(1, self, -1, other)
+}
+
+pub fn Formula.times(self, factor: Int) -> Formula {
+  claim if succeeds {
+    every point: Point { result.value(point) == factor * @value(point) }
+  }
+
+  combine(factor, self, 0, self)
+}
+
+pub fn Formula.plus_constant(self, amount: Int) -> Formula {
+  claim if succeeds {
+    every point: Point { result.value(point) == @value(point) + amount }
+  }
+
+  Formula { linear: @linear.plus_constant(amount), terms: @terms }
+}
+
+// `values` needs an item for each variable that appears.
+pub fn Formula.evaluate(self, values: [Int]) -> Number {
+  claim if succeeds { result == @value(Point { values }) }
+
+  var total = @linear.evaluate(values)
+  for term in @terms {
+    total = weighted_sum(1, total, term.factor, term.operation.evaluate(values))
+  }
+
+  total
+}
+
+fn Operation.evaluate(self, values: [Int]) -> Number {
+  claim if succeeds { result == @value_at(Point { values }) }
+
+  match self {
+    :quotient(dividend, divisor) => dividend.evaluate(values) / divisor
+    :remainder(dividend, divisor) => dividend.evaluate(values) % divisor
+    :min(one, other) => min(one.evaluate(values), other.evaluate(values))
+    :max(one, other) => max(one.evaluate(values), other.evaluate(values))
+  }
+}
