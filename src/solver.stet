@@ -7,6 +7,9 @@
 // ordinary subscripts at once, whatever the loops' sizes. Many large coefficients can make it
 // overflow or multiply the rows, and then a second search halves the variables' ranges first.
 //
+// A *fork* chooses between two rows. It's left out until a solution breaks it, and then each of its
+// sides is searched.
+//
 // Rows that have no variables in common are searched apart, so that an unused parameter or an
 // unrelated loop can't make a question harder.
 import graph { UnionFind }
@@ -28,6 +31,29 @@ spec fn implies(rows: [Linear], others: [Linear]) -> Bool {
   }
 }
 
+// Where `test` is at least 0, `then` has to be too. Everywhere else, `otherwise` has to be.
+pub data Fork { test: Linear, then: Linear, otherwise: Linear }
+
+pub spec fn Fork.holds_at(self, point: Point) -> Bool {
+  if @test.value(point) >= 0 { @then.value(point) >= 0 } else { @otherwise.value(point) >= 0 }
+}
+
+data Group { rows: List<Linear> = [], forks: List<Fork> = [] }
+
+pub spec fn solves(point: Point, rows: [Linear], forks: [Fork]) -> Bool {
+  satisfies(point, rows) and every fork in forks { fork.holds_at(point) }
+}
+
+pub spec fn is_unsolvable(rows: [Linear], forks: [Fork]) -> Bool {
+  every point: Point { not solves(point, rows, forks) }
+}
+
+spec fn Group.is_part_of(self, rows: [Linear], forks: [Fork]) -> Bool {
+  every point: Point {
+    if solves(point, rows, forks) { solves(point, @rows, @forks) }
+  }
+}
+
 // The problem is NP-complete, so a search gives up after it has made a given number of rows.
 pub const default_effort = 1_000_000
 
@@ -41,20 +67,21 @@ fn Search.spend(edit self, rows: Size) {
 }
 
 // A solution has `width` values, and they tend to be close to 0.
-pub fn solve(rows: [Linear], width: Size, effort: Size) -> Answer {
+pub fn solve(rows: [Linear], width: Size, effort: Size, forks: [Fork] = []) -> Answer {
   require rows.all(row => row.width() <= width)
-  claim if result is :impossible { has_no_solution(rows) }
+  require forks.all(fork => 0 < fork.width() <= width)
+  claim if result is :impossible { is_unsolvable(rows, forks) }
 
-  groups = independent_groups(simplify(rows) else return :impossible)
+  groups = independent_groups(simplify(rows) else return :impossible, forks)
 
   // When elimination works, it needs few rows, so it only gets a small share. Every group has this
   // quick try first, since one that's impossible saves the long search on all the others.
   share = effort / 20
-  var values = List.filled(width, 0), hard_groups = List<List<Linear>>()
+  var values = List.filled(width, 0), hard_groups = List<Group>()
   for group in groups {
-    invariant every hard in hard_groups { implies(rows, hard) }
+    invariant every hard in hard_groups { hard.is_part_of(rows, forks) }
 
-    match attempt(group, width, :eliminate, share) {
+    match attempt(group.rows, width, :eliminate, share, group.forks) {
       :solution(own) => merge(edit values, own)
       :impossible => return :impossible
       :undecided => hard_groups.push(group)
@@ -63,7 +90,7 @@ pub fn solve(rows: [Linear], width: Size, effort: Size) -> Answer {
 
   var is_decided = true
   for group in hard_groups {
-    match attempt(group, width, :bisect, effort - share) {
+    match attempt(group.rows, width, :bisect, effort - share, group.forks) {
       :solution(own) => merge(edit values, own)
       :impossible => return :impossible
       :undecided => is_decided = false
@@ -73,23 +100,35 @@ pub fn solve(rows: [Linear], width: Size, effort: Size) -> Answer {
   if is_decided { :solution(values) } else { :undecided }
 }
 
-// Divides the rows, none of which is constant, so that no two groups have a variable in common.
-fn independent_groups(rows: [Linear]) -> List<List<Linear>> {
-  claim every group in result { implies(rows, group) }
+fn Fork.width(self) -> Size { max(@test.width(), max(@then.width(), @otherwise.width())) }
+
+// Divides the rows and the forks, none of which is constant, so that no two groups have a variable
+// in common.
+fn independent_groups(rows: [Linear], forks: [Fork]) -> List<Group> {
+  claim every group in result { group.is_part_of(rows, forks) }
 
   var linked = UnionFind()
-  for row in rows {
-    for variable, coefficient in row.coefficients {
-      if coefficient != 0 { _ = linked.union(variable, row.width() - 1) }
-    }
+  for row in rows { link(edit linked, row, row.width() - 1) }
+  for fork in forks {
+    for row in [fork.test, fork.then, fork.otherwise] { link(edit linked, row, fork.width() - 1) }
   }
 
-  var groups = Map<Size, List<Linear>>()
+  var groups = Map<Size, Group>()
   for row in rows {
-    groups.get_or_insert(linked.find(row.width() - 1), []).push(row)
+    groups.get_or_insert(linked.find(row.width() - 1), Group {}).rows.push(row)
+  }
+
+  for fork in forks {
+    groups.get_or_insert(linked.find(fork.width() - 1), Group {}).forks.push(fork)
   }
 
   groups.values()
+}
+
+fn link(edit linked: UnionFind, row: Linear, other: Size) {
+  for variable, coefficient in row.coefficients {
+    if coefficient != 0 { _ = linked.union(variable, other) }
+  }
 }
 
 // A group's solution has 0 for the variables of all the other groups.
@@ -99,12 +138,37 @@ fn merge(edit values: [Int], own: [Int]) {
   }
 }
 
-fn attempt(rows: [Linear], width: Size, strategy: Strategy, effort: Size) -> Answer {
-  claim if result is :impossible { has_no_solution(rows) }
+fn attempt(
+  rows: [Linear],
+  width: Size,
+  strategy: Strategy,
+  effort: Size,
+  forks: [Fork] = [],
+) -> Answer {
+  claim if result is :impossible { is_unsolvable(rows, forks) }
 
   var search = Search { width, strategy, rows_left: effort }
-  found = search.find(rows) catch _ { return :undecided }
+  found = search.find_with(rows, forks) catch _ { return :undecided }
   if found is some(values) { :solution(values) } else { :impossible }
+}
+
+fn Search.find_with(edit self, rows: [Linear], forks: [Fork]) -> List<Int>? {
+  max_depth 1_000
+  claim if succeeds and result is none { is_unsolvable(rows, forks) }
+
+  values = try @find(rows)
+  Fork { test, then, otherwise } =
+    forks.first_where(fork => fork.is_broken_by(values)) else return values
+  @find_with(rows + [test, then], forks)
+    else @find_with(rows + [test.times(-1).plus_constant(-1), otherwise], forks)
+}
+
+fn Fork.is_broken_by(self, values: [Int]) -> Bool {
+  if @test.evaluate(values) >= 0 {
+    @then.evaluate(values) < 0
+  } else {
+    @otherwise.evaluate(values) < 0
+  }
 }
 
 // Returns none if there's no solution, and fails if it can't tell.

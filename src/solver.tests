@@ -73,6 +73,49 @@ test "each strategy agrees with trying every point" (seed: u32, strategy: Strate
   }
 }
 
+fn random_fork(edit rng: random.Rng, width: Size) -> Fork {
+  rows = List.filled_by(
+    3,
+    _ => Linear(
+      List<Number>.filled_by(width, _ => rng.between(1, 3) * rng.between(-1, 1)),
+      rng.between(-4, 4),
+    ),
+  )
+  Fork { test: rows[0], then: rows[1], otherwise: rows[2] }
+}
+
+// Returns the rows with those of each way of taking the forks.
+fn ways_through(rows: [Linear], forks: [Fork]) -> List<List<Linear>> {
+  [fork, ..] = forks else return [copy rows]
+  below = linear.constant(-1).minus(fork.test)
+  ways_through(rows + [fork.test, fork.then], forks[1..])
+    + ways_through(rows + [below, fork.otherwise], forks[1..])
+}
+
+test "with forks, the answer agrees with trying every point" (seed: u32) {
+  var rng = random.new(seed)
+  rows = between(0, -3, 3) + between(1, -2, 3) + between(2, -3, 1)
+  forks = List.filled_by(4, _ => random_fork(edit rng, 3)).filter(fork => fork.width() > 0)
+  ways = ways_through(rows, forks)
+  for effort in [20, 200, default_effort] {
+    match solve(rows, 3, effort, forks) {
+      :solution(values) => expect ways.any(way => is_solution(way, values))
+      :impossible => expect not ways.any(way => has_small_solution(way, 3, []))
+      :undecided => expect effort < default_effort
+    }
+  }
+}
+
+test "unrelated forks aren't tried in every combination" {
+  // Each variable has to be at least 5 away from 0, which the last one can't be.
+  forks = List.filled_by(60, index => {
+    x = linear.variable(index)
+    Fork { test: x, then: x.plus_constant(-5), otherwise: linear.constant(-5).minus(x) }
+  })
+
+  expect solve(between(59, -4, 4), 60, 200, forks) == :impossible
+}
+
 test "unrelated problems can be solved together exactly when each can alone" (seed: u32) {
   var rng = random.new(seed)
   one = random_rows(edit rng, 2)
