@@ -1,0 +1,151 @@
+// Decides whether some formulas can all be at least 0. Each operation in them gets a variable of
+// its own, with rows and a fork that leave it just its real value. The solver does the rest.
+import ./formula { Divisor, Formula, Operation }
+import ./linear { Linear, Point, combine }
+import ./solver { Answer, Fork, solves }
+
+pub spec fn hold_at(point: Point, rows: [Formula]) -> Bool {
+  every row in rows { row.value(point) >= 0 }
+}
+
+// A solution has `width` values, and they tend to be close to 0.
+pub fn solve(rows: [Formula], width: Size, effort: Size) -> Answer {
+  claim if result is :impossible {
+    every point: Point { not hold_at(point, rows) }
+  }
+
+  var variables = Variables { width }
+  for row in rows { variables.add_all_in(row) }
+
+  problem = variables.problem(rows) catch linear.Overflow(_) { return :undecided }
+  match solver.solve(problem.rows, width + variables.operations.size, effort, problem.forks) {
+    :solution(values) => :solution(values[..width])
+    other => other
+  }
+}
+
+// The kernel's own variables come first, and then there's one for each operation.
+data Variables { width: Size, operations: List<Operation> = [] }
+
+data Problem { rows: List<Linear> = [], forks: List<Fork> = [] }
+
+// `wide` is `point`, followed by the real value of each operation there.
+spec fn Variables.extend(self, point: Point, wide: Point) -> Bool {
+  every index in 0..@width { wide.at(index) == point.at(index) }
+    and every index in 0..@operations.size {
+      wide.at(@width + index) == @operations[index].value_at(point)
+    }
+}
+
+fn Variables.add_all_in(edit self, row: Formula) {
+  for term in row.terms { @add(term.operation) }
+}
+
+fn Variables.add(edit self, operation: Operation) {
+  if @operations.has(operation) { return }
+  match operation {
+    :quotient(dividend, _) => @add_all_in(dividend)
+    :remainder(dividend, divisor) => @add(:quotient(dividend, divisor))
+    :min(one, other) | :max(one, other) => {
+      @add_all_in(one)
+      @add_all_in(other)
+    }
+  }
+
+  @operations.push(operation)
+}
+
+fn Variables.variable_for(self, operation: Operation) -> Linear {
+  claim every point: Point, wide: Point {
+    if @extend(point, wide) { result.value(wide) == operation.value_at(point) }
+  }
+
+  linear.variable(@width + (@operations.find(operation) else panic("every operation was added")))
+}
+
+fn Variables.linear_form(self, row: Formula) -> Linear {
+  require row.linear.width() <= @width
+  claim if succeeds {
+    every point: Point, wide: Point {
+      if @extend(point, wide) { result.value(wide) == row.value(point) }
+    }
+  }
+
+  var form = copy row.linear
+  for term in row.terms {
+    form = combine(1, form, term.factor, @variable_for(term.operation))
+  }
+
+  form
+}
+
+fn Variables.problem(self, rows: [Formula]) -> Problem {
+  claim if succeeds {
+    every point: Point, wide: Point {
+      if @extend(point, wide) and hold_at(point, rows) { solves(wide, result.rows, result.forks) }
+    }
+  }
+
+  var problem = Problem {}
+  for row in rows { problem.rows.push(@linear_form(row)) }
+  for operation in @operations {
+    definition = @definition(operation)
+    problem.rows.append(definition.rows)
+    problem.forks.append(definition.forks)
+  }
+
+  problem
+}
+
+fn Variables.definition(self, operation: Operation) -> Problem {
+  claim if succeeds {
+    every point: Point, wide: Point {
+      if @extend(point, wide) { solves(wide, result.rows, result.forks) }
+    }
+  }
+
+  own = @variable_for(operation)
+  match operation {
+    :quotient(dividend, divisor) => is_quotient(own, @linear_form(dividend), divisor)
+    :remainder(dividend, divisor) => {
+      quotient = @variable_for(:quotient(dividend, divisor))
+      error = combine(1, @linear_form(dividend), -divisor, quotient).minus(own)
+      Problem { rows: [error, error.times(-1)] }
+    }
+    :min(one, other) => is_min(own, @linear_form(one), @linear_form(other))
+    :max(one, other) =>
+      is_min(own.times(-1), @linear_form(one).times(-1), @linear_form(other).times(-1))
+  }
+}
+
+// What's left over is smaller than the divisor, and doesn't have the opposite sign to the dividend.
+fn is_quotient(quotient: Linear, dividend: Linear, divisor: Divisor) -> Problem {
+  claim if succeeds {
+    every point: Point {
+      solves(point, result.rows, result.forks)
+        == (quotient.value(point) == dividend.value(point) / divisor)
+    }
+  }
+
+  left = combine(1, dividend, -divisor, quotient)
+  negated = left.times(-1)
+  Problem {
+    rows: [left.plus_constant(divisor.abs() - 1), negated.plus_constant(divisor.abs() - 1)],
+    forks: [Fork { test: dividend, then: left, otherwise: negated }],
+  }
+}
+
+// It's no more than either operand, and no less than the smaller.
+fn is_min(least: Linear, one: Linear, other: Linear) -> Problem {
+  claim if succeeds {
+    every point: Point {
+      solves(point, result.rows, result.forks)
+        == (least.value(point) == min(one.value(point), other.value(point)))
+    }
+  }
+
+  Problem {
+    rows: [one.minus(least), other.minus(least)],
+    forks: [Fork { test: other.minus(one), then: least.minus(one), otherwise: least.minus(other) }],
+  }
+}
