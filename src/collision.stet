@@ -1,7 +1,8 @@
 // Looks for an iteration of one access and an iteration of another that touch the same element.
+import ./formula { Formula }
+import ./inequalities { hold_at }
 import ./kernel { Access, Counter }
-import ./linear { Linear, Point, interleave }
-import ./solver { satisfies }
+import ./linear { Point, interleave }
 
 // Where the second iteration is, compared with the first, in the order in which a loop runs.
 pub table Direction | symbol: Str {
@@ -81,7 +82,7 @@ pub fn find_collision(
   if source.array != sink.array or contradict(conditions) { return :impossible }
 
   rows = rows_for(source, sink, conditions) catch linear.Overflow(_) { return :undecided }
-  match solver.solve(rows, 2 * max(source.width, sink.width), effort) {
+  match inequalities.solve(rows, 2 * max(source.width, sink.width), effort) {
     :impossible => :impossible
     :undecided => :undecided
     :solution(values) => {
@@ -107,16 +108,16 @@ fn contradict(conditions: [Condition]) -> Bool {
 }
 
 // The rows are about both iterations, interleaved.
-fn rows_for(source: Access, sink: Access, conditions: [Condition]) -> List<Linear> {
+fn rows_for(source: Access, sink: Access, conditions: [Condition]) -> List<Formula> {
   claim if succeeds {
     every first: Point, second: Point {
       if collide(source, sink, first, second) and meet(conditions, first, second) {
-        satisfies(interleave(first, second), result)
+        hold_at(interleave(first, second), result)
       }
     }
   }
 
-  var rows = List<Linear>()
+  var rows = List<Formula>()
   for row in source.rows() { rows.push(row.on(:first)) }
   for row in sink.rows() { rows.push(row.on(:second)) }
   for parameter in source.parameters {
@@ -132,11 +133,11 @@ fn rows_for(source: Access, sink: Access, conditions: [Condition]) -> List<Linea
 }
 
 // Says that one expression has the value in the first iteration that the other has in the second.
-fn equal(in_first: Linear, in_second: Linear) -> List<Linear> {
+fn equal(in_first: Formula, in_second: Formula) -> List<Formula> {
   claim if succeeds {
     every first: Point, second: Point {
       if in_first.value(first) == in_second.value(second) {
-        satisfies(interleave(first, second), result)
+        hold_at(interleave(first, second), result)
       }
     }
   }
@@ -145,16 +146,16 @@ fn equal(in_first: Linear, in_second: Linear) -> List<Linear> {
   [difference, difference.times(-1)]
 }
 
-fn Condition.rows(self) -> List<Linear> {
+fn Condition.rows(self) -> List<Formula> {
   claim if succeeds {
     every first: Point, second: Point {
       if direction_in(@counter, first, second) == @direction {
-        satisfies(interleave(first, second), result)
+        hold_at(interleave(first, second), result)
       }
     }
   }
 
-  progress = linear.variable(@counter.variable).times(@counter.step.sign())
+  progress = formula.variable(@counter.variable).times(@counter.step.sign())
   match @direction {
     :same => equal(progress, progress)
     :later => [progress.on(:second).minus(progress.on(:first)).plus_constant(-1)]

@@ -1,4 +1,5 @@
 import ./resolve
+import ./solver
 
 // Searches from a statement's write to its one read, with a direction for each of the outer loops.
 fn search(loops: [Str], statement: Str, directions: [Direction]) -> Text {

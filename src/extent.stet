@@ -1,8 +1,9 @@
 // Checks that a subscript stays inside its array. The analysis compares subscripts one dimension at
 // a time, so it would miss the collisions of one that ran over into the next row or another array.
+import ./formula { Formula }
+import ./inequalities
 import ./kernel { Access }
-import ./linear { Linear, Point }
-import ./solver { Answer, satisfies }
+import ./linear { Point }
 import ./syntax { Mistake }
 
 pub spec fn stays_inside(access: Access) -> Bool {
@@ -23,7 +24,7 @@ pub fn check(access: Access, effort: Size) {
   for dimension, size in access.sizes {
     subscript = access.written_part(access.subscripts)[dimension]
     {
-      refuse_if_below(subscript, linear.constant(0), access, effort)
+      refuse_if_below(subscript, formula.constant(0), access, effort)
       refuse_if_below(size.plus_constant(-1), subscript, access, effort)
     } catch linear.Overflow(_) {
       fail undecided(access)
@@ -31,14 +32,18 @@ pub fn check(access: Access, effort: Size) {
   }
 }
 
-fn refuse_if_below(value: Linear, limit: Linear, access: Access, effort: Size) {
+fn refuse_if_below(value: Formula, limit: Formula, access: Access, effort: Size) {
   claim if succeeds {
     every iteration: Point {
       if access.runs_in(iteration) { value.value(iteration) >= limit.value(iteration) }
     }
   }
 
-  match solver.solve(access.rows() + [limit.minus(value).plus_constant(-1)], access.width, effort) {
+  match inequalities.solve(
+    access.rows() + [limit.minus(value).plus_constant(-1)],
+    access.width,
+    effort,
+  ) {
     :impossible => {}
     :undecided => fail undecided(access)
     :solution(values) => fail overrun(access, values)
@@ -62,5 +67,5 @@ fn overrun(access: Access, values: [Int]) -> Mistake {
 // Any request is safe for a statement that never runs, but its bounds are likely to be a slip.
 pub fn never_runs(access: Access, effort: Size) -> Bool {
   rows = access.rows() catch linear.Overflow(_) { return false }
-  solver.solve(rows, access.width, effort) is :impossible
+  inequalities.solve(rows, access.width, effort) is :impossible
 }

@@ -1,4 +1,5 @@
 import ./resolve
+import ./solver
 
 fn problem_in(source: Str, effort: Size = solver.default_effort) -> Text {
   for nest in resolve.read_kernel(source) {

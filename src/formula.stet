@@ -1,7 +1,9 @@
 // The integer expressions of subscripts, bounds and sizes: a linear expression, plus multiples of
 // quotients, remainders, minimums and maximums. The arithmetic is exact, or else fails with
 // Overflow.
-import ./linear { Linear, Number, Point, weighted_sum }
+import ./linear { Linear, Number, Point, Side, interleave, weighted_sum }
+
+part proofs/formula
 
 // The terms are gathered and sorted, so `==` says whether two formulas apply the same operations to
 // the same operands.
@@ -173,5 +175,82 @@ fn Operation.evaluate(self, values: [Int]) -> Number {
     :remainder(dividend, divisor) => dividend.evaluate(values) % divisor
     :min(one, other) => min(one.evaluate(values), other.evaluate(values))
     :max(one, other) => max(one.evaluate(values), other.evaluate(values))
+  }
+}
+
+// The variable is in the formula, perhaps inside an operation.
+pub spec fn Formula.mentions(self, variable: Size) -> Bool {
+  @linear.coefficient(variable) != 0 or any term in @terms { term.operation.mentions(variable) }
+}
+
+pub spec fn Operation.mentions(self, variable: Size) -> Bool {
+  match self {
+    :quotient(dividend, _) | :remainder(dividend, _) => dividend.mentions(variable)
+    :min(one, other) | :max(one, other) => one.mentions(variable) or other.mentions(variable)
+  }
+}
+
+pub fn Formula.uses(self, variable: Size) -> Bool {
+  claim result == @mentions(variable)
+
+  @linear.coefficient(variable) != 0 or @terms.any(term => term.operation.uses(variable))
+}
+
+fn Operation.uses(self, variable: Size) -> Bool {
+  claim result == @mentions(variable)
+
+  match self {
+    :quotient(dividend, _) | :remainder(dividend, _) => dividend.uses(variable)
+    :min(one, other) | :max(one, other) => one.uses(variable) or other.uses(variable)
+  }
+}
+
+// The variables that are numbered this or higher don't appear.
+pub fn Formula.width(self) -> Size {
+  claim every variable: Size {
+    if @mentions(variable) { variable < result }
+  }
+
+  var width = @linear.width()
+  for term in @terms { width = max(width, term.operation.width()) }
+  width
+}
+
+fn Operation.width(self) -> Size {
+  claim every variable: Size {
+    if @mentions(variable) { variable < result }
+  }
+
+  match self {
+    :quotient(dividend, _) | :remainder(dividend, _) => dividend.width()
+    :min(one, other) | :max(one, other) => max(one.width(), other.width())
+  }
+}
+
+// Renumbers the variables, to be about one of two interleaved points.
+pub fn Formula.on(self, side: Side) -> Formula {
+  claim every first: Point, second: Point {
+    result.value(interleave(first, second)) == @value(if side is :first { first } else { second })
+  }
+
+  var terms = List<Term>()
+  for term in @terms {
+    terms.push(Term { ..term, operation: Frozen.of(term.operation.on(side)) })
+  }
+
+  Formula { linear: @linear.on(side), terms }
+}
+
+fn Operation.on(self, side: Side) -> Operation {
+  claim every first: Point, second: Point {
+    result.value_at(interleave(first, second))
+      == @value_at(if side is :first { first } else { second })
+  }
+
+  match self {
+    :quotient(dividend, divisor) => :quotient(dividend.on(side), divisor)
+    :remainder(dividend, divisor) => :remainder(dividend.on(side), divisor)
+    :min(one, other) => :min(one.on(side), other.on(side))
+    :max(one, other) => :max(one.on(side), other.on(side))
   }
 }

@@ -61,3 +61,17 @@ test "arithmetic fails instead of wrapping" {
   expect largest.plus(largest) fails linear.Overflow {}
   expect largest.evaluate([4]) fails linear.Overflow {}
 }
+
+test "a variable inside an operation is used" {
+  nested = apply(:max(variable(0), quotient(variable(2), 4)))
+  expect [0, 1, 2, 3].map(index => nested.uses(Size(index))) == [true, false, true, false]
+  expect nested.width() == 3
+}
+
+test "renumbering keeps a formula's value" (first: [i8; 2], second: [i8; 2]) {
+  both: List<Int> = [first[0], second[0], first[1], second[1]]
+  for part in assorted() {
+    expect part.on(:first).evaluate(both) == part.evaluate([first[0], first[1]])
+    expect part.on(:second).evaluate(both) == part.evaluate([second[0], second[1]])
+  }
+}

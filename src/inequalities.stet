@@ -45,7 +45,7 @@ fn Variables.add(edit self, operation: Operation) {
   if @operations.has(operation) { return }
   match operation {
     :quotient(dividend, _) => @add_all_in(dividend)
-    :remainder(dividend, divisor) => @add(:quotient(dividend, divisor))
+    :remainder(dividend, divisor) => @add(:quotient(copy dividend, divisor))
     :min(one, other) | :max(one, other) => {
       @add_all_in(one)
       @add_all_in(other)

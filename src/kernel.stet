@@ -2,8 +2,9 @@
 //
 // An *iteration* is a value for each variable in scope. The parameters are numbered first, and then
 // the loops from the outside in, so two accesses agree on the numbers of those that they share.
-import ./linear { Linear, Number, Point, combine }
-import ./solver { satisfies }
+import ./formula { Formula, combine }
+import ./inequalities { hold_at }
+import ./linear { Number, Point }
 
 // A loop's counter goes from `first` by `step`, and doesn't pass `last`. If it skips values, the
 // variable after its own holds the number of steps taken. `at`, its place in the source, is its id.
@@ -16,8 +17,8 @@ pub data Counter {
   line: Int,
   band: Size,
   variable: Size,
-  first: Linear,
-  last: Linear,
+  first: Formula,
+  last: Formula,
   step: Number,
 } where step != 0
 
@@ -39,7 +40,7 @@ pub spec fn Counter.ignores(self, other: Counter) -> Bool {
 pub fn Counter.has_bound_with(self, other: Counter) -> Bool {
   claim result or @ignores(other)
 
-  @first.coefficient(other.variable) != 0 or @last.coefficient(other.variable) != 0
+  @first.uses(other.variable) or @last.uses(other.variable)
 }
 
 pub spec fn Counter.allows(self, iteration: Point) -> Bool {
@@ -51,18 +52,18 @@ pub spec fn Counter.allows(self, iteration: Point) -> Bool {
 }
 
 // Returns the counter's bounds as rows for the solver.
-pub fn Counter.rows(self) -> List<Linear> {
+pub fn Counter.rows(self) -> List<Formula> {
   claim if succeeds {
     every iteration: Point {
-      if @allows(iteration) { satisfies(iteration, result) }
+      if @allows(iteration) { hold_at(iteration, result) }
     }
   }
 
-  value = linear.variable(@variable)
+  value = formula.variable(@variable)
   distance = value.minus(@first)
-  var rows: List<Linear> = [distance.times(@step.sign()), @last.minus(value).times(@step.sign())]
+  var rows: List<Formula> = [distance.times(@step.sign()), @last.minus(value).times(@step.sign())]
   if @skips_values() {
-    remainder = combine(1, distance, -@step, linear.variable(@variable + 1))
+    remainder = combine(1, distance, -@step, formula.variable(@variable + 1))
     rows.push(remainder)
     rows.push(remainder.times(-1))
   }
@@ -82,14 +83,14 @@ pub fn Counter.takes_value_in(self, values: [Int]) -> Bool {
       or value == linear.weighted_sum(1, first, @step, values[@variable + 1]))
 }
 
-pub fn rows_of(counters: [Counter]) -> List<Linear> {
+pub fn rows_of(counters: [Counter]) -> List<Formula> {
   claim if succeeds {
     every iteration: Point {
-      if every counter in counters { counter.allows(iteration) } { satisfies(iteration, result) }
+      if every counter in counters { counter.allows(iteration) } { hold_at(iteration, result) }
     }
   }
 
-  var rows = List<Linear>()
+  var rows = List<Formula>()
   for counter in counters { rows.append(counter.rows()) }
 
   rows
@@ -117,8 +118,8 @@ pub table Mode   | verb: Str | is_sum: Bool {
 pub data Access {
   array: Size,
   name: Text,
-  subscripts: List<Linear>,
-  sizes: List<Linear>,
+  subscripts: List<Formula>,
+  sizes: List<Formula>,
   mode: Mode,
   text: Text,
   at: Size,
@@ -137,10 +138,10 @@ pub spec fn Access.runs_in(self, iteration: Point) -> Bool {
   every counter in @parameters + @loops { counter.allows(iteration) }
 }
 
-pub fn Access.rows(self) -> List<Linear> {
+pub fn Access.rows(self) -> List<Formula> {
   claim if succeeds {
     every iteration: Point {
-      if @runs_in(iteration) { satisfies(iteration, result) }
+      if @runs_in(iteration) { hold_at(iteration, result) }
     }
   }
 

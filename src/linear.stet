@@ -1,5 +1,5 @@
-// Linear expressions over numbered integer variables. Subscripts, loop bounds and the solver's
-// constraints are all of this kind. The arithmetic is exact, or else fails with Overflow.
+// Linear expressions over numbered integer variables. The solver's constraints are all of this
+// kind. The arithmetic is exact, or else fails with Overflow.
 part proofs/linear
 
 pub data Overflow {}

@@ -1,8 +1,10 @@
 // A kernel's parameters. Every question is about the runs that all of them allow together, so one
 // whose range could be empty would hide the collisions for some values of those above it.
+import ./formula
+import ./inequalities
 import ./kernel { Counter }
-import ./linear { Linear, Point }
-import ./solver { Answer, satisfies }
+import ./linear { Point }
+import ./solver { Answer }
 import ./syntax { Mistake }
 
 part proofs/parameters
@@ -93,7 +95,7 @@ fn find_empty_range(parameter: Counter, above: [Counter], effort: Size) -> Answe
 
   overshoot = parameter.first.minus(parameter.last).times(parameter.step.sign())
   rows = kernel.rows_of(above) + [overshoot.plus_constant(-1)]
-  answer = solver.solve(rows, parameter.variable, effort)
+  answer = inequalities.solve(rows, parameter.variable, effort)
   if answer is :solution(values) {
     for counter in above {
       if not counter.takes_value_in(values) { panic("the solver's values aren't allowed") }

@@ -1,8 +1,9 @@
 // Turns a kernel's syntax into nests: looks up its names, works out its subscripts and bounds as
-// linear expressions, and lists what each statement reads and writes.
+// formulas, and lists what each statement reads and writes.
 import scan { LineIndex }
+import ./formula { Formula }
 import ./kernel { Access, Change, Counter, Mode, Nest, Request }
-import ./linear { Linear, Number }
+import ./linear { Number }
 import ./parameters { Parameters }
 import ./solver
 import ./syntax { Assignment, Expression, Factor, Mistake, Name, Reference, Statement, Term }
@@ -21,10 +22,10 @@ pub fn read_kernel(source: Str, effort: Size = solver.default_effort) -> List<Ne
 }
 
 // Constants, parameters and counters are all integers, and can't be assigned to.
-type Meaning = integer(Linear) | storage(Storage)
+type Meaning = integer(Formula) | storage(Storage)
 
 // `owners` are the counters of the loops around the declaration.
-data Storage { id: Size, owners: List<Linear>, sizes: List<Linear> }
+data Storage { id: Size, owners: List<Formula>, sizes: List<Formula> }
 
 // `names`, `sums`, `loops` and `width` are about the place that it has reached.
 type Resolver {
@@ -41,7 +42,7 @@ type Resolver {
 // `band` is that of the loop around the statement, if a loop here would be perfectly nested in it.
 fn Resolver.statement(edit self, statement: Statement, band: Size?) {
   match statement {
-    :constant(name, value) => @declare(name, :integer(linear.constant(@constant(value))))
+    :constant(name, value) => @declare(name, :integer(formula.constant(@constant(value))))
     :parameter(name, range) => {
       if not @loops.is_empty() {
         fail about(name, "is a parameter, so it belongs outside the loops")
@@ -51,7 +52,7 @@ fn Resolver.statement(edit self, statement: Statement, band: Size?) {
       @parameters.add(parameter, @effort)
     }
     :storage(name, sizes) => {
-      owners = @loops.map(counter => linear.variable(counter.variable))
+      owners = @loops.map(counter => formula.variable(counter.variable))
       @declare(name, :storage(Storage {
         id: name.at,
         owners,
@@ -173,7 +174,7 @@ fn Resolver.declare_counter(edit self, name: Name, range: syntax.Range, band: Si
     step,
   }
 
-  @declare(name, :integer(linear.variable(@width)))
+  @declare(name, :integer(formula.variable(@width)))
   @width += counter.variable_count()
   counter
 }
@@ -200,7 +201,7 @@ fn Resolver.assignment(edit self, assignment: Assignment) {
   }
 
   // A statement that reads an element twice has the same dependences as if it read it once.
-  var seen = Set<(Size, List<Linear>, Mode)>()
+  var seen = Set<(Size, List<Formula>, Mode)>()
   for access in take @accesses_in(assignment) {
     if seen.add((access.array, access.subscripts, access.mode)) {
       @nest.accesses.push(Frozen.of(access))
@@ -394,20 +395,20 @@ fn Resolver.constant(self, expression: Expression) -> Number {
     fail Mistake { at: expression.at, message: "this has to be a constant" }
   }
 
-  value.constant
+  value.linear.constant
 }
 
 // `is_in_value` says that the expression is a subscript in an assignment's value.
-fn Resolver.integer(self, expression: Expression, is_in_value: Bool = false) -> Linear {
-  @linear_value(expression, is_in_value) catch linear.Overflow(_) { fail too_large(expression.at) }
+fn Resolver.integer(self, expression: Expression, is_in_value: Bool = false) -> Formula {
+  @formula_for(expression, is_in_value) catch linear.Overflow(_) { fail too_large(expression.at) }
 }
 
-fn Resolver.linear_value(self, expression: Expression, is_in_value: Bool) -> Linear {
+fn Resolver.formula_for(self, expression: Expression, is_in_value: Bool) -> Formula {
   at = expression.at
   match expression.shape {
     :number(text) => {
       if not text.bytes.all(byte => byte.is_digit()) { fail not_linear(at, "isn't an integer") }
-      linear.constant(text.to_int() else fail too_large(at))
+      formula.constant(text.to_int() else fail too_large(at))
     }
     :reference(reference) => {
       :integer(value) = @meaning(reference.name) else fail not_linear(at, "depends on stored data")
@@ -419,18 +420,18 @@ fn Resolver.linear_value(self, expression: Expression, is_in_value: Bool) -> Lin
       fail not_linear(at, "calls a function")
     }
     :sum(terms) => {
-      var total = linear.constant(0)
+      var total = formula.constant(0)
       for term in terms {
-        value = @linear_value(term.value, is_in_value)
+        value = @formula_for(term.value, is_in_value)
         total = if term.is_negated { total.minus(value) } else { total.plus(value) }
       }
 
       total
     }
     :product(factors) => {
-      var product = linear.constant(1)
+      var product = formula.constant(1)
       for factor in factors {
-        product = apply_factor(product, factor, @linear_value(factor.value, is_in_value))
+        product = apply_factor(product, factor, @formula_for(factor.value, is_in_value))
       }
 
       product
@@ -438,20 +439,23 @@ fn Resolver.linear_value(self, expression: Expression, is_in_value: Bool) -> Lin
   }
 }
 
-fn apply_factor(product: Linear, factor: Factor, value: Linear) -> Linear {
+fn apply_factor(product: Formula, factor: Factor, value: Formula) -> Formula {
   at = factor.value.at
   if factor.role is not :multiplier {
     if not (product.is_constant() and value.is_constant()) {
       fail not_linear(at, "is a division with a variable")
     }
 
-    if value.constant == 0 { fail Mistake { at, message: "this divides by 0" } }
-    if factor.role is :modulus { return linear.constant(product.constant % value.constant) }
-    return linear.constant(product.constant / value.constant)
+    if value.linear.constant == 0 { fail Mistake { at, message: "this divides by 0" } }
+    if factor.role is :modulus {
+      return formula.constant(product.linear.constant % value.linear.constant)
+    }
+
+    return formula.constant(product.linear.constant / value.linear.constant)
   }
 
-  if value.is_constant() { return product.times(value.constant) }
-  if product.is_constant() { return value.times(product.constant) }
+  if value.is_constant() { return product.times(value.linear.constant) }
+  if product.is_constant() { return value.times(product.linear.constant) }
   fail not_linear(at, "multiplies two variables")
 }
 

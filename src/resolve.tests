@@ -23,9 +23,11 @@ test "subscripts and bounds become linear expressions" {
     else panic("expected one nest")
 
   [i, j] = nest.loops else panic("expected two loops")
-  expect (i.first, i.last, i.step) == (linear.constant(12), linear.constant(1), -2)
-  expect (j.variable, j.first, j.last) == (2, linear.variable(0), linear.constant(24))
-  expect nest.accesses[0].subscripts == [Linear([12, 0, 2], -12)]
+  expect (i.first, i.last, i.step) == (formula.constant(12), formula.constant(1), -2)
+  expect (j.variable, j.first, j.last) == (2, formula.variable(0), formula.constant(24))
+  expect nest.accesses[0].subscripts is [only]
+    and only.terms.is_empty()
+    and only.linear == linear.Linear([12, 0, 2], -12)
   expect nest.accesses[0].line == 4
 }
 
@@ -113,7 +115,7 @@ test "in a value, % reads its operands, and any divisor will do" {
 }
 
 fn constant_called(text: Str) -> Int {
-  read_kernel("const c = {text} for i in c..0 \{}")[0].loops[0].first.constant
+  read_kernel("const c = {text} for i in c..0 \{}")[0].loops[0].first.evaluate([])
 }
 
 test "a constant's division rounds toward 0, and % is what it leaves" {

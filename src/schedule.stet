@@ -98,8 +98,7 @@ pub fn Schedule.needing_new_bounds(self, band: [Counter]) -> List<Counter> {
   claim every counter in band {
     result.has(counter) == any inner in band {
       @place(inner) > @place(counter)
-        and (counter.first.coefficient(inner.variable) != 0
-          or counter.last.coefficient(inner.variable) != 0)
+        and (counter.first.mentions(inner.variable) or counter.last.mentions(inner.variable))
     }
   }
 

@@ -22,8 +22,8 @@ proof fn first_value_is_allowed(above: [Counter], parameter: Counter, run: Point
   prove every counter in above + [parameter] {
     counter.allows(with_first_value(run, parameter))
   } by {
-    linear.value_is_same(counter.first, run, with_first_value(run, parameter))
-    linear.value_is_same(counter.last, run, with_first_value(run, parameter))
+    formula.value_is_same(counter.first, run, with_first_value(run, parameter))
+    formula.value_is_same(counter.last, run, with_first_value(run, parameter))
   }
 }
 
