@@ -59,4 +59,5 @@ None.
   parameters don't make a question harder.
 - Only the first mistake in a kernel is reported, with no verdicts. Its syntax is checked first, then
   its names and ranges, including a parameter with no values, and last its arrays' sizes.
-- Integers have 64 bits. Loops, and parentheses, nest less than 500 deep, to protect the stack.
+- Integers have 64 bits. Loops, parentheses, and `/`, `%`, `min` and `max` of variables each nest less
+  than 500 deep, to protect the stack. `f / 2 / 2` nests as `(f / 2) / 2` does.

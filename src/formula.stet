@@ -227,6 +227,20 @@ fn Operation.width(self) -> Size {
   }
 }
 
+// How deeply its operations nest.
+pub fn Formula.depth(self) -> Int {
+  var deepest = 0
+  for term in @terms { deepest = max(deepest, term.operation.depth()) }
+  deepest
+}
+
+fn Operation.depth(self) -> Int {
+  1 + match self {
+    :quotient(dividend, _) | :remainder(dividend, _) => dividend.depth()
+    :min(one, other) | :max(one, other) => max(one.depth(), other.depth())
+  }
+}
+
 // Renumbers the variables, to be about one of two interleaved points.
 pub fn Formula.on(self, side: Side) -> Formula {
   claim every first: Point, second: Point {

@@ -410,6 +410,189 @@ test "a function may have the name of a scalar that isn't in scope" with scenari
   })
 }
 
+test "a weight for each block of carriers is only read" with scenarios {
+  with_tool(() => {
+    result = run_on([
+      "param n in 12..=3276 step 12",
+      "array w[64][n / 12]",
+      "array x[14][n]",
+      "array y[64][14][n]",
+      "parallel f",
+      `for a in 0..64 { for s in 0..14 { for f in 0..n {`,
+      "  y[a][s][f] = w[a][f / 12] * x[s][f]",
+      `} } }`,
+    ])
+    expect result == CommandResult {
+      stdout: text_of([
+        "Loop a at line 6 has 0 dependences",
+        "",
+        "APPROVED parallel f (line 5)",
+        "",
+        "1 request: 1 approved, 0 refused",
+      ]),
+    }
+  })
+}
+
+test "a shift around a ring collides only if it comes full circle" with scenarios {
+  with_tool(() => {
+    result = run_on([
+      "array bins[4096]",
+      "array grid[4097]",
+      "parallel f",
+      `for f in 0..4096 { bins[(f + 2458) % 4096] = grid[f] }`,
+      "parallel f",
+      `for f in 0..=4096 { bins[(f + 2458) % 4096] = grid[f] }`,
+    ])
+    expect result == CommandResult {
+      exit_code: 1,
+      stdout: text_of([
+        "Loop f at line 4 has 0 dependences",
+        "",
+        "APPROVED parallel f (line 3)",
+        "",
+        "Loop f at line 6 has 1 dependence",
+        "  output  bins[(f + 2458) % 4096] (line 6) -> bins[(f + 2458) % 4096] (line 6)  (f <)",
+        "",
+        "REFUSED parallel f (line 5)",
+        "  output dependence bins[(f + 2458) % 4096] (line 6) -> bins[(f + 2458) % 4096] (line 6), direction (f <)",
+        "    first  f=0     writes bins[2458]",
+        "    then   f=4096  writes bins[2458]",
+        "    loop f could run these at the same time",
+        "",
+        "2 requests: 1 approved, 1 refused",
+      ]),
+    }
+  })
+}
+
+test "a sum for each block may be declared" with scenarios {
+  with_tool(() => {
+    result = run_on([
+      "array x[3276]",
+      "array p[274]",
+      "sum p",
+      "parallel f",
+      `for f in 0..3276 { p[(f + 1) / 12] = p[(1 + f) / 12] + abs(x[f]) % 256 }`,
+    ])
+    expect result == CommandResult {
+      stdout: text_of([
+        "Loop f at line 5 has 1 dependence",
+        "  sum  p[(f + 1) / 12] (line 5) -> p[(f + 1) / 12] (line 5)  (f <)",
+        "",
+        "APPROVED parallel f (line 4)",
+        "  relies on the declared sum p, whose additions may be reordered or overlap",
+        "",
+        "1 request: 1 approved, 0 refused",
+      ]),
+    }
+  })
+}
+
+test "a negative counter's quotient rounds toward 0" with scenarios {
+  with_tool(() => {
+    result = run_on(["array y[3]", "parallel k", `for k in -3..=3 step 2 { y[k / 2 + 1] = k }`])
+    expect result == CommandResult {
+      exit_code: 1,
+      stdout: text_of([
+        "Loop k at line 3 has 1 dependence",
+        "  output  y[k / 2 + 1] (line 3) -> y[k / 2 + 1] (line 3)  (k <)",
+        "",
+        "REFUSED parallel k (line 2)",
+        "  output dependence y[k / 2 + 1] (line 3) -> y[k / 2 + 1] (line 3), direction (k <)",
+        "    first  k=-1  writes y[1]",
+        "    then   k=1   writes y[1]",
+        "    loop k could run these at the same time",
+        "",
+        "1 request: 0 approved, 1 refused",
+      ]),
+    }
+  })
+}
+
+test "a negative remainder leaves its array" with scenarios {
+  with_tool(() => {
+    result = run_on([
+      "array ring[8]",
+      "array y[1000000000]",
+      "parallel f",
+      `for f in 0..1000000000 { y[f] = ring[(f - 1) % 8] }`,
+    ])
+    expect result == rejection("4:33: ring[-1] is outside the array ring[8] when f=0")
+  })
+}
+
+test "tiles that end at a minimum don't overlap" with scenarios {
+  with_tool(() => {
+    result = run_on([
+      "param n in 12..=3276 step 12",
+      "array x[n]",
+      "parallel t",
+      "swap t, f",
+      `for t in 0..(n + 63) / 64 {`,
+      `  for f in max(64 * t - 1, -1)..min(64 * t + 63, n - 1) { x[f + 1] *= 2 }`,
+      `}`,
+    ])
+    expect result == CommandResult {
+      stdout: text_of([
+        "Loop t at line 5 has 0 dependences",
+        "",
+        "APPROVED parallel t (line 3)",
+        "",
+        "APPROVED swap t, f (line 4), on top of 1 approved request",
+        "  the order is now f, t",
+        "  the bounds need rewriting, since those of f use a loop that's now inside it",
+        "",
+        "2 requests: 2 approved, 0 refused",
+      ]),
+    }
+  })
+}
+
+test "a clamped subscript collides at the edge" with scenarios {
+  with_tool(() => {
+    result = run_on([
+      "array y[64][273]",
+      "parallel a",
+      `for a in 0..64 { for f in 0..3276 step 12 { y[a][f / 12 % 273] = 0 } }`,
+      "parallel p",
+      `for p in 0..273 { y[0][min(p + 1, 272)] = p }`,
+    ])
+    expect result == CommandResult {
+      exit_code: 1,
+      stdout: text_of([
+        "Loop a at line 3 has 0 dependences",
+        "",
+        "APPROVED parallel a (line 2)",
+        "",
+        "Loop p at line 5 has 1 dependence",
+        "  output  y[0][min(p + 1, 272)] (line 5) -> y[0][min(p + 1, 272)] (line 5)  (p <)",
+        "",
+        "REFUSED parallel p (line 4)",
+        "  output dependence y[0][min(p + 1, 272)] (line 5) -> y[0][min(p + 1, 272)] (line 5), direction (p <)",
+        "    first  p=271  writes y[0][272]",
+        "    then   p=272  writes y[0][272]",
+        "    loop p could run these at the same time",
+        "",
+        "2 requests: 1 approved, 1 refused",
+      ]),
+    }
+  })
+}
+
+test "a parameter's range can be emptied by rounding" with scenarios {
+  with_tool(() => {
+    result = run_on([
+      "param n in 11..=3276",
+      "param k in 0..n / 12",
+      "array x[273]",
+      "parallel p",
+      `for p in 0..k { x[p] = 0 }`,
+    ])
+    expect result == rejection("2:7: k has no values when n=11")
+  })
+}
+
 test "a statement that never runs gets a warning" with scenarios {
   with_tool(() => {
     result = run_on([`scalar t parallel i for i in 9..0 { t = i }`])

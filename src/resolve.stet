@@ -1,7 +1,7 @@
 // Turns a kernel's syntax into nests: looks up its names, works out its subscripts and bounds as
 // formulas, and lists what each statement reads and writes.
 import scan { LineIndex }
-import ./formula { Formula }
+import ./formula { Divisor, Formula, Operation }
 import ./kernel { Access, Change, Counter, Mode, Nest, Request }
 import ./linear { Number }
 import ./parameters { Parameters }
@@ -334,19 +334,22 @@ fn Resolver.add_reads(self, value: Expression, statement: Size, edit accesses: L
       if not is_integer { accesses.push(@access(reference, :read, statement)) }
     }
     :call(name, arguments) => {
-      @reject_called_scalar(name)
-
-      // Other languages index with x(i). Taking that for a call would hide the read.
-      if @names.get(name.text) is some(:storage(_)) {
-        fail about(name, "is an array, so its subscripts go in square brackets")
-      }
-
+      @reject_called_storage(name)
       for argument in arguments { @add_reads(argument, statement, edit accesses) }
     }
     :sum(terms) => for term in terms { @add_reads(term.value, statement, edit accesses) }
     :product(factors) => for factor in factors {
       @add_reads(factor.value, statement, edit accesses)
     }
+  }
+}
+
+fn Resolver.reject_called_storage(self, name: Name) {
+  @reject_called_scalar(name)
+
+  // Other languages index with x(i). Taking that for a call would hide the read.
+  if @names.get(name.text) is some(:storage(_)) {
+    fail about(name, "is an array, so its subscripts go in square brackets")
   }
 }
 
@@ -390,11 +393,11 @@ fn Resolver.access(self, reference: Reference, mode: Mode, statement: Size) -> A
 }
 
 fn Resolver.constant(self, expression: Expression) -> Number {
-  value = @integer(expression)
-  if not value.is_constant() {
-    fail Mistake { at: expression.at, message: "this has to be a constant" }
-  }
+  as_constant(@integer(expression), expression.at)
+}
 
+fn as_constant(value: Formula, at: Size) -> Number {
+  if not value.is_constant() { fail Mistake { at, message: "this has to be a constant" } }
   value.linear.constant
 }
 
@@ -414,6 +417,13 @@ fn Resolver.formula_for(self, expression: Expression, is_in_value: Bool) -> Form
       :integer(value) = @meaning(reference.name) else fail not_linear(at, "depends on stored data")
       if not reference.subscripts.is_empty() { fail about(reference.name, "isn't an array") }
       value
+    }
+    :call(name, arguments) if name.text == "min" or name.text == "max" => {
+      @reject_called_storage(name)
+      [first, second] = arguments else fail about(name, "takes two integers")
+      one = @formula_for(first, is_in_value)
+      other = @formula_for(second, is_in_value)
+      apply_operation(if name.text == "min" { :min(one, other) } else { :max(one, other) }, at)
     }
     :call(name, _) => {
       if is_in_value { @reject_called_scalar(name) }
@@ -439,24 +449,31 @@ fn Resolver.formula_for(self, expression: Expression, is_in_value: Bool) -> Form
   }
 }
 
-fn apply_factor(product: Formula, factor: Factor, value: Formula) -> Formula {
+fn apply_factor(take product: Formula, factor: Factor, value: Formula) -> Formula {
   at = factor.value.at
   if factor.role is not :multiplier {
-    if not (product.is_constant() and value.is_constant()) {
-      fail not_linear(at, "is a division with a variable")
-    }
-
-    if value.linear.constant == 0 { fail Mistake { at, message: "this divides by 0" } }
-    if factor.role is :modulus {
-      return formula.constant(product.linear.constant % value.linear.constant)
-    }
-
-    return formula.constant(product.linear.constant / value.linear.constant)
+    divisor = Divisor.of(as_constant(value, at))
+      else fail Mistake { at, message: "this divides by 0" }
+    return apply_operation(
+      if factor.role is :divisor {
+        :quotient(product, divisor)
+      } else {
+        :remainder(product, divisor)
+      },
+      at,
+    )
   }
 
   if value.is_constant() { return product.times(value.linear.constant) }
   if product.is_constant() { return value.times(product.linear.constant) }
   fail not_linear(at, "multiplies two variables")
+}
+
+// `f / 2 / 2` nests as `(f / 2) / 2` does, so the stack needs the limit that parentheses have.
+fn apply_operation(take operation: Operation, at: Size) -> Formula {
+  applied = formula.apply(operation)
+  if applied.depth() >= 500 { fail Mistake { at, message: "this is nested too deeply" } }
+  applied
 }
 
 fn not_linear(at: Size, problem: Str) -> Mistake {

@@ -131,7 +131,7 @@ test "a counter's name is free again after its loop" {
 const not_linear_start = "expected a linear integer expression, but this"
 
 expect mistake_in("x[i * j] = 0") == "j: {not_linear_start} multiplies two variables"
-expect mistake_in("x[i / 2] = 0") == "2: {not_linear_start} is a division with a variable"
+expect mistake_in("x[i / 2 * (j % 2)] = 0") == "j: {not_linear_start} multiplies two variables"
 expect mistake_in("x[x[i]] = 0") == "x: {not_linear_start} depends on stored data"
 expect mistake_in("x[f(i)] = 0") == "f: {not_linear_start} calls a function"
 expect mistake_in("x[0.5] = 0") == "0: {not_linear_start} isn't an integer"
@@ -194,3 +194,67 @@ test "any other call in a subscript or a range just isn't linear" {
 
 expect mistake_in("const c = 2 t = c(1) + i(1)") == "none"
 expect mistake_in("t = y + t(i)") == "y: y isn't declared"
+
+// Each kind of place for an integer expression, with E where it stands.
+fn statement_around(expression: Str) -> Text {
+  each(
+    "x[E] = 0",
+    "t = x[E]",
+    "t = t + x[1 + E]",
+    `for k in E..9 {}`,
+    `for k in 0..E {}`,
+    "array y[E]",
+    "const c = E",
+  ).replace("E", expression)
+}
+
+test "a divisor is a constant other than 0" {
+  (divisor, problem) = each(
+    ("j", "j: this has to be a constant"),
+    ("(j / 2)", "j: this has to be a constant"),
+    ("min(j, 2)", "m: this has to be a constant"),
+    ("0", "0: this divides by 0"),
+    ("(j - j)", "j: this divides by 0"),
+    ("min(0, 2)", "m: this divides by 0"),
+    ("t", "t: {not_linear_start} depends on stored data"),
+  )
+  expect mistake_in(statement_around("{each("i", "8")} {each("/", "%")} {divisor}")) == problem
+}
+
+test "min and max take two integers" {
+  name = each("min", "max")
+  expect mistake_in(statement_around("{name}({each("", "i", "1, 2, 3")})"))
+    == "m: {name} takes two integers"
+  expect mistake_in(statement_around("{name}(i, 0.5)")) == "0: {not_linear_start} isn't an integer"
+  expect mistake_in("t = {name}(i) + {name}(t, 0.5, j)") == "none"
+}
+
+test "min and max can't be called while a scalar or an array has their name" {
+  name = each("min", "max")
+  statement = statement_around("{name}({each("1, 2", "1")})")
+  expect mistake_in("scalar {name} {statement}") == "m: {name} is a scalar, not a function"
+  expect mistake_in("array {name}[2] {statement}")
+    == "m: {name} is an array, so its subscripts go in square brackets"
+}
+
+expect mistake_in(`const min = 1 for max in 0..9 { x[min(min, max(max, 2))] = 0 }`) == "none"
+expect mistake_in(`for k in 0..9 step max(7 % 4, 2) {}`) == "none"
+expect mistake_in(`for k in 0..9 step i / 2 {}`) == "i: this has to be a constant"
+expect constant_called("min(3, -7 / 2) * max(2, 9 % 5)") == -12
+expect mistake_in("x[i{" / 2".repeat(499)}] = 0") == "none"
+expect mistake_in("x[i{" % 2".repeat(100_000)}] = 0") == "2: this is nested too deeply"
+expect mistake_in("x[8{" / 1".repeat(1000)}] = 0") == "none"
+
+fn is_sum(target: Str, read: Str) -> Bool {
+  accesses_in("array p[9] for f in 0..9 \{ for g in 0..9 \{ p[{target}] = p[{read}] + 1 } }")
+    == ["adds to p[{target}]"]
+}
+
+test "a sum's subscripts apply the same operations to the same operands" {
+  expect is_sum("(f + 1) / 2", "(1 + f) / 2")
+  expect is_sum("f / 2 + g % 3", "g % (1 + 2) + (f + g - g) / 2")
+  expect is_sum("2 * min(f, g)", "min(g, f) + min(f, g)")
+  expect is_sum("f + g / 2 - g / 2", "f")
+  expect not is_sum("f / 2", each("f / 3", "f % 2", "g / 2", "f / -2", "(f + 1) / 2", "f / 2 * 2"))
+  expect not is_sum("min(f, g)", "max(f, g)")
+}
