@@ -13,7 +13,9 @@
 // Rows that have no variables in common are searched apart, so that an unused parameter or an
 // unrelated loop can't make a question harder.
 import graph { UnionFind }
+import ./budget { Budget }
 import ./linear { Linear, Number, Point, combine }
+import ./slicing
 
 pub type Answer = solution(List<Int>) | impossible | undecided
 
@@ -54,17 +56,10 @@ spec fn Group.is_part_of(self, rows: [Linear], forks: [Fork]) -> Bool {
   }
 }
 
-// The problem is NP-complete, so a search gives up after it has made a given number of rows.
 pub const default_effort = 1_000_000
 
-type Strategy = eliminate | bisect
-type Search { width: Size, strategy: Strategy, rows_left: Size }
-type OutOfEffort {}
-
-fn Search.spend(edit self, rows: Size) {
-  if rows > @rows_left { fail OutOfEffort {} }
-  @rows_left -= rows
-}
+type Strategy = eliminate | bisect | slice
+type Search { width: Size, strategy: Strategy, budget: Budget }
 
 // A solution has `width` values, and they tend to be close to 0.
 pub fn solve(rows: [Linear], width: Size, effort: Size, forks: [Fork] = []) -> Answer {
@@ -81,7 +76,13 @@ pub fn solve(rows: [Linear], width: Size, effort: Size, forks: [Fork] = []) -> A
   for group in groups {
     invariant every hard in hard_groups { hard.is_part_of(rows, forks) }
 
-    match attempt(group.rows, width, :eliminate, share, group.forks) {
+    match attempt(
+      group.rows,
+      width,
+      :eliminate,
+      if group.forks.is_empty() { share } else { share / 50 },
+      group.forks,
+    ) {
       :solution(own) => merge(edit values, own)
       :impossible => return :impossible
       :undecided => hard_groups.push(group)
@@ -90,7 +91,13 @@ pub fn solve(rows: [Linear], width: Size, effort: Size, forks: [Fork] = []) -> A
 
   var is_decided = true
   for group in hard_groups {
-    match attempt(group.rows, width, :bisect, effort - share, group.forks) {
+    match attempt(
+      group.rows,
+      width,
+      if group.forks.is_empty() { :bisect } else { :slice },
+      effort - share,
+      group.forks,
+    ) {
       :solution(own) => merge(edit values, own)
       :impossible => return :impossible
       :undecided => is_decided = false
@@ -147,8 +154,15 @@ fn attempt(
 ) -> Answer {
   claim if result is :impossible { is_unsolvable(rows, forks) }
 
-  var search = Search { width, strategy, rows_left: effort }
-  found = search.find_with(rows, forks) catch _ { return :undecided }
+  var search = Search { width, strategy, budget: Budget { rows_left: effort } }
+  found = (if strategy is :slice {
+    slicing.find(rows, forks, width, effort)
+  } else {
+    search.find_with(rows, forks)
+  }) catch _ {
+    return :undecided
+  }
+
   if found is some(values) { :solution(values) } else { :impossible }
 }
 
@@ -157,13 +171,23 @@ fn Search.find_with(edit self, rows: [Linear], forks: [Fork]) -> List<Int>? {
   claim if succeeds and result is none { is_unsolvable(rows, forks) }
 
   values = try @find(rows)
-  Fork { test, then, otherwise } =
-    forks.first_where(fork => fork.is_broken_by(values)) else return values
-  @find_with(rows + [test, then], forks)
-    else @find_with(rows + [test.times(-1).plus_constant(-1), otherwise], forks)
+  broken = forks.first_where(fork => fork.is_broken_by(values)) else return values
+  (upper, lower) = broken.sides()
+  @find_with(rows + upper, forks) else @find_with(rows + lower, forks)
 }
 
-fn Fork.is_broken_by(self, values: [Int]) -> Bool {
+// Returns the rows for each way that the fork can go.
+pub fn Fork.sides(self) -> (List<Linear>, List<Linear>) {
+  claim if succeeds {
+    every point: Point {
+      @holds_at(point) == (satisfies(point, result.0) or satisfies(point, result.1))
+    }
+  }
+
+  ([@test, @then], [@test.times(-1).plus_constant(-1), @otherwise])
+}
+
+pub fn Fork.is_broken_by(self, values: [Int]) -> Bool {
   if @test.evaluate(values) >= 0 {
     @then.evaluate(values) < 0
   } else {
@@ -179,7 +203,7 @@ fn Search.find(edit self, given: [Linear]) -> List<Int>? {
   var rows = try simplify(given)
   if rows.is_empty() { return List.filled(@width, 0) }
 
-  @spend(rows.size)
+  @budget.spend(rows.size)
   if @strategy is :bisect {
     rows = try simplify(with_implied_bounds(rows))
     if narrowest_cut(rows, @width) is some(cut) { return @split(rows, cut) }
@@ -346,7 +370,7 @@ fn Search.shadow(edit self, rows: [Linear], variable: Size) -> List<Linear> {
   upper_bounds = rows.filter(row => row.coefficient(variable) < 0)
   for lower in rows {
     if lower.coefficient(variable) <= 0 { continue }
-    @spend(upper_bounds.size)
+    @budget.spend(upper_bounds.size)
     for upper in upper_bounds {
       implied.push(combine(-upper.coefficient(variable), lower, lower.coefficient(variable), upper))
     }

@@ -97,6 +97,14 @@ test "with forks, the answer agrees with trying every point" (seed: u32) {
   rows = between(0, -3, 3) + between(1, -2, 3) + between(2, -3, 1)
   forks = List.filled_by(4, _ => random_fork(edit rng, 3)).filter(fork => fork.width() > 0)
   ways = ways_through(rows, forks)
+  for strategy in Strategy.all {
+    match attempt(rows, 3, strategy, default_effort, forks) {
+      :solution(values) => expect ways.any(way => is_solution(way, values))
+      :impossible => expect not ways.any(way => has_small_solution(way, 3, []))
+      :undecided => panic("{strategy} gave up")
+    }
+  }
+
   for effort in [20, 200, default_effort] {
     match solve(rows, 3, effort, forks) {
       :solution(values) => expect ways.any(way => is_solution(way, values))
@@ -144,4 +152,15 @@ test "bisection settles an equation that's too much for elimination" {
 
   // The terms add up to at most 976,136.
   expect attempt(box + is_zero(Linear(weights, -976_137)), 8, :bisect, 100) == :impossible
+}
+
+test "slicing settles a thin region at a slant, however long it is" {
+  // p and q are both f / 12, and r is f / 18. Then 3r - p - q is never as much as 2.
+  var rows = between(0, 0, 1_000_000_000)
+  for left in [Linear([1, -12], 0), Linear([1, 0, -12], 0), Linear([1, 0, 0, -18], 0)] {
+    rows.append([left, left.times(-1).plus_constant(-left.coefficient(left.width() - 1) - 1)])
+  }
+
+  expect attempt(rows + [Linear([0, -1, -1, 3], -2)], 4, :slice, 2000) == :impossible
+  expect attempt(rows + [Linear([0, -1, -1, 3], -1)], 4, :slice, 2000) is :solution(_)
 }

@@ -1,0 +1,8 @@
+// The problems are NP-complete, so a search gives up after it has made a given number of rows.
+pub data Budget { rows_left: Size }
+pub data OutOfEffort {}
+
+pub fn Budget.spend(edit self, rows: Size) {
+  if rows > @rows_left { fail OutOfEffort {} }
+  @rows_left -= rows
+}
