@@ -8,7 +8,7 @@ pub spec fn hold_at(point: Point, rows: [Formula]) -> Bool {
   every row in rows { row.value(point) >= 0 }
 }
 
-// A solution has `width` values, and they tend to be close to 0.
+// A solution has `width` values.
 pub fn solve(rows: [Formula], width: Size, effort: Size) -> Answer {
   claim if result is :impossible {
     every point: Point { not hold_at(point, rows) }

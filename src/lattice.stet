@@ -4,22 +4,24 @@
 //
 // The floats only guide the choice. Any directions would give right answers, but more slowly.
 import ./budget { Budget }
-import ./linear { Linear, Number, Overflow, combine, weighted_sum }
+import ./linear { Linear, Number }
+import ./whole { Whole, weighted_sum }
 
 // The region lies between two values of `form`, which are `thickness` apart.
 pub data Slab { form: Linear, thickness: F64 }
 
 // A step from one integer point to another. `changes` says what it adds to each slab's form, and
-// `count` is the expression that says how many such steps it takes to reach a point.
-data Step { changes: List<Number>, count: Linear }
+// `count` has the coefficients of the expression that says how many such steps it takes to reach a
+// point. Both can outgrow 64 bits on the way to being small.
+data Step { changes: List<Whole>, count: List<Whole> }
 
 // Returns an expression for each variable, the thinnest first. They're all integers exactly where
 // the variables are.
 pub fn thin_directions(slabs: [Slab], variables: [Size], edit budget: Budget) -> List<Linear> {
   scales = slabs.map(slab => 1.0 / (slab.thickness + 0.1))
   var steps = variables.map(variable => Step {
-    changes: slabs.map(slab => slab.form.coefficient(variable)),
-    count: linear.variable(variable),
+    changes: slabs.map(slab => Whole.small(slab.form.coefficient(variable))),
+    count: variables.map(other => Whole.small(if other == variable { 1 } else { 0 })),
   })
 
   // The first steps are already short, and in order. For each, this has the part of it that's at
@@ -47,7 +49,17 @@ pub fn thin_directions(slabs: [Slab], variables: [Size], edit budget: Budget) ->
   }
 
   // Few of the longest steps fit across the region.
-  steps.reversed().map(step => step.count)
+  steps.reversed().map(step => step.direction(variables))
+}
+
+fn Step.direction(self, variables: [Size]) -> Linear {
+  var coefficients = List<Number>()
+  for index, variable in variables {
+    coefficients.grow_to(variable + 1, 0)
+    coefficients[variable] = @count[index].number()
+  }
+
+  Linear(coefficients, 0)
 }
 
 // `square` is its length, squared.
@@ -65,7 +77,7 @@ fn dot(one: [F64], other: [F64]) -> F64 {
 
 // Measures the step in thicknesses of each slab.
 fn Step.scaled(self, scales: [F64]) -> List<F64> {
-  List.filled_by(scales.size, index => F64(@changes[index]) * scales[index])
+  List.filled_by(scales.size, index => @changes[index].roughly() * scales[index])
 }
 
 // Takes a multiple of each step that has an axis from the first one that doesn't.
@@ -76,13 +88,20 @@ fn shorten(edit steps: List<Step>, axes: [Axis], scales: [F64]) {
     share = axes[earlier].share_of(parts)
     if share.abs() <= 0.51 { continue }
 
-    times = Number.of(share.round().to_int() else fail Overflow {}) else fail Overflow {}
-    for index in 0..scales.size {
-      steps[next].changes[index] =
-        weighted_sum(1, steps[next].changes[index], -times, steps[earlier].changes[index])
-    }
+    times = whole.nearest(share)
+    steps.edit_two(earlier, next, (known, new) => {
+      add_multiple(edit new.changes, times.negated(), known.changes)
+      add_multiple(edit known.count, times, new.count)
+    })
 
-    steps[earlier].count = combine(1, steps[earlier].count, times, steps[next].count)
     parts = steps[next].scaled(scales)
+  }
+}
+
+fn add_multiple(edit total: [Whole], times: Whole, added: [Whole]) {
+  for index, number in added {
+    if number is not :small(0) {
+      total[index] = weighted_sum(:small(1), total[index], times, number)
+    }
   }
 }

@@ -9,12 +9,21 @@ import ./whole { Fraction }
 
 pub type Region { pub readonly rows: List<Linear>, tableau: Tableau }
 
-// All of space. Its rows may only use these variables.
-pub fn Region.new(variables: [Size]) -> Region {
+// All of space, for the variables that these rows use.
+pub fn Region.new(rows: [Linear]) -> Region {
   claim result.rows.is_empty()
 
-  Region { rows: [], tableau: Tableau(variables) }
+  var variables = Set<Size>()
+  for row in rows {
+    for variable, coefficient in row.coefficients {
+      if coefficient != 0 { _ = variables.add(variable) }
+    }
+  }
+
+  Region { rows: [], tableau: Tableau(variables.keys().sorted()) }
 }
+
+pub fn Region.variables(self) -> List<Size> { @tableau.variable_numbers() }
 
 // Returns the part where these rows hold too, or none if that's empty.
 pub fn Region.cut_by(self, rows: [Linear], edit budget: Budget) -> Region? {

@@ -1,6 +1,6 @@
 fn region_of(rows: [Linear]) -> Region? {
   var budget = Budget { rows_left: 1000 }
-  Region([0, 1]).cut_by(rows, edit budget)
+  Region(triangle).cut_by(rows, edit budget)
 }
 
 fn ends_of(rows: [Linear], form: Linear) -> List<F64?> {

@@ -27,6 +27,8 @@ pub fn Tableau.new(variables: [Size]) -> Tableau {
   Tableau { variables: lines, rows: [], tight: List.filled(size, none) }
 }
 
+pub fn Tableau.variable_numbers(self) -> List<Size> { @variables.keys() }
+
 // Adds a row that has to be at least 0. If it can't be, this returns multiples of the rows that add
 // up to a negative constant, and the tableau is of no more use.
 pub fn Tableau.add(edit self, row: Linear, edit budget: Budget) -> List<Multiple>? {
@@ -99,6 +101,10 @@ fn Tableau.line_for(self, form: Linear, edit budget: Budget) -> Line {
 // Multiplies the cells and the denominator by `scale`, and adds a multiple of another line's cells.
 fn Line.mix(edit self, scale: Whole, weight: Whole, other: Line) {
   for column in 0..@cells.size {
+    if other.cells[column] is :small(0) and (scale is :small(1) or @cells[column] is :small(0)) {
+      continue
+    }
+
     @cells[column] = weighted_sum(scale, @cells[column], weight, other.cells[column])
   }
 

@@ -7,14 +7,15 @@
 // ordinary subscripts at once, whatever the loops' sizes. Many large coefficients can make it
 // overflow or multiply the rows, and then a second search halves the variables' ranges first.
 //
-// A *fork* chooses between two rows. It's left out until a solution breaks it, and then each of its
-// sides is searched.
+// A *fork* chooses between two rows, and both of its sides may have to be searched. Forks come with
+// quotients, for which halving is too slow, so there the second search is the one in slicing.stet.
 //
 // Rows that have no variables in common are searched apart, so that an unused parameter or an
 // unrelated loop can't make a question harder.
 import graph { UnionFind }
 import ./budget { Budget }
 import ./linear { Linear, Number, Point, combine }
+import ./region { Region }
 import ./slicing
 
 pub type Answer = solution(List<Int>) | impossible | undecided
@@ -40,8 +41,6 @@ pub spec fn Fork.holds_at(self, point: Point) -> Bool {
   if @test.value(point) >= 0 { @then.value(point) >= 0 } else { @otherwise.value(point) >= 0 }
 }
 
-data Group { rows: List<Linear> = [], forks: List<Fork> = [] }
-
 pub spec fn solves(point: Point, rows: [Linear], forks: [Fork]) -> Bool {
   satisfies(point, rows) and every fork in forks { fork.holds_at(point) }
 }
@@ -49,6 +48,8 @@ pub spec fn solves(point: Point, rows: [Linear], forks: [Fork]) -> Bool {
 pub spec fn is_unsolvable(rows: [Linear], forks: [Fork]) -> Bool {
   every point: Point { not solves(point, rows, forks) }
 }
+
+data Group { rows: List<Linear> = [], forks: List<Fork> = [] }
 
 spec fn Group.is_part_of(self, rows: [Linear], forks: [Fork]) -> Bool {
   every point: Point {
@@ -61,7 +62,7 @@ pub const default_effort = 1_000_000
 type Strategy = eliminate | bisect | slice
 type Search { width: Size, strategy: Strategy, budget: Budget }
 
-// A solution has `width` values, and they tend to be close to 0.
+// A solution has `width` values, and unless it took slicing, they tend to be close to 0.
 pub fn solve(rows: [Linear], width: Size, effort: Size, forks: [Fork] = []) -> Answer {
   require rows.all(row => row.width() <= width)
   require forks.all(fork => 0 < fork.width() <= width)
@@ -70,19 +71,15 @@ pub fn solve(rows: [Linear], width: Size, effort: Size, forks: [Fork] = []) -> A
   groups = independent_groups(simplify(rows) else return :impossible, forks)
 
   // When elimination works, it needs few rows, so it only gets a small share. Every group has this
-  // quick try first, since one that's impossible saves the long search on all the others.
+  // quick try first, since one that's impossible saves the long search on all the others. Where
+  // there are forks, slicing soon becomes the quicker of the two.
   share = effort / 20
   var values = List.filled(width, 0), hard_groups = List<Group>()
   for group in groups {
     invariant every hard in hard_groups { hard.is_part_of(rows, forks) }
 
-    match attempt(
-      group.rows,
-      width,
-      :eliminate,
-      if group.forks.is_empty() { share } else { share / 50 },
-      group.forks,
-    ) {
+    quick_share = if group.forks.is_empty() { share } else { share / 10 }
+    match attempt(group.rows, width, :eliminate, quick_share, group.forks) {
       :solution(own) => merge(edit values, own)
       :impossible => return :impossible
       :undecided => hard_groups.push(group)
@@ -91,13 +88,8 @@ pub fn solve(rows: [Linear], width: Size, effort: Size, forks: [Fork] = []) -> A
 
   var is_decided = true
   for group in hard_groups {
-    match attempt(
-      group.rows,
-      width,
-      if group.forks.is_empty() { :bisect } else { :slice },
-      effort - share,
-      group.forks,
-    ) {
+    strategy: Strategy = if group.forks.is_empty() { :bisect } else { :slice }
+    match attempt(group.rows, width, strategy, effort - share, group.forks) {
       :solution(own) => merge(edit values, own)
       :impossible => return :impossible
       :undecided => is_decided = false
@@ -155,29 +147,55 @@ fn attempt(
   claim if result is :impossible { is_unsolvable(rows, forks) }
 
   var search = Search { width, strategy, budget: Budget { rows_left: effort } }
-  found = (if strategy is :slice {
-    slicing.find(rows, forks, width, effort)
-  } else {
-    search.find_with(rows, forks)
-  }) catch _ {
-    return :undecided
-  }
-
+  found = search.find_with(rows, forks) catch _ { return :undecided }
   if found is some(values) { :solution(values) } else { :impossible }
 }
 
+// With this few forks left, slicing each combination is faster than slicing without them.
+const few_forks = 6
+
+// Unless there are few, a fork is left out until a solution breaks it.
 fn Search.find_with(edit self, rows: [Linear], forks: [Fork]) -> List<Int>? {
   max_depth 1_000
   claim if succeeds and result is none { is_unsolvable(rows, forks) }
 
-  values = try @find(rows)
-  broken = forks.first_where(fork => fork.is_broken_by(values)) else return values
-  (upper, lower) = broken.sides()
-  @find_with(rows + upper, forks) else @find_with(rows + lower, forks)
+  if forks.is_empty() { return @find(rows) }
+
+  var group = if @strategy is :slice { try @settle(rows, forks) } else { Group { rows, forks } }
+  next = if @strategy is :slice and 0 < group.forks.size <= few_forks {
+    0
+  } else {
+    values = try @find(group.rows)
+    group.forks.find_where(fork => fork.is_broken_by(values)) else return values
+  }
+
+  (upper, lower) = group.forks.remove(next).sides()
+  @find_with(group.rows + upper, group.forks) else @find_with(group.rows + lower, group.forks)
+}
+
+// Replaces each fork that can only go one way with that side's rows. Most are like that, as when a
+// dividend is never negative. Returns none if it finds that there's no solution.
+fn Search.settle(edit self, rows: [Linear], forks: [Fork]) -> Group? {
+  claim if succeeds {
+    if result is some(group) { group.is_part_of(rows, forks) } else { is_unsolvable(rows, forks) }
+  }
+
+  space = Region(rows + forks.flat_map(fork => [fork.test, fork.then, fork.otherwise]))
+  var part = try space.cut_by(rows, edit @budget), open = List<Fork>()
+  for fork in forks {
+    (upper, lower) = fork.sides()
+    match (part.cut_by(upper, edit @budget), part.cut_by(lower, edit @budget)) {
+      (none, none) => return none
+      (some(only), none) | (none, some(only)) => part = only
+      (some(_), some(_)) => open.push(fork)
+    }
+  }
+
+  Group { rows: part.rows, forks: open }
 }
 
 // Returns the rows for each way that the fork can go.
-pub fn Fork.sides(self) -> (List<Linear>, List<Linear>) {
+fn Fork.sides(self) -> (List<Linear>, List<Linear>) {
   claim if succeeds {
     every point: Point {
       @holds_at(point) == (satisfies(point, result.0) or satisfies(point, result.1))
@@ -187,7 +205,7 @@ pub fn Fork.sides(self) -> (List<Linear>, List<Linear>) {
   ([@test, @then], [@test.times(-1).plus_constant(-1), @otherwise])
 }
 
-pub fn Fork.is_broken_by(self, values: [Int]) -> Bool {
+fn Fork.is_broken_by(self, values: [Int]) -> Bool {
   if @test.evaluate(values) >= 0 {
     @then.evaluate(values) < 0
   } else {
@@ -204,6 +222,7 @@ fn Search.find(edit self, given: [Linear]) -> List<Int>? {
   if rows.is_empty() { return List.filled(@width, 0) }
 
   @budget.spend(rows.size)
+  if @strategy is :slice { return @slice(rows) }
   if @strategy is :bisect {
     rows = try simplify(with_implied_bounds(rows))
     if narrowest_cut(rows, @width) is some(cut) { return @split(rows, cut) }
@@ -214,6 +233,18 @@ fn Search.find(edit self, given: [Linear]) -> List<Int>? {
   } else {
     @eliminate(rows, cheapest_variable(rows, @width))
   }
+}
+
+// Slicing is faster with fewer variables, so the easy equations go first, unless that makes the
+// coefficients too large.
+fn Search.slice(edit self, rows: [Linear]) -> List<Int>? {
+  claim if succeeds and result is none { has_no_solution(rows) }
+
+  if simplest_equation(rows) is some(equation) and equation.pivot_size() == 1 {
+    { return @solve_equation(rows, equation) } catch linear.Overflow(_) {}
+  }
+
+  slicing.find(rows, @width, edit @budget)
 }
 
 // Reduces the rows, and drops those that say nothing or say less than a parallel one. Returns none

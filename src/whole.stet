@@ -23,6 +23,18 @@ pub fn Whole.number(self) -> Number {
   number
 }
 
+pub fn nearest(float: F64) -> Whole {
+  if float.abs() < 1e18 and float.round().to_int() is some(number) { return :small(number) }
+  from_integer(Integer.from_float(float) else fail Overflow {})
+}
+
+pub fn Whole.roughly(self) -> F64 {
+  match self {
+    :small(number) => F64(number)
+    :large(integer) => integer.to_float() else fail Overflow {}
+  }
+}
+
 pub fn Whole.sign(self) -> Int {
   match self {
     :small(number) => number.sign()
@@ -38,12 +50,16 @@ pub fn Whole.negated(self) -> Whole {
 }
 
 // Returns a * x + b * y.
-pub fn weighted_sum(a: Whole, x: Whole, b: Whole, y: Whole) -> Whole {
+pub inline fn weighted_sum(a: Whole, x: Whole, b: Whole, y: Whole) -> Whole {
   if a is :small(p) and x is :small(q) and b is :small(r) and y is :small(s) {
     total = i128(p) * q + i128(r) * s
     if total.abs() <= Int.max_value() { return :small(Int(total)) }
   }
 
+  large_weighted_sum(a, x, b, y)
+}
+
+fn large_weighted_sum(a: Whole, x: Whole, b: Whole, y: Whole) -> Whole {
   from_integer(a.integer().mul(x.integer()).add(b.integer().mul(y.integer())))
 }
 
@@ -72,7 +88,11 @@ pub fn Fraction.is_below(self, other: Fraction) -> Bool {
   weighted_sum(@numerator, other.denominator, other.numerator.negated(), @denominator).sign() < 0
 }
 
-pub fn Fraction.roughly(self) -> F64 {
-  if @numerator is :small(x) and @denominator is :small(y) { return F64(x) / F64(y) }
-  @numerator.integer().divide_to_float(@denominator.integer()) else fail Overflow {}
+pub fn Fraction.minus(self, other: Fraction) -> Fraction {
+  Fraction {
+    numerator: weighted_sum(@numerator, other.denominator, other.numerator.negated(), @denominator),
+    denominator: @denominator.times(other.denominator),
+  }
 }
+
+pub fn Fraction.roughly(self) -> F64 { @numerator.roughly() / @denominator.roughly() }

@@ -64,6 +64,26 @@ expect_exit 2 "$PROGRAM" in
 expect_text err 'in:62:7: k has no values when p0='
 expect_text err ' p60=1000000000'
 
+# Blocks, rings and edges, with three operations in an access. Each has to be decided.
+for carriers in 3276 999999996; do
+  for subscript in \
+    '(f + 2458) % 4096 / 12 % 273' \
+    'f % 32 * 103 + f / 32 + s % 2' \
+    '(3276 * s + f) / 12 % 273 + min(a, 31)' \
+    'min(f, 5 * f) / 4 + (f - s) % 7 + 7' \
+    '(2 * ((1000000000 * s + f) % 6) + f) / 2 % 500000000' \
+    '(1000003 * f + 7 * a) % 999999937 + f / 1000000000'
+  do
+    {
+      echo "param n in 12..=$carriers step 12 array x[2000000000] swap a, s parallel f parallel s"
+      echo 'for a in 0..64 { for s in 0..14 { for b in 0..n step 64 { for f in b..min(b + 64, n) {'
+      echo "x[$subscript] = 2 * x[$subscript + 1] } } } }"
+    } > in
+    expect_exit 1 "$PROGRAM" in
+    if grep -q undecided out; then echo "x[$subscript] is undecided"; exit 1; fi
+  done
+done
+
 expect_exit 2 "$PROGRAM" missing
 expect_text err 'no such file or folder'
 
