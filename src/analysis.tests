@@ -522,3 +522,17 @@ test "large random subscripts get a report" (seed: u32) {
   )
   expect result.approved + result.refused == 3
 }
+
+test "operations on numbers of any size get a report or a mistake" (
+  numbers: [Int; 8],
+  shifts: [u8; 8],
+) {
+  n = List.filled_by(8, index => numbers[index] >> (shifts[index] % 64))
+  survives("""
+    array x[9223372036854775807]
+    parallel i swap i, j
+    for i in 0..={n[0]} \{ for j in i % {n[1]}..=min(i, {n[2]}) step {n[3]} \{
+      x[4611686018427387904 + (i + {n[4]}) / {n[5]}] = x[max(0, {n[6]} * j % {n[7]})]
+    } }
+    """)
+}

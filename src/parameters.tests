@@ -1,13 +1,17 @@
 // Compares what's said about random parameters with what listing all of their values shows.
 import random { Rng }
 import ./analysis { analyze }
+import ./sample_kernels { operate }
 
-// There's a factor for each parameter above.
-data Bound { offset: Int, factors: List<Int> }
+// There's a factor for each parameter above. The total may then go through an operation, with a
+// constant as its second operand.
+data Bound { offset: Int, factors: List<Int>, operation: (Text, Int)? }
 data Declared { start: Bound, end: Bound, includes_end: Bool, step: Int }
 
 fn random_bound(edit rng: Rng, offset: Int, above: Size) -> Bound {
-  Bound { offset, factors: List.filled_by(above, _ => [0, 0, 0, 0, 1, 1, -1, 2][rng.below(8)]) }
+  factors = List.filled_by(above, _ => [0, 0, 0, 0, 1, 1, -1, 2][rng.below(8)])
+  operation: (Text, Int) = (["/", "%", "min", "max"][rng.below(4)], [2, 3, 5, -2][rng.below(4)])
+  Bound { offset, factors, operation: if rng.chance(0.25) { operation } else { none } }
 }
 
 fn random_parameters(seed: Int) -> List<Declared> {
@@ -30,7 +34,8 @@ fn Bound.text(self) -> Text {
     if factor != 0 { text.add(" + {factor} * p{index}") }
   }
 
-  text
+  (operator, operand) = @operation else return text
+  if operator.size == 1 { "({text}) {operator} {operand}" } else { "{operator}({text}, {operand})" }
 }
 
 fn header(all: [Declared]) -> Text {
@@ -47,7 +52,8 @@ fn header(all: [Declared]) -> Text {
 fn Bound.value(self, above: [Int]) -> Int {
   var total = @offset
   for index, factor in @factors { total += factor * above[index] }
-  total
+  (operator, operand) = @operation else return total
+  operate(operator, total, operand)
 }
 
 fn Declared.values(self, above: [Int]) -> List<Int> {

@@ -1,4 +1,5 @@
 import random { Rng }
+import ./sample_kernels { operate }
 
 fn accesses_in(source: Str) -> List<Text> {
   read_kernel(source)
@@ -36,7 +37,7 @@ data Written { text: Text, value: Int }
 
 const point: List<Int> = [10_007, -101, 13]
 
-// Only a constant can be divided or be a second factor, so that the result is linear.
+// Only a constant can be a divisor or a second factor.
 fn random_sum(edit rng: Rng, depth: Int, is_constant: Bool) -> Written {
   var sum = random_product(edit rng, depth, is_constant)
   for _ in 0..rng.below(3) {
@@ -57,8 +58,12 @@ fn random_product(edit rng: Rng, depth: Int, is_constant: Bool) -> Written {
   var product = random_operand(edit rng, depth, variable_at != 0)
   for index in 1..count {
     factor = random_operand(edit rng, depth, variable_at != index)
-    product = if index < variable_at and factor.value != 0 and rng.chance(0.5) {
-      Written { text: "{product.text} / {factor.text}", value: product.value / factor.value }
+    product = if index != variable_at and factor.value != 0 and rng.chance(0.5) {
+      operator = if rng.chance(0.5) { "/" } else { "%" }
+      Written {
+        text: "{product.text} {operator} {factor.text}",
+        value: operate(operator, product.value, factor.value),
+      }
     } else {
       Written { text: "{product.text} * {factor.text}", value: product.value * factor.value }
     }
@@ -76,6 +81,16 @@ fn random_operand(edit rng: Rng, depth: Int, is_constant: Bool) -> Written {
   if depth > 0 and rng.chance(0.3) {
     inner = random_sum(edit rng, depth - 1, is_constant)
     return Written { text: "({inner.text})", value: inner.value }
+  }
+
+  if depth > 0 and rng.chance(0.1) {
+    name = if rng.chance(0.5) { "min" } else { "max" }
+    one = random_sum(edit rng, depth - 1, is_constant)
+    other = random_sum(edit rng, depth - 1, is_constant)
+    return Written {
+      text: "{name}({one.text}, {other.text})",
+      value: operate(name, one.value, other.value),
+    }
   }
 
   if not is_constant and rng.chance(0.8) {

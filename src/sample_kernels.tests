@@ -3,7 +3,10 @@
 import random { Rng }
 
 // The first factor is for the parameter n, and the rest are for the loops around it.
-pub data Formula { factors: List<Int>, offset: Int }
+pub data Formula { factors: List<Int>, offset: Int, extras: List<Extra> = [] }
+
+// A multiple of one of the four operations. For / and %, `right` is a constant.
+pub data Extra { factor: Int, operator: Text, left: Formula, right: Formula }
 
 // `owners` counts the loops around its declaration. Each of their iterations has its own copy.
 pub data Storage { name: Text, rank: Size, owners: Size = 0 }
@@ -56,15 +59,24 @@ const parameter_ranges: List<(Text, List<Int>)> = [
   ("0..=3 step 2", [0, 2]),
   ("-1..3 step 2", [-1, 1]),
   ("2..=-1 step -3", [2, -1]),
+  ("-7 % 2..=min(7 / 4, 2) step max(2, 1)", [-1, 1]),
 ]
 
 // What a statement can use. `counters` begins with the parameter n.
 data Scope { counters: List<Text>, storage: List<Storage>, sums: List<Text> = [] }
 
-type Writer { rng: Rng, lines: List<Text>, loops: List<Text> = [], requests: List<Request> = [] }
+// Half of the kernels are linear, since those take another path through the solver.
+type Writer {
+  rng: Rng,
+  is_linear: Bool,
+  operations_left: Int = 0,
+  lines: List<Text>,
+  loops: List<Text> = [],
+  requests: List<Request> = [],
+}
 
 pub fn random_kernel(seed: Int) -> Kernel {
-  var writer = Writer { rng: random.new(seed), lines: [] }
+  var writer = Writer { rng: random.new(seed), is_linear: seed % 2 == 0, lines: [] }
   var scope = Scope {
     counters: ["n"],
     storage: List.filled_by(3, rank => Storage { name: ["t", "x", "y"][rank], rank }),
@@ -108,13 +120,37 @@ fn Writer.request(edit self, loops: [Text], line: Int) -> Request {
 fn Writer.formula(edit self, counters: [Text], choices: [Int], offset: Int) -> Formula {
   var factors = List<Int>()
   for _ in counters { factors.push(@pick(choices)) }
-  Formula { factors, offset }
+  if @is_linear or @operations_left == 0 or @rng.chance(0.7) { return Formula { factors, offset } }
+  @operations_left -= 1
+
+  // The operands are as often negative as not, and may have operations of their own.
+  operator = @pick(["/", "%", "min", "max"])
+  left = @formula(counters, [0, 0, 1, 1, -1, 2], @rng.between(-2, 2))
+  right = if operator == "/" or operator == "%" {
+    Formula { factors: counters.map(_ => 0), offset: @pick([2, 2, 3, 4, -2, -3, 1]) }
+  } else {
+    @formula(counters, [0, 0, 0, 1, -1], @rng.between(-2, 2))
+  }
+
+  extra = Extra { factor: @pick(choices.filter(choice => choice != 0)), operator, left, right }
+  Formula { factors, offset, extras: [extra] }
 }
 
 fn Formula.text(self, counters: [Text]) -> Text {
   var text = "{@offset}"
   for index, factor in @factors {
     if factor != 0 { text.add(" + {factor} * {counters[index]}") }
+  }
+
+  for Extra { factor, operator, left, right } in @extras {
+    operands = [left.text(counters), right.text(counters)]
+    text.add(
+      if operator.size == 1 {
+        " + ({operands[0]}) {operator} {operands[1]} * {factor}"
+      } else {
+        " + {factor} * {operator}({operands.join(", ")})"
+      }
+    )
   }
 
   text
@@ -131,6 +167,7 @@ fn Writer.for_loop(edit self, outer: Scope, request_count: Size) -> Loop {
   step = @pick([1, 1, 1, 2, -1, -2])
   length = @rng.between(1, 3) * step
   first = @rng.between(-1, 1)
+  @operations_left = 2
   start = @formula(outer.counters, [0, 0, 0, 0, 0, 1], first)
   includes_end = @rng.chance(0.3)
   shortening = if includes_end { @rng.between(0, step.abs()) * step.sign() } else { 0 }
@@ -194,6 +231,9 @@ fn Writer.storage(edit self, scope: Scope) -> Storage {
 
 fn Writer.place(edit self, scope: Scope) -> Place {
   storage = @storage(scope)
+
+  // An access with up to three operations has to be decided.
+  @operations_left = 3
   var subscripts = List<Formula>()
   for _ in 0..storage.rank {
     offset = @rng.between(500, 502)
@@ -274,7 +314,26 @@ pub fn Kernel.all_events(self) -> List<Event> { @parameter_values.flat_map(n => 
 fn Formula.value(self, n: Int, positions: [Position]) -> Int {
   var total = @offset + @factors[0] * n
   for depth, position in positions { total += @factors[depth + 1] * position.value }
+  for extra in @extras {
+    total += extra.factor
+      * operate(extra.operator, extra.left.value(n, positions), extra.right.value(n, positions))
+  }
+
   total
+}
+
+// Division rounds toward 0, and `a % c` is `a - c * (a / c)`.
+pub fn operate(operator: Str, a: Int, b: Int) -> Int {
+  match operator {
+    "/" => a.abs().floor_div(b.abs()) * a.sign() * b.sign()
+    "%" => a - b * operate("/", a, b)
+    "min" => if a < b { a } else { b }
+    else => if a > b { a } else { b }
+  }
+}
+
+fn Formula.uses(self, index: Int) -> Bool {
+  @factors[index] != 0 or @extras.any(extra => extra.left.uses(index) or extra.right.uses(index))
 }
 
 fn Place.element(self, n: Int, positions: [Position]) -> Element {
@@ -330,7 +389,7 @@ pub fn Loop.bands(self) -> List<List<Text>> {
 pub fn Loop.bound_uses(self, outer: [Text] = []) -> List<(Text, List<Text>)> {
   var used = List<Text>()
   for depth, name in outer {
-    if @start.factors[depth + 1] != 0 or @end.factors[depth + 1] != 0 { used.push(name) }
+    if @start.uses(depth + 1) or @end.uses(depth + 1) { used.push(name) }
   }
 
   var uses: List<(Text, List<Text>)> = [(@name, used)]
