@@ -1,5 +1,5 @@
 // Looks for an iteration of one access and an iteration of another that touch the same element.
-import ./formula { Formula }
+import ./formula { Formula, combine }
 import ./inequalities { hold_at }
 import ./kernel { Access, Counter }
 import ./linear { Point, interleave }
@@ -118,6 +118,7 @@ fn rows_for(source: Access, sink: Access, conditions: [Condition]) -> List<Formu
   }
 
   var rows = List<Formula>()
+  rows.reserve(4 * (source.width + sink.width))
   for row in source.rows() { rows.push(row.on(:first)) }
   for row in sink.rows() { rows.push(row.on(:second)) }
   for parameter in source.parameters {
@@ -155,11 +156,13 @@ fn Condition.rows(self) -> List<Formula> {
     }
   }
 
-  progress = formula.variable(@counter.variable).times(@counter.step.sign())
+  sign = @counter.step.sign()
+  from = formula.variable(2 * @counter.variable)
+  to = formula.variable(2 * @counter.variable + 1)
   match @direction {
-    :same => equal(progress, progress)
-    :later => [progress.on(:second).minus(progress.on(:first)).plus_constant(-1)]
-    :earlier => [progress.on(:first).minus(progress.on(:second)).plus_constant(-1)]
+    :same => [combine(sign, to, -sign, from), combine(sign, from, -sign, to)]
+    :later => [combine(sign, to, -sign, from).plus_constant(-1)]
+    :earlier => [combine(sign, from, -sign, to).plus_constant(-1)]
   }
 }
 

@@ -39,11 +39,12 @@ fn refuse_if_below(value: Formula, limit: Formula, access: Access, effort: Size)
     }
   }
 
-  match inequalities.solve(
-    access.rows() + [limit.minus(value).plus_constant(-1)],
-    access.width,
-    effort,
-  ) {
+  var rows = access.rows()
+  shortfall = limit.minus(value).plus_constant(-1)
+  if shortfall.is_constant() and shortfall.linear.constant < 0 { return }
+
+  rows.push(shortfall)
+  match inequalities.solve(rows, access.width, effort) {
     :impossible => {}
     :undecided => fail undecided(access)
     :solution(values) => fail overrun(access, values)

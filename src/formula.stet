@@ -44,6 +44,8 @@ pub fn variable(index: Size) -> Formula {
   Formula { linear: linear.variable(index), terms: [] }
 }
 
+pub fn Formula.into_parts(take self) -> (Linear, List<Term>) { (take @linear, take @terms) }
+
 pub fn Formula.is_constant(self) -> Bool { @linear.is_constant() and @terms.is_empty() }
 
 // On constants, an operation gives a constant.
@@ -147,12 +149,12 @@ pub fn Formula.times(self, factor: Int) -> Formula {
   combine(factor, self, 0, self)
 }
 
-pub fn Formula.plus_constant(self, amount: Int) -> Formula {
+pub fn Formula.plus_constant(take self, amount: Int) -> Formula {
   claim if succeeds {
-    every point: Point { result.value(point) == @value(point) + amount }
+    every point: Point { result.value(point) == (old self).value(point) + amount }
   }
 
-  Formula { linear: @linear.plus_constant(amount), terms: @terms }
+  Formula { linear: @linear.plus_constant(amount), terms: take @terms }
 }
 
 // `values` needs an item for each variable that appears.

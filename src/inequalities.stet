@@ -9,9 +9,9 @@ pub spec fn hold_at(point: Point, rows: [Formula]) -> Bool {
 }
 
 // A solution has `width` values.
-pub fn solve(rows: [Formula], width: Size, effort: Size) -> Answer {
+pub fn solve(take rows: List<Formula>, width: Size, effort: Size) -> Answer {
   claim if result is :impossible {
-    every point: Point { not hold_at(point, rows) }
+    every point: Point { not hold_at(point, old rows) }
   }
 
   var variables = Variables { width }
@@ -20,7 +20,8 @@ pub fn solve(rows: [Formula], width: Size, effort: Size) -> Answer {
   problem = variables.problem(rows) catch linear.Overflow(_) { return :undecided }
   match solver.solve(problem.rows, width + variables.operations.size, effort, problem.forks) {
     :solution(values) => :solution(values[..width])
-    other => other
+    :impossible => :impossible
+    :undecided => :undecided
   }
 }
 
@@ -63,31 +64,34 @@ fn Variables.variable_for(self, operation: Operation) -> Linear {
   linear.variable(@width + (@operations.find(operation) else panic("every operation was added")))
 }
 
-fn Variables.linear_form(self, row: Formula) -> Linear {
+fn Variables.linear_form(self, take row: Formula) -> Linear {
   require row.linear.width() <= @width
   claim if succeeds {
     every point: Point, wide: Point {
-      if @extend(point, wide) { result.value(wide) == row.value(point) }
+      if @extend(point, wide) { result.value(wide) == (old row).value(point) }
     }
   }
 
-  var form = copy row.linear
-  for term in row.terms {
+  var (form, terms) = row.into_parts()
+  for term in terms {
     form = combine(1, form, term.factor, @variable_for(term.operation))
   }
 
   form
 }
 
-fn Variables.problem(self, rows: [Formula]) -> Problem {
+fn Variables.problem(self, take rows: List<Formula>) -> Problem {
   claim if succeeds {
     every point: Point, wide: Point {
-      if @extend(point, wide) and hold_at(point, rows) { solves(wide, result.rows, result.forks) }
+      if @extend(point, wide) and hold_at(point, old rows) {
+        solves(wide, result.rows, result.forks)
+      }
     }
   }
 
   var problem = Problem {}
-  for row in rows { problem.rows.push(@linear_form(row)) }
+  problem.rows.reserve(rows.size)
+  for row in take rows { problem.rows.push(@linear_form(row)) }
   for operation in @operations {
     definition = @definition(operation)
     problem.rows.append(definition.rows)

@@ -60,10 +60,13 @@ pub fn Counter.rows(self) -> List<Formula> {
   }
 
   value = formula.variable(@variable)
-  distance = value.minus(@first)
-  var rows: List<Formula> = [distance.times(@step.sign()), @last.minus(value).times(@step.sign())]
+  sign = @step.sign()
+  var rows: List<Formula> = [
+    combine(sign, value, -sign, @first),
+    combine(sign, @last, -sign, value),
+  ]
   if @skips_values() {
-    remainder = combine(1, distance, -@step, formula.variable(@variable + 1))
+    remainder = combine(sign, rows[0], -@step, formula.variable(@variable + 1))
     rows.push(remainder)
     rows.push(remainder.times(-1))
   }
@@ -145,7 +148,9 @@ pub fn Access.rows(self) -> List<Formula> {
     }
   }
 
-  rows_of(@parameters + @loops)
+  var rows = rows_of(@parameters)
+  for counter in @loops { rows.append(counter.rows()) }
+  rows
 }
 
 pub fn Access.iteration_text(self, values: [Int]) -> Text {

@@ -67,8 +67,8 @@ pub fn constant(number: Number) -> Linear {
 pub fn variable(index: Size) -> Linear {
   claim every point: Point { result.value(point) == point.at(index) }
 
-  var coefficients = List<Number>.filled(index, 0)
-  coefficients.push(1)
+  var coefficients = List<Number>.filled(index + 1, 0)
+  coefficients[index] = 1
   prove every point: Point { dot(coefficients, point, index) == 0 }
 
   Linear(coefficients, 0)
@@ -185,6 +185,7 @@ pub fn Linear.reduced(self) -> Linear {
 
     spec before = divisor
     divisor = divisor.gcd(coefficient)
+    if divisor == 1 { return self }
 
     // The new divisor goes into the old one, and so into all that the old one did.
     prove every done in 0..index { divides(divisor, @coefficients[done]) } by {

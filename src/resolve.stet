@@ -430,8 +430,9 @@ fn Resolver.formula_for(self, expression: Expression, is_in_value: Bool) -> Form
       fail not_linear(at, "calls a function")
     }
     :sum(terms) => {
-      var total = formula.constant(0)
-      for term in terms {
+      var total = @formula_for(terms[0].value, is_in_value)
+      if terms[0].is_negated { total = total.times(-1) }
+      for term in terms[1..] {
         value = @formula_for(term.value, is_in_value)
         total = if term.is_negated { total.minus(value) } else { total.plus(value) }
       }
@@ -439,8 +440,8 @@ fn Resolver.formula_for(self, expression: Expression, is_in_value: Bool) -> Form
       total
     }
     :product(factors) => {
-      var product = formula.constant(1)
-      for factor in factors {
+      var product = @formula_for(factors[0].value, is_in_value)
+      for factor in factors[1..] {
         product = apply_factor(product, factor, @formula_for(factor.value, is_in_value))
       }
 

@@ -352,7 +352,8 @@ fn substitute(rows: [Linear], variable: Size, shift: Linear) -> List<Linear> {
 
   var changed = List<Linear>()
   for row in rows {
-    changed.push(combine(1, row, row.coefficient(variable), shift))
+    weight = row.coefficient(variable)
+    changed.push(if weight == 0 { row } else { combine(1, row, weight, shift) })
   }
 
   changed
