@@ -22,6 +22,10 @@ pub spec fn Formula.value(self, point: Point) -> Int {
   @linear.value(point) + @terms.sum(term => term.factor * term.operation.value_at(point))
 }
 
+pub spec fn total_of(terms: [Term], point: Point) -> Int {
+  terms.sum(term => term.factor * term.operation.value_at(point))
+}
+
 // Division rounds toward 0.
 pub spec fn Operation.value_at(self, point: Point) -> Int {
   match self {
@@ -103,13 +107,24 @@ pub fn combine(a: Int, x: Formula, b: Int, y: Formula) -> Formula {
 
   var terms = List<Term>()
   if a != 0 {
-    for term in x.terms {
+    for index, term in x.terms {
+      invariant every point: Point {
+        total_of(terms, point) == a * total_of(x.terms[..index], point)
+      }
+
       terms.push(Term { ..term, factor: weighted_sum(a, term.factor, 0, 0) })
     }
   }
 
   if b != 0 {
-    for term in y.terms { gather(edit terms, b, term) }
+    for index, term in y.terms {
+      invariant every point: Point {
+        total_of(terms, point)
+          == a * total_of(x.terms, point) + b * total_of(y.terms[..index], point)
+      }
+
+      gather(edit terms, b, term)
+    }
   }
 
   Formula { linear: linear.combine(a, x.linear, b, y.linear), terms }
@@ -117,6 +132,13 @@ pub fn combine(a: Int, x: Formula, b: Int, y: Formula) -> Formula {
 
 // Adds a multiple of a term to some sorted ones.
 fn gather(edit terms: List<Term>, weight: Int, added: Term) {
+  claim if succeeds {
+    every point: Point {
+      total_of(terms, point)
+        == total_of(old terms, point) + weight * added.factor * added.operation.value_at(point)
+    }
+  }
+
   key = added.operation.sort_key()
   place = terms.partition_point(term => term.operation.sort_key() < key)
   is_there = place < terms.size and terms[place].operation == added.operation

@@ -18,6 +18,14 @@ pub fn solve(take rows: List<Formula>, width: Size, effort: Size) -> Answer {
   for row in rows { variables.add_all_in(row) }
 
   problem = variables.problem(rows) catch linear.Overflow(_) { return :undecided }
+
+  // No solution is lost: adding the operations' values to one solves the problem.
+  prove every point: Point {
+    if hold_at(point, old rows) {
+      solves(variables.extended(point), problem.rows, problem.forks)
+    }
+  }
+
   match solver.solve(problem.rows, width + variables.operations.size, effort, problem.forks) {
     :solution(values) => :solution(values[..width])
     :impossible => :impossible
@@ -36,6 +44,17 @@ spec fn Variables.extend(self, point: Point, wide: Point) -> Bool {
     and every index in 0..@operations.size {
       wide.at(@width + index) == @operations[index].value_at(point)
     }
+}
+
+spec fn Variables.extended(self, point: Point) -> Point {
+  opaque
+
+  claim @extend(point, result)
+
+  Point {
+    values: range_list(0, @width).map(index => point.at(index))
+      + @operations.map(operation => operation.value_at(point)),
+  }
 }
 
 fn Variables.add_all_in(edit self, row: Formula) {
@@ -73,7 +92,19 @@ fn Variables.linear_form(self, take row: Formula) -> Linear {
   }
 
   var (form, terms) = row.into_parts()
-  for term in terms {
+  prove every point: Point, wide: Point {
+    if @extend(point, wide) { form.value(wide) == form.value(point) }
+  } by {
+    linear.value_is_same(form, wide, point)
+  }
+
+  for index, term in terms {
+    invariant every point: Point, wide: Point {
+      if @extend(point, wide) {
+        form.value(wide) == (old row).linear.value(point) + formula.total_of(terms[..index], point)
+      }
+    }
+
     form = combine(1, form, term.factor, @variable_for(term.operation))
   }
 

@@ -40,6 +40,17 @@ pub spec fn Counter.ignores(self, other: Counter) -> Bool {
 pub fn Counter.has_bound_with(self, other: Counter) -> Bool {
   claim result or @ignores(other)
 
+  prove every iteration: Point, distance: Int {
+    if not @first.mentions(other.variable) and not @last.mentions(other.variable) {
+      changed = iteration.moved(other.variable, distance)
+      @first.value(changed) == @first.value(iteration)
+        and @last.value(changed) == @last.value(iteration)
+    }
+  } by {
+    formula.value_is_same(@first, iteration.moved(other.variable, distance), iteration)
+    formula.value_is_same(@last, iteration.moved(other.variable, distance), iteration)
+  }
+
   @first.uses(other.variable) or @last.uses(other.variable)
 }
 

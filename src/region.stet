@@ -2,10 +2,12 @@
 // there are none, and a proved check decides.
 import big { Integer }
 import ./budget { Budget }
-import ./linear { Linear }
+import ./linear { Linear, Point, dot, item }
 import ./simplex { Multiple, Tableau }
-import ./solver { has_no_solution }
+import ./solver { has_no_solution, satisfies }
 import ./whole { Fraction }
+
+part proofs/region
 
 pub type Region { pub readonly rows: List<Linear>, tableau: Tableau }
 
@@ -42,27 +44,49 @@ pub fn Region.cut_by(self, rows: [Linear], edit budget: Budget) -> Region? {
   Region { rows: all, tableau }
 }
 
+data Weighted { weight: Integer, row: Linear }
+
 // The multiples add up to a negative constant, so one of their rows is always negative.
 fn refutes(multiples: [Multiple], rows: [Linear]) -> Bool {
   claim if result { has_no_solution(rows) }
 
-  weights = multiples.map(multiple => multiple.weight.integer())
-  used = multiples.map(multiple => rows[multiple.row])
-  if weights.any(weight => weight.sign() < 0) { return false }
+  parts = multiples.map(multiple => Weighted {
+    weight: multiple.weight.integer(),
+    row: rows[multiple.row],
+  })
+
+  if parts.any(part => part.weight.sign() < 0) { return false }
 
   var width: Size = 0
-  for row in used { width = max(width, row.width()) }
+  for part in parts { width = max(width, part.row.width()) }
   for variable in 0..width {
-    if total(weights, used.map(row => Int(row.coefficient(variable)))).sign() != 0 { return false }
+    invariant every done in 0..variable { coefficient_total(parts, done) == 0 }
+
+    if total(parts, variable).sign() != 0 { return false }
   }
 
-  total(weights, used.map(row => Int(row.constant))).sign() < 0
+  if total(parts, none).sign() >= 0 { return false }
+
+  proof rows_are_refuted(rows, parts, width)
+  true
 }
 
-fn total(weights: [Integer], numbers: [Int]) -> Integer {
+// Adds up the weighted coefficients of a variable, or with none, the weighted constants.
+fn total(parts: [Weighted], variable: Size?) -> Integer {
+  claim result.value()
+    == if variable is some(own) { coefficient_total(parts, own) } else { constant_total(parts) }
+
   var sum = Integer.from_int(0)
-  for index, number in numbers {
-    if number != 0 { sum = sum.add(weights[index].mul_int(number)) }
+  for index, part in parts {
+    invariant sum.value()
+      == if variable is some(own) {
+        coefficient_total(parts[..index], own)
+      } else {
+        constant_total(parts[..index])
+      }
+
+    number = if variable is some(own) { part.row.coefficient(own) } else { part.row.constant }
+    if number != 0 { sum = sum.add(part.weight.mul_int(number)) }
   }
 
   sum

@@ -70,6 +70,21 @@ pub proof fn value_is_same(form: Linear, one: Point, other: Point) {
   claim form.value(one) == form.value(other)
 }
 
+pub proof fn value_up_to(form: Linear, point: Point, count: Size) {
+  require form.width() <= count
+  claim form.value(point) == form.constant + dot(form.coefficients, point, count)
+
+  zeros_add_nothing(form.coefficients, point, count)
+}
+
+pub proof fn value_with_same_terms(form: Linear, one: Point, other: Point) {
+  require every index in 0..form.width() {
+    if form.coefficient(index) != 0 { one.at(index) == other.at(index) }
+  }
+
+  claim form.value(one) == form.value(other)
+}
+
 pub proof fn value_of_constant(form: Linear, point: Point) {
   require form.is_constant()
   claim form.value(point) == form.constant
