@@ -92,11 +92,6 @@ fn Variables.linear_form(self, take row: Formula) -> Linear {
   }
 
   var (form, terms) = row.into_parts()
-  prove every point: Point, wide: Point {
-    if @extend(point, wide) { form.value(wide) == form.value(point) }
-  } by {
-    linear.value_is_same(form, wide, point)
-  }
 
   for index, term in terms {
     invariant every point: Point, wide: Point {

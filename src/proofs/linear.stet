@@ -73,8 +73,6 @@ pub proof fn value_is_same(form: Linear, one: Point, other: Point) {
 pub proof fn value_up_to(form: Linear, point: Point, count: Size) {
   require form.width() <= count
   claim form.value(point) == form.constant + dot(form.coefficients, point, count)
-
-  zeros_add_nothing(form.coefficients, point, count)
 }
 
 pub proof fn value_with_same_terms(form: Linear, one: Point, other: Point) {

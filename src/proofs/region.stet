@@ -56,11 +56,6 @@ proof fn one_more_variable(parts: [Weighted], point: Point, count: Size) {
   if not parts.is_empty() { one_more_variable(parts[..parts.size - 1], point, count) }
 }
 
-proof fn total_is_not_negative(parts: [Weighted], point: Point) {
-  require every part in parts { part.weight.value() >= 0 and part.row.value(point) >= 0 }
-  claim value_total(parts, point) >= 0
-}
-
 proof fn rows_are_refuted(rows: [Linear], parts: [Weighted], width: Size) {
   require every part in parts {
     part.weight.value() >= 0 and part.row.width() <= width and rows.has(part.row)
@@ -72,6 +67,5 @@ proof fn rows_are_refuted(rows: [Linear], parts: [Weighted], width: Size) {
 
   prove every point: Point { not satisfies(point, rows) } by {
     only_constants_are_left(parts, point, width)
-    if satisfies(point, rows) { total_is_not_negative(parts, point) }
   }
 }
