@@ -28,7 +28,7 @@ pub fn thin_directions(slabs: [Slab], variables: [Size], edit budget: Budget) ->
   // right angles to those before it.
   var axes = List<Axis>()
   while axes.size < steps.size {
-    budget.spend(axes.size + 1)
+    budget.spend_wide(axes.size + 1, slabs.size)
     next = axes.size
     shorten(edit steps, axes, scales)
 

@@ -33,6 +33,8 @@ pub fn Region.cut_by(self, rows: [Linear], edit budget: Budget) -> Region? {
     if result is some(part) { part.rows == @rows + rows } else { has_no_solution(@rows + rows) }
   }
 
+  // Copying a row takes about a quarter as long as making one.
+  budget.spend_wide((@rows.size + rows.size).ceil_div(4), @tableau.size())
   all = copy @rows + rows
   var tableau = copy @tableau
   for row in rows {

@@ -27,6 +27,8 @@ pub fn Tableau.new(variables: [Size]) -> Tableau {
   Tableau { variables: lines, rows: [], tight: List.filled(size, none) }
 }
 
+pub fn Tableau.size(self) -> Size { @variables.size }
+
 pub fn Tableau.variable_numbers(self) -> List<Size> { @variables.keys() }
 
 // Adds a row that has to be at least 0. If it can't be, this returns multiples of the rows that add
@@ -89,7 +91,7 @@ fn Tableau.line_for(self, form: Linear, edit budget: Budget) -> Line {
   total.cells[0] = :small(form.constant)
   for variable, coefficient in form.coefficients {
     if coefficient == 0 { continue }
-    budget.spend(1)
+    budget.spend_wide(1, @tight.size)
     line = @variables.get(variable) else panic("the tableau was made without this variable")
     total.mix(line.denominator, total.denominator.times(:small(coefficient)), line)
     total.reduce()
@@ -179,7 +181,7 @@ fn Tableau.pivot(edit self, row: Size, column: Size, edit budget: Budget) {
 
 fn Line.substitute(edit self, column: Size, solved: Line, edit budget: Budget) {
   if @cells[column] is :small(0) { return }
-  budget.spend(1)
+  budget.spend_wide(1, @cells.size)
   weight = replace(edit @cells[column], :small(0))
   @mix(solved.denominator, weight, solved)
   @reduce()

@@ -84,6 +84,15 @@ for carriers in 3276 999999996; do
   done
 done
 
+# Hundreds of operations in an access make wide rows, which use up the effort sooner.
+{
+  printf 'array x[2000000000] parallel f for f in 0..1000000000 { x[f'
+  for k in $(seq 498); do printf ' %% %d' $((100000 - 7 * k)); done
+  echo '] = 1 }'
+} > in
+expect_exit 2 "$PROGRAM" in
+expect_text err "couldn't show that"
+
 expect_exit 2 "$PROGRAM" missing
 expect_text err 'no such file or folder'
 
