@@ -55,8 +55,9 @@ than the second, `=` in the same and `>` in a later one. `<=`, `>=`, `<>` and `*
 | `swap s, f` | a request to exchange two loops |
 | `reorder f, s, a` | a request to put these loops in this order, the outermost first |
 
-- Subscripts, bounds and sizes are linear in the counters and parameters, as in `2 * f + n - 1`.
-  Only constants can be divided. `//` begins a comment, and `;` is optional.
+- Subscripts, bounds and sizes are made of the counters and parameters, as in `2 * f + n - 1`, and
+  may use [`/`, `%`, `min` and `max`](#blocks-rings-and-edges). Two variables can't be multiplied.
+- `//` begins a comment, and `;` is optional.
 - A request stands just before a loop, and names that loop or those inside it. Only perfectly nested
   loops change places.
 - When the report says that the bounds need rewriting, that includes the loops that they used.
@@ -74,17 +75,56 @@ than the second, `=` in the same and `>` in a later one. `<=`, `>=`, `<>` and `*
   computes a value from its arguments.
 
 The divisibility and bounds tests are exact when they finish, and don't step through the iterations.
-If many large coefficients or 64-bit overflow keep them from settling a dependence or one of its
-directions, it's marked `undecided`, and a request that might break it is refused. `--effort N` lets
-them work longer.
+If many large coefficients, many uses of `/`, `%`, `min` and `max`, or 64-bit overflow keep them from
+settling a dependence or one of its directions, it's marked `undecided`, and a request that might
+break it is refused. `--effort N` lets them work longer.
 
 Every pair of accesses to an array is compared, so the list and the time can grow with the square of
 the number of accesses to one array, as in a long unrolled body.
 
+## Blocks, rings and edges
+
+Subscripts, loop bounds, array sizes and parameter ranges may use `a / c`, `a % c`, `min(a, b)` and
+`max(a, b)`. Here a and b are any integer expressions, and c is a constant other than 0. On constants
+they give a constant, so they also work in a `const` or a `step`.
+
+```
+param n in 12..=3276 step 12
+array x[n] array w[n / 12] array power[n / 12] array bins[4096]
+parallel b
+for b in 0..n step 64 {
+  for f in b..min(b + 64, n) {
+    bins[(f + 2458) % 4096] = w[f / 12] * x[f]
+    power[f / 12] += abs(x[f])
+  }
+}
+```
+```
+Loop b at line 4 has 2 dependences
+  sum  power[f / 12] (line 7) -> power[f / 12] (line 7)  (b <, f <)
+  sum  power[f / 12] (line 7) -> power[f / 12] (line 7)  (b =, f <)
+
+REFUSED parallel b (line 3)
+  sum dependence power[f / 12] (line 7) -> power[f / 12] (line 7), direction (b <, f <)
+    first  n=72 b=0 f=60   adds to power[5]
+    then   n=72 b=64 f=64  adds to power[5]
+    loop b could run these at the same time
+    if these additions may come in any order, declare above them: sum power
+
+1 request: 0 approved, 1 refused
+```
+
+- **Division rounds toward 0,** and `a % c` is `a - c * (a / c)`. So `-7 / 2` is -3, `-7 % 2` is -1
+  and `7 % -2` is 1, also where a counter or a parameter has that value. `ring[(f - 1) % 8]` is
+  `ring[-1]` when f=0, and is rejected. Write `ring[(f + 7) % 8]`.
+- `%` binds like `*` and `/`, from left to right. It can be used in a value too, but there's no `%=`.
+- `p[f / 12] = p[f / 12] + e` is a sum. `p[f / 2] = p[f / 3] + e` is a read and a write.
+
 ## What's proved, and what's tested
 
 The proofs start from the parsed kernel, and end at the verdicts that are handed to the report. They
-hold for every iteration and every value of the parameters.
+hold for every iteration and every value of the parameters. They go by the real values of `/`, `%`,
+`min` and `max`, with negative operands too.
 
 **Proved about a statement,** given what its names mean and what its subscripts come to:
 - If it's accepted, every array and scalar that its value names is counted as a read, wherever it
@@ -111,7 +151,8 @@ hold for every iteration and every value of the parameters.
 - An approval names every sum whose order may change.
 - A refusal that shows iterations blames the outermost loop, in the new order, in which they differ.
 - Among some perfectly nested loops, those named as a reason to rewrite the bounds are exactly those
-  whose start or end uses one that's now inside them. Picking them out for the report is only tested.
+  whose start or end uses one that's now inside them, even within a `/`, `%`, `min` or `max`. Picking
+  them out for the report is only tested.
 - A nest's list has every dependence from one run of a statement to a later run of it or of another,
   and none between two reads.
 - A listed dependence has every direction that can happen. Unless it's undecided, it really happens,
@@ -120,20 +161,24 @@ hold for every iteration and every value of the parameters.
 **Checked on every call,** with a proof that the check is right and can't be skipped: colliding
 iterations lie within the loop bounds, address exactly the same element, and would really lose their
 order. The values that are given for a parameter with none are allowed, and really leave its range
-empty. If the search ever proposed any others, the program would stop.
+empty. When the simplex method, which takes the harder questions about `/`, `%`, `min` and `max`, rules
+out a case, its evidence really shows that the case has no solution. If a search ever proposed anything
+else, the program would stop.
 
 **Only tested:**
 - Reading the kernel: parsing it, working out subscripts, bounds and sizes, and gathering its
   statements, loops and requests into nests.
 - How far a name or a `sum` reaches, private variables, and which loops are perfectly nested.
 - That safe requests do get approved, and that valid kernels, parameters and real sums are accepted.
-- That ordinary questions get decided. The proofs would allow `undecided` for any of them.
+- That ordinary questions get decided, and how fast. The proofs would allow `undecided` for any of
+  them.
 - The printed report, the kinds of its dependences, its warnings, the messages for mistakes and the
   exit code.
 
 Besides examples, the tests make small random kernels with every kind of statement, declaration,
-range and request. They compare the list, the warnings, the size check and every line of each verdict
-with trying every iteration, and check that too little effort never leads to a wrong approval. They
-also run those kernels with the approved requests applied, to see that they compute the same values,
-and check that comments, line ends and unused parameters don't change a report. Random lists of
-parameters are compared with listing all of their values.
+range and request. Half of them may use `/`, `%`, `min` and `max`, often with negative operands. The
+tests compare the list, the warnings, the size check and every line of each verdict with trying every
+iteration, and check that too little effort never leads to a wrong approval. They also run those
+kernels with the approved requests applied, to see that they compute the same values, and check that
+comments, line ends and unused parameters don't change a report. Random lists of parameters are
+compared with listing all of their values.

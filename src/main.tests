@@ -580,6 +580,39 @@ test "a clamped subscript collides at the edge" with scenarios {
   })
 }
 
+test "the README's tiles cut through a block" with scenarios {
+  with_tool(() => {
+    result = run_on([
+      "param n in 12..=3276 step 12",
+      "array x[n] array w[n / 12] array power[n / 12] array bins[4096]",
+      "parallel b",
+      `for b in 0..n step 64 {`,
+      `  for f in b..min(b + 64, n) {`,
+      "    bins[(f + 2458) % 4096] = w[f / 12] * x[f]",
+      "    power[f / 12] += abs(x[f])",
+      `  }`,
+      `}`,
+    ])
+    expect result == CommandResult {
+      exit_code: 1,
+      stdout: text_of([
+        "Loop b at line 4 has 2 dependences",
+        "  sum  power[f / 12] (line 7) -> power[f / 12] (line 7)  (b <, f <)",
+        "  sum  power[f / 12] (line 7) -> power[f / 12] (line 7)  (b =, f <)",
+        "",
+        "REFUSED parallel b (line 3)",
+        "  sum dependence power[f / 12] (line 7) -> power[f / 12] (line 7), direction (b <, f <)",
+        "    first  n=72 b=0 f=60   adds to power[5]",
+        "    then   n=72 b=64 f=64  adds to power[5]",
+        "    loop b could run these at the same time",
+        "    if these additions may come in any order, declare above them: sum power",
+        "",
+        "1 request: 0 approved, 1 refused",
+      ]),
+    }
+  })
+}
+
 test "a parameter's range can be emptied by rounding" with scenarios {
   with_tool(() => {
     result = run_on([
