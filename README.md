@@ -161,9 +161,9 @@ hold for every iteration and every value of the parameters. They go by the real 
 **Checked on every call,** with a proof that the check is right and can't be skipped: colliding
 iterations lie within the loop bounds, address exactly the same element, and would really lose their
 order. The values that are given for a parameter with none are allowed, and really leave its range
-empty. When the simplex method, which takes the harder questions about `/`, `%`, `min` and `max`, rules
-out a case, its evidence really shows that the case has no solution. If a search ever proposed anything
-else, the program would stop.
+empty. When the simplex method, which takes the harder questions about `/`, `%`, `min` and `max`,
+rules out a case, its evidence really shows that the case has no solution. If a search ever proposed
+anything else, the program would stop.
 
 **Only tested:**
 - Reading the kernel: parsing it, working out subscripts, bounds and sizes, and gathering its
