@@ -1,18 +1,22 @@
 # Notes
 
 ## Open questions
-None.
+- Should `peak t` let a `max` and a `min` of one element change places? The ticket has it declare all
+  searches in t, but their order changes the result: from t=0, `t = max(t, 5)` and then
+  `t = min(t, 3)` leave 3, and the other way round they leave 5. That would break rule 2, so they
+  keep their order, and a request that would change it is refused.
 
 ## Rules that must always hold
 1. A request is approved only when every possible dependence keeps its order or belongs to a
-   declared sum.
+   declared sum or a declared search.
 2. The approved requests are safe together: with all of them applied, my kernel computes what it did
    before, apart from the order in which a declared sum is added up.
 3. Two reads never conflict.
 4. Any colliding iterations that I'm shown lie within the loop bounds and address exactly the same
    element.
-5. Only additions to a sum that I declared may change their order. Any other use of that array keeps
-   its place.
+5. Only additions to a sum that I declared, and updates of a search that I declared, may change their
+   order: an addition with an addition, a `max` with a `max`, and a `min` with a `min`. Any other use
+   of that array keeps its place.
 6. When the analyzer can't decide, it says so and refuses. It never guesses.
 7. If my kernel gets verdicts, every array or scalar that's named in a value was counted, even where
    a parenthesis follows its name.
@@ -21,8 +25,10 @@ None.
 9. Every verdict is about the iterations that my kernel really runs and the elements that it really
    touches, with negative operands too. Nothing is approved on an approximation of `/`, `%`, `min` or
    `max`.
-10. A kernel that was valid before those four could take variables gets the same report, and is no
-    slower.
+10. A kernel with no search that was valid before those four could take variables gets the same
+    report, and is no slower.
+11. A search changes its order only if I declared it, with `peak`.
+12. A valid kernel with no search gets the same report as before there were searches.
 
 ## Other rules that a user would notice
 - Outermost loops run one after another, so dependences between two of them aren't listed.
@@ -31,7 +37,7 @@ None.
   separately, so not every combination of them has to happen.
 - A name is declared before it's used, and can't hide another. A request that could mean two loops
   is a mistake, with exit code 2.
-- No word is reserved, so a variable may be called `sum` or `step`.
+- No word is reserved, so a variable may be called `sum`, `peak` or `step`.
 - A scalar that's called anywhere in a value, even in a subscript, gets `g is a scalar, not a
   function`. One that's declared later, or whose loop has ended, doesn't count.
 - A line, and so a comment, ends at LF, CR LF, CR, or Unicode's next-line, line or paragraph separator.
@@ -41,8 +47,16 @@ None.
 - In an integer expression, `min` with other than two arguments gets `min takes two integers`, and
   likewise `max`. If a scalar or an array of that name is in scope, the call gets the message that it
   would in a value. A constant, a parameter or a counter of that name doesn't get in the way.
-- Two subscripts are the same, as a sum needs, if they apply the same operations to the same operands
-  once terms are gathered. `min(a, b)` is the same as `min(b, a)`, but `f / 1` isn't the same as `f`.
+- Two subscripts are the same, as a sum or a search needs, if they apply the same operations to the
+  same operands once terms are gathered. `min(a, b)` is the same as `min(b, a)`, but `f / 1` isn't the
+  same as `f`.
+- A dependence between a `max` search and a `min` search has the kind `peak`. No declaration would
+  help, so in place of the hint its refusal says `a max and a min have to keep their order, even in a
+  declared peak`.
+- A dependence between an addition and a search has the kind `flow`, whichever comes first, and its
+  refusal has no hint.
+- An array may be declared both a `sum` and a `peak`. An approval has a line for each declaration
+  that it relies on, in the order of the dependences.
 - A counter or a parameter inside `/`, `%`, `min` or `max` counts as used, even in `i % 1`, unless it
   cancels out when terms are gathered, as in `(i - i) / 2` or `i / 2 - i / 2`.
 - An array or scalar that's declared between two loops keeps them from changing places.
