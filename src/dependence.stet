@@ -2,6 +2,7 @@
 import ./collision { Condition, Direction, collide, direction_in, find_collision, meet }
 import ./kernel { Access, Counter }
 import ./linear { Point }
+import ./reduction { Reduction }
 
 // The loops that are around both accesses, the outermost first.
 pub fn shared_loops(source: Access, sink: Access) -> List<Counter> {
@@ -107,16 +108,22 @@ pub type Dependence {
 
 pub fn Dependence.loops(self) -> List<Counter> { shared_loops(@source, @sink) }
 
-pub type Kind = flow | anti | output | sum
-
-pub fn Dependence.kind(self) -> Kind {
-  if @source.mode is :read { return :anti }
-  if @sink.mode is :write { return :output }
-  if @source.mode.is_sum and @sink.mode.is_sum { :sum } else { :flow }
+pub fn Dependence.kind(self) -> Str {
+  if @source.mode is :read { return "anti" }
+  if @sink.mode is :write { return "output" }
+  if @reduction() is some(shared) { shared.name } else { "flow" }
 }
 
-pub fn Dependence.is_declared_sum(self) -> Bool {
-  @source.mode is :declared_sum and @sink.mode is :declared_sum
+// Returns none unless both accesses are steps of the same sort of reduction.
+pub fn Dependence.reduction(self) -> Reduction? {
+  (:combine(one, _), :combine(other, _)) = (@source.mode, @sink.mode) else return none
+  if one.reduction == other.reduction { one.reduction } else { none }
+}
+
+// Returns the reduction whose declaration lets the two accesses come in either order, if any does.
+pub fn Dependence.excused_by(self) -> Reduction? {
+  (:combine(one, true), :combine(other, true)) = (@source.mode, @sink.mode) else return none
+  if one == other { one.reduction } else { none }
 }
 
 // Returns the conditions under which two iterations first differ in the loop at `carrier`.

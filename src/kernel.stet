@@ -5,6 +5,7 @@
 import ./formula { Formula, combine }
 import ./inequalities { hold_at }
 import ./linear { Number, Point }
+import ./reduction { Combiner, Reduction }
 
 // A loop's counter goes from `first` by `step`, and doesn't pass `last`. If it skips values, the
 // variable after its own holds the number of steps taken. `at`, its place in the source, is its id.
@@ -115,12 +116,15 @@ pub fn values_text(counters: [Counter], values: [Int]) -> Text {
   counters.map(counter => "{counter.name}={values[counter.variable]}").join(" ")
 }
 
-// A sum reads and writes its element, only to add something to it.
-pub table Mode   | verb: Str | is_sum: Bool {
-  read           | "reads"   | false
-  write          | "writes"  | false
-  undeclared_sum | "adds to" | true
-  declared_sum   | "adds to" | true
+// A step of a reduction reads and writes its element, only to combine a value with it.
+pub type Mode = read | write | combine(Combiner, is_declared: Bool)
+
+pub fn Mode.verb(self) -> Str {
+  match self {
+    :read => "reads"
+    :write => "writes"
+    :combine(combiner, _) => combiner.reduction.verb
+  }
 }
 
 // One mention of an array or a scalar. `array` and `statement` are places in the source, which

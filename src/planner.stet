@@ -4,14 +4,16 @@ import ./dependence { Dependence, carried_by, depends, lists_all_between, shared
 import ./extent { stays_inside }
 import ./kernel { Access, Change, Counter }
 import ./linear { Point }
+import ./reduction { Reduction }
 import ./schedule { Schedule, agree_outside }
 
 // A dependence whose order the loop `culprit` wouldn't keep. There are no iterations to show if
 // the solver could neither find them nor rule them out.
 pub data Violation { dependence: Dependence, culprit: Counter, collision: Collision? }
 
+// An approval has the declarations that it relies on.
 pub type Verdict =
-  | approved(reordered_sums: Set<Text>)
+  | approved(relied_on: Set<(Reduction, Text)>)
   | refused(List<Violation>)
   | not_nested(Counter, Counter)
 
@@ -38,12 +40,20 @@ pub fn Planner.new(accesses: [Frozen<Access>], effort: Size) -> Planner {
   }
 }
 
+// Both are declared steps of this reduction, and they combine in the same way.
+spec fn are_declared(source: Access, sink: Access, reduction: Reduction) -> Bool {
+  source.mode == sink.mode and match reduction {
+    :sum => source.mode is :combine(:add, true)
+  }
+}
+
+spec fn are_exempt(source: Access, sink: Access) -> Bool { are_declared(source, sink, :sum) }
+
 // Every possible dependence keeps its order or belongs to a declared sum.
 pub spec fn is_safe(accesses: [Frozen<Access>], schedule: Schedule) -> Bool {
   every source in accesses {
     every sink in accesses {
-      (source.mode is :declared_sum and sink.mode is :declared_sum)
-        or every carrier: Size { is_kept(source, sink, carrier, schedule) }
+      are_exempt(source, sink) or every carrier: Size { is_kept(source, sink, carrier, schedule) }
     }
   }
 }
@@ -83,6 +93,13 @@ pub spec fn Violation.blames_right_loop(self, schedule: Schedule) -> Bool {
   }
 }
 
+// One of the declarations is the one that lets the two accesses change their order.
+spec fn is_named(declarations: Set<(Reduction, Text)>, source: Access, sink: Access) -> Bool {
+  any reduction: Reduction {
+    are_declared(source, sink, reduction) and declarations.has((reduction, source.name))
+  }
+}
+
 pub fn Planner.decide(edit self, change: Change) -> Verdict {
   claim @accesses == old @accesses
   claim identical(
@@ -91,11 +108,12 @@ pub fn Planner.decide(edit self, change: Change) -> Verdict {
   )
   claim if result is :approved(_) { is_safe(@accesses, @schedule) }
 
-  // An approval names every sum whose order it changes.
-  claim if result is :approved(sums) {
+  // An approval names the declaration of every reduction whose order it changes.
+  claim if result is :approved(relied_on) {
     every source in @accesses {
       every sink in @accesses {
-        sums.has(source.name) or every carrier: Size { is_kept(source, sink, carrier, @schedule) }
+        is_named(relied_on, source, sink)
+          or every carrier: Size { is_kept(source, sink, carrier, @schedule) }
       }
     }
   }
@@ -108,7 +126,7 @@ pub fn Planner.decide(edit self, change: Change) -> Verdict {
     not violations.is_empty() and every violation in violations {
       violation.is_real((old @schedule).after(change))
         and violation.blames_right_loop((old @schedule).after(change))
-        and not violation.dependence.is_declared_sum()
+        and not are_exempt(violation.dependence.source, violation.dependence.sink)
     }
   }
 
@@ -118,24 +136,24 @@ pub fn Planner.decide(edit self, change: Change) -> Verdict {
   }
 
   proposed = @schedule.after(change)
-  var violations = List<Violation>(), reordered_sums = Set<Text>()
+  var violations = List<Violation>(), relied_on = Set<(Reduction, Text)>()
   for index, listed in @dependences {
     invariant every found in violations {
       found.is_real(proposed)
         and found.blames_right_loop(proposed)
-        and not found.dependence.is_declared_sum()
+        and not are_exempt(found.dependence.source, found.dependence.sink)
     }
 
     invariant if violations.is_empty() {
       every done in @dependences[..index] {
-        (done.is_declared_sum() and reordered_sums.has(done.source.name))
+        is_named(relied_on, done.source, done.sink)
           or is_kept(done.source, done.sink, done.carrier, proposed)
       }
     }
 
     violation = find_violation(listed, proposed, @effort) else continue
-    if listed.is_declared_sum() {
-      _ = reordered_sums.add(listed.source.name)
+    if listed.excused_by() is some(reduction) {
+      _ = relied_on.add((reduction, listed.source.name))
     } else {
       violations.push(violation)
     }
@@ -143,7 +161,7 @@ pub fn Planner.decide(edit self, change: Change) -> Verdict {
 
   if not violations.is_empty() { return :refused(violations) }
   @schedule = proposed
-  :approved(reordered_sums)
+  :approved(relied_on)
 }
 
 // Goes from the outermost loop in. At each, it looks for iterations that the loops outside it

@@ -24,9 +24,12 @@ pub fn decision(request: Request, verdict: Verdict, applied: Int) -> Text {
   }
 
   match verdict {
-    :approved(sums) => {
-      notes = sums.map(
-        name => "relies on the declared sum {name}, whose additions may be reordered or overlap"
+    :approved(relied_on) => {
+      notes = relied_on.map(
+        ((
+          reduction,
+          name,
+        )) => "relies on the declared {reduction.name} {name}, whose {reduction.steps} may be reordered or overlap"
       )
       "APPROVED {heading}\n{indented(notes.join("\n"))}"
     }
@@ -54,15 +57,14 @@ pub fn totals(approved: Int, refused: Int) -> Text {
 
 fn explanation(violation: Violation) -> Text {
   text = evidence(violation)
-  if violation.dependence.kind() is not :sum { return text }
-
-  name = violation.dependence.source.name
-  "{text}  if these additions may come in any order, declare above them: sum {name}\n"
+  reduction = violation.dependence.reduction() else return text
+  declaration = "{reduction.name} {violation.dependence.source.name}"
+  "{text}  if these {reduction.steps} may come in any order, declare above them: {declaration}\n"
 }
 
 fn evidence(violation: Violation) -> Text {
   Violation { dependence: found, culprit, collision } = violation
-  subject = "{found.kind().name} dependence {located(found.source)} -> {located(found.sink)}"
+  subject = "{found.kind()} dependence {located(found.source)} -> {located(found.sink)}"
   some(pair) = collision
     else return "{subject}\n  undecided: the tests couldn't show that loop {culprit.name} keeps its order\n"
 
@@ -82,8 +84,8 @@ fn iterations(pair: Collision) -> Text {
   element = pair.source.element_text(pair.element)
   unicode.format_table(
     [
-      ["first", pair.source.iteration_text(pair.first), "{pair.source.mode.verb} {element}"],
-      ["then", pair.sink.iteration_text(pair.second), "{pair.sink.mode.verb} {element}"],
+      ["first", pair.source.iteration_text(pair.first), "{pair.source.mode.verb()} {element}"],
+      ["then", pair.sink.iteration_text(pair.second), "{pair.sink.mode.verb()} {element}"],
     ],
     [],
   )
@@ -93,7 +95,7 @@ fn indented(text: Str) -> Text { text.lines().map(line => "  {line}\n").join("")
 
 fn dependence_row(found: Dependence) -> List<Text> {
   var row: List<Text> = [
-    found.kind().name,
+    found.kind(),
     "{located(found.source)} -> {located(found.sink)}",
     direction_vector(found.loops(), found.directions),
   ]

@@ -5,6 +5,7 @@ import ./formula { Divisor, Formula, Operation }
 import ./kernel { Access, Change, Counter, Mode, Nest, Request }
 import ./linear { Number }
 import ./parameters { Parameters }
+import ./reduction { Combiner, Reduction }
 import ./solver
 import ./syntax { Assignment, Expression, Factor, Mistake, Name, Reference, Statement, Term }
 
@@ -27,13 +28,13 @@ type Meaning = integer(Formula) | storage(Storage)
 // `owners` are the counters of the loops around the declaration.
 data Storage { id: Size, owners: List<Formula>, sizes: List<Formula> }
 
-// `names`, `sums`, `loops` and `width` are about the place that it has reached.
+// `names`, `reductions`, `loops` and `width` are about the place that it has reached.
 type Resolver {
   lines: LineIndex,
   effort: Size,
   parameters: Parameters = Parameters(),
   names: Map<Text, Meaning> = Map(),
-  sums: List<Size> = [],
+  reductions: List<(Reduction, Size)> = [],
   loops: List<Counter> = [],
   width: Size = 0,
   nest: Nest = Nest {},
@@ -59,7 +60,7 @@ fn Resolver.statement(edit self, statement: Statement, band: Size?) {
         sizes: sizes.map(size => @integer(size)),
       }))
     }
-    :sum(name) => @sums.push(@storage(name).id)
+    :reduction(reduction, name) => @reductions.push((reduction, @storage(name).id))
     :for_loop(for_loop) => @for_loop(for_loop, band else for_loop.name.at)
     :assignment(assignment) => @assignment(assignment)
   }
@@ -87,7 +88,7 @@ fn too_large(at: Size) -> Mistake { Mistake { at, message: "this doesn't fit in 
 
 fn Resolver.for_loop(edit self, for_loop: syntax.Loop, band: Size) {
   outer_names = @names.size
-  outer_sums = @sums.size
+  outer_reductions = @reductions.size
   earlier_loops = @nest.loops.size
   counter = @declare_counter(for_loop.name, for_loop.range, band)
   @nest.loops.push(counter)
@@ -99,7 +100,7 @@ fn Resolver.for_loop(edit self, for_loop: syntax.Loop, band: Size) {
   }
 
   _ = @loops.pop()
-  @sums.truncate(outer_sums)
+  @reductions.truncate(outer_reductions)
   @width = counter.variable
   while @names.size > outer_names {
     newest = copy @names.key_at(@names.size - 1)
@@ -110,7 +111,7 @@ fn Resolver.for_loop(edit self, for_loop: syntax.Loop, band: Size) {
 // Whether the statement would be in the way of swapping the loops around it with one beside it.
 fn takes_a_place(statement: Statement) -> Bool {
   match statement {
-    :constant(_, _) | :parameter(_, _) | :sum(_) => false
+    :constant(_, _) | :parameter(_, _) | :reduction(_, _) => false
     :storage(_, _) | :for_loop(_) | :assignment(_) => true
   }
 }
@@ -224,7 +225,7 @@ spec fn Resolver.lists_write(
 // The accesses have the target as a sum, which is declared only if a `sum` for it is in force, and
 // all that the added terms read.
 spec fn Resolver.lists_sum(self, terms: [Term], target: Access, accesses: [Access]) -> Bool {
-  mode: Mode = if @sums.has(target.array) { :declared_sum } else { :undeclared_sum }
+  mode: Mode = :combine(:add, @reductions.has((:sum, target.array)))
   accesses.has(Access { ..target, mode })
     and every term in terms { @lists_reads(term.value, target.statement, accesses) }
 }
@@ -253,10 +254,7 @@ fn Resolver.accesses_in(self, assignment: Assignment) -> List<Access> {
       @add_reads(term.value, statement, edit accesses)
     }
 
-    accesses.push(Access {
-      ..target,
-      mode: if @sums.has(target.array) { :declared_sum } else { :undeclared_sum },
-    })
+    accesses.push(@as_step(target, :add))
   } else {
     if assignment.operator is not :set { accesses.push(Access { ..target, mode: :read }) }
     @add_reads(assignment.value, statement, edit accesses)
@@ -264,6 +262,11 @@ fn Resolver.accesses_in(self, assignment: Assignment) -> List<Access> {
   }
 
   accesses
+}
+
+fn Resolver.as_step(self, take target: Access, combiner: Combiner) -> Access {
+  is_declared = @reductions.has((combiner.reduction, target.array))
+  Access { ..target, mode: :combine(combiner, is_declared) }
 }
 
 // Whatever their values, the assignment does nothing but add these terms to its target, or take

@@ -3,7 +3,7 @@ import ./sample_kernels { operate }
 
 fn accesses_in(source: Str) -> List<Text> {
   read_kernel(source)
-    .flat_map(nest => nest.accesses.map(access => "{access.mode.verb} {access.text}"))
+    .flat_map(nest => nest.accesses.map(access => "{access.mode.verb()} {access.text}"))
 }
 
 // Resolves a statement inside two loops, and returns the message and what it points at.

@@ -4,6 +4,7 @@
 // kernel may have a variable called `sum` or `step`.
 import scan { Scanner }
 import unicode
+import ./reduction { Reduction }
 
 // Something that's wrong with a kernel.
 pub data Mistake { at: Size, message: Text }
@@ -14,7 +15,7 @@ pub type Statement =
   | constant(Name, Expression)
   | parameter(Name, Range)
   | storage(Name, sizes: List<Expression>)  // An array, or with no sizes a scalar.
-  | sum(Name)
+  | reduction(Reduction, Name)
   | for_loop(Loop)
   | assignment(Assignment)
 
@@ -176,6 +177,10 @@ fn parse_statement(edit input: Scanner) -> Statement {
     return :for_loop(parse_loop(edit input, word))
   }
 
+  if Reduction.from_name(word.text) is some(reduction) {
+    return :reduction(reduction, parse_name(edit input))
+  }
+
   match word.text {
     "const" => {
       name = parse_name(edit input)
@@ -186,7 +191,6 @@ fn parse_statement(edit input: Scanner) -> Statement {
       name = parse_name(edit input)
       :parameter(name, parse_range(edit input))
     }
-    "sum" => :sum(parse_name(edit input))
     "scalar" => :storage(parse_name(edit input), [])
     "array" => {
       name = parse_name(edit input)

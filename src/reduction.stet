@@ -1,0 +1,12 @@
+// A reduction gathers many values into one element, by steps that may be declared to come in any
+// order.
+
+// Each is named by the word that declares it. The columns are what the report calls its steps.
+pub table Reduction | verb: Str | steps: Str {
+  sum               | "adds to" | "additions"
+}
+
+// What one step does with the element and a value.
+pub table Combiner | reduction: Reduction {
+  add              | :sum
+}
