@@ -44,12 +44,15 @@ pub fn Planner.new(accesses: [Frozen<Access>], effort: Size) -> Planner {
 spec fn are_declared(source: Access, sink: Access, reduction: Reduction) -> Bool {
   source.mode == sink.mode and match reduction {
     :sum => source.mode is :combine(:add, true)
+    :peak => source.mode is :combine(:max, true) | :combine(:min, true)
   }
 }
 
-spec fn are_exempt(source: Access, sink: Access) -> Bool { are_declared(source, sink, :sum) }
+spec fn are_exempt(source: Access, sink: Access) -> Bool {
+  are_declared(source, sink, :sum) or are_declared(source, sink, :peak)
+}
 
-// Every possible dependence keeps its order or belongs to a declared sum.
+// Every possible dependence keeps its order or belongs to a declared sum or a declared search.
 pub spec fn is_safe(accesses: [Frozen<Access>], schedule: Schedule) -> Bool {
   every source in accesses {
     every sink in accesses {

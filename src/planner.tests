@@ -141,6 +141,29 @@ test "a declaration lasts until the end of its loop" {
   expect answers(`parallel i for i in 0..9 { t += 1 sum t t += 2 }`) == "no"
 }
 
+test "a search may be reordered only if a peak for its own target is in force" {
+  search = "t = {each("max", "min")}(t, y[i][j])"
+  expect in_square("peak t parallel i swap i, j", search) == "yes yes"
+  expect in_square("{each("", "sum t", "peak x")} parallel i swap i, j", search) == "no no"
+  expect in_square("parallel i", "{search} peak t {search}") == "no"
+  expect in_square("peak t parallel i", "t += y[i][j]") == "no"
+}
+
+test "a peak between two loops doesn't keep them from being swapped" {
+  expect answers(`swap i, j for i in 0..9 { peak t for j in 0..9 { t = max(t, j) } }`) == "yes"
+}
+
+test "two declared steps change their order only if they combine in the same way" {
+  steps = ["T += i", "T = max(T, i)", "T = min(T, j)"]
+  one = steps[each(0..3)]
+  other = steps[each(0..3)]
+  declarations = "sum x peak x parallel i swap i, j"
+  expect in_square(declarations, "{one} {other}".replace("T", "x[0]"))
+    == if one == other { "yes yes" } else { "no no" }
+  expect in_square(declarations, "{one.replace("T", "x[0]")} {other.replace("T", "x[1]")}")
+    == "yes yes"
+}
+
 test "what's declared inside a loop is private to each iteration" {
   expect answers(`parallel i for i in 0..9 { t = x[i] x[i] = t * t }`) == "no"
   expect answers(`parallel i for i in 0..9 { scalar u u = x[i] x[i] = u * u }`) == "yes"

@@ -4,9 +4,12 @@
 // Each is named by the word that declares it. The columns are what the report calls its steps.
 pub table Reduction | verb: Str | steps: Str {
   sum               | "adds to" | "additions"
+  peak              | "updates" | "updates"
 }
 
 // What one step does with the element and a value.
 pub table Combiner | reduction: Reduction {
   add              | :sum
+  max              | :peak
+  min              | :peak
 }

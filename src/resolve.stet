@@ -230,11 +230,21 @@ spec fn Resolver.lists_sum(self, terms: [Term], target: Access, accesses: [Acces
     and every term in terms { @lists_reads(term.value, target.statement, accesses) }
 }
 
+// The accesses have the target as a search, which is declared only if a `peak` for it is in force,
+// and all that the candidate reads.
+spec fn Resolver.lists_search(self, search: Search, target: Access, accesses: [Access]) -> Bool {
+  mode: Mode = :combine(search.combiner, @reductions.has((:peak, target.array)))
+  accesses.has(Access { ..target, mode })
+    and @lists_reads(search.candidate, target.statement, accesses)
+}
+
 fn Resolver.accesses_in(self, assignment: Assignment) -> List<Access> {
   claim if succeeds
       and @access(assignment.target, :write, assignment.target.name.at) returns target {
     if @added_terms(assignment, target) is some(terms) {
       @lists_sum(terms, target, result)
+    } else if @search_in(assignment, target) is some(search) {
+      @lists_search(search, target, result)
     } else {
       @lists_write(assignment, target, result)
     }
@@ -257,8 +267,16 @@ fn Resolver.accesses_in(self, assignment: Assignment) -> List<Access> {
     accesses.push(@as_step(target, :add))
   } else {
     if assignment.operator is not :set { accesses.push(Access { ..target, mode: :read }) }
+
+    // A search is read whole first too, so that its mistakes are found as any other value's are.
     @add_reads(assignment.value, statement, edit accesses)
-    accesses.push(target)
+    if @search_in(assignment, target) is some(search) {
+      accesses.clear()
+      @add_reads(search.candidate, statement, edit accesses)
+      accesses.push(@as_step(target, search.combiner))
+    } else {
+      accesses.push(target)
+    }
   }
 
   accesses
@@ -276,14 +294,15 @@ spec fn Resolver.only_adds(self, assignment: Assignment, target: Access, terms: 
     :add | :subtract => assignment.value.consists_of(terms, false)
     :multiply | :divide => false
     :set => any own: Term {
-      @is_old_value(own, target) and assignment.value.consists_of([own] + terms, false)
+      not own.is_negated
+        and @is_old_value(own.value, target)
+        and assignment.value.consists_of([own] + terms, false)
     }
   }
 }
 
-spec fn Resolver.is_old_value(self, term: Term, target: Access) -> Bool {
-  not term.is_negated
-    and term.value.shape is :reference(reference)
+spec fn Resolver.is_old_value(self, value: Expression, target: Access) -> Bool {
+  value.shape is :reference(reference)
     and reference.name.text == target.name
     and @access(reference, :read, target.statement) returns read
     and read.subscripts == target.subscripts
@@ -308,6 +327,43 @@ fn Resolver.added_terms(self, assignment: Assignment, target: Access) -> List<Te
       if terms.is_empty() { none } else { terms }
     }
   }
+}
+
+// The target keeps the larger or the smaller of its old value and the candidate.
+data Search { combiner: Combiner, candidate: Expression }
+
+// The assignment's whole value is the search's call, on the old value and the candidate.
+spec fn Resolver.only_searches(
+  self,
+  assignment: Assignment,
+  target: Access,
+  search: Search,
+) -> Bool {
+  assignment.operator is :set
+    and assignment.value.shape is :call(name, arguments)
+    and ((name.text == "max" and search.combiner is :max)
+      or (name.text == "min" and search.combiner is :min))
+    and arguments.size == 2
+    and any own in 0..2 {
+      @is_old_value(arguments[own], target) and identical(arguments[1 - own], search.candidate)
+    }
+}
+
+// Recognizes `t = max(t, e)` or `t = min(t, e)`, with the arguments in either order. If e mentions
+// t again, that's an ordinary read.
+fn Resolver.search_in(self, assignment: Assignment, target: Access) -> Search? {
+  claim if succeeds and result is some(search) { @only_searches(assignment, target, search) }
+
+  (:set, :call(name, arguments)) = (assignment.operator, assignment.value.shape) else return none
+  combiner: Combiner = match name.text {
+    "max" => :max
+    "min" => :min
+    else => return none
+  }
+
+  [first, second] = arguments else return none
+  if @is_element(first, target) { return Search { combiner, candidate: second } }
+  if @is_element(second, target) { Search { combiner, candidate: first } } else { none }
 }
 
 fn Resolver.is_element(self, value: Expression, target: Access) -> Bool {

@@ -273,3 +273,54 @@ test "a sum's subscripts apply the same operations to the same operands" {
   expect not is_sum("f / 2", each("f / 3", "f % 2", "g / 2", "f / -2", "(f + 1) / 2", "f / 2 * 2"))
   expect not is_sum("min(f, g)", "max(f, g)")
 }
+
+fn accesses_of(statement: Str) -> Text {
+  accesses_in("array x[9] scalar t for i in 0..3 \{ {statement} }").join(", ")
+}
+
+test "a search is one access, with its arguments in either order" {
+  statement = each("t = M(t, x[i])", "t = M(x[i], t)", "t = ((M((t), (2 * f(x[i])))))")
+  expect accesses_of(statement.replace("M", each("max", "min"))) == "reads x[i], updates t"
+}
+
+expect accesses_of("x[i / 2] = max(x[i], x[(i + 0) / 2])") == "reads x[i], updates x[i / 2]"
+expect accesses_of("const max = 1 t = max(t, max)") == "updates t"
+
+test "any further mention of a search's target is a read" {
+  value = each("max(t, t)", "max(t, t + 1)", "min(-t, t)", "max(max(t, 1), t)")
+  expect accesses_of("t = {value}") == "reads t, updates t"
+}
+
+test "any other statement with max or min isn't a search" {
+  statement = each(
+    "t = 2 * M(t, i)",
+    "t = M(t, i) + 0",
+    "t = -M(t, i)",
+    "t = M(t)",
+    "t = M(t, i, 1)",
+    "t = M(-t, i)",
+    "t = M(i, t + 0)",
+    "t = M(M(t, i), 1)",
+    "t = abs(M(t, i))",
+    "t = fM(t, i)",
+    "t = add(t, i)",
+    "t *= M(t, i)",
+  ).replace("M", each("max", "min"))
+  expect accesses_of(statement) == "reads t, writes t"
+}
+
+expect accesses_of("t += max(t, i)") == "reads t, adds to t"
+expect accesses_of("x[i] = max(x[i + 1], t)") == "reads x[i + 1], reads t, writes x[i]"
+
+test "a search's first mistake is the one that's reported" {
+  expect mistake_in("x[i] = max(y, x[z])") == "y: y isn't declared"
+  expect mistake_in("scalar min t = min(t, y)") == "m: min is a scalar, not a function"
+  expect mistake_in("array max[2] t = max(t, 1)")
+    == "m: max is an array, so its subscripts go in square brackets"
+}
+
+test "a peak gets the messages that a sum does" {
+  keyword = each("sum", "peak")
+  expect mistake_in("{keyword} y") == "y: y isn't declared"
+  expect mistake_in("{keyword} i") == "i: i isn't an array or a scalar"
+}

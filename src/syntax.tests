@@ -62,7 +62,8 @@ test "a variable called step can be assigned just after a parameter" {
 }
 
 const keywords: List<Text> = [
-  "const", "param", "array", "scalar", "sum", "for", "in", "step", "parallel", "swap", "reorder",
+  "const", "param", "array", "scalar", "sum", "peak", "for", "in", "step", "parallel", "swap",
+  "reorder",
 ]
 
 // Every kind of statement, with N wherever a name can stand.
@@ -75,6 +76,7 @@ const patterns: List<Text> = [
   "array N[N]",
   "scalar N",
   "sum N",
+  "peak N",
   `for N in N..N { N = N }`,
   `for N in N..N step N {}`,
   `parallel N swap N, N reorder N, N for N in 0..9 {}`,
