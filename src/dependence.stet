@@ -120,6 +120,12 @@ pub fn Dependence.reduction(self) -> Reduction? {
   if one.reduction == other.reduction { one.reduction } else { none }
 }
 
+// One access is a search for the largest value, and the other for the smallest.
+pub fn Dependence.has_opposite_searches(self) -> Bool {
+  (@source.mode, @sink.mode) is (:combine(:max, _), :combine(:min, _))
+    | (:combine(:min, _), :combine(:max, _))
+}
+
 // Returns the reduction whose declaration lets the two accesses come in either order, if any does.
 pub fn Dependence.excused_by(self) -> Reduction? {
   (:combine(one, true), :combine(other, true)) = (@source.mode, @sink.mode) else return none

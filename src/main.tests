@@ -854,6 +854,81 @@ test "only an array or a scalar can be a peak" with scenarios {
   })
 }
 
+test "a max and a min keep their order, and no declaration is suggested" with scenarios {
+  with_tool(() => {
+    (one, other) = each(("max", "min"), ("min", "max"))
+    result = run_on([
+      "array x[2] array m[3] {each("", "peak m")}",
+      `parallel k for k in 0..2 {`,
+      "  m[k + 1] = {one}(m[k + 1], x[k])",
+      "  m[k] = {other}(m[k], 3)",
+      "}",
+    ])
+    expect result == CommandResult {
+      exit_code: 1,
+      stdout: text_of([
+        "Loop k at line 2 has 1 dependence",
+        "  peak  m[k + 1] (line 3) -> m[k] (line 4)  (k <)",
+        "",
+        "REFUSED parallel k (line 2)",
+        "  peak dependence m[k + 1] (line 3) -> m[k] (line 4), direction (k <)",
+        "    first  k=0  updates m[1]",
+        "    then   k=1  updates m[1]",
+        "    loop k could run these at the same time",
+        "    a max and a min have to keep their order, even in a declared peak",
+        "",
+        "1 request: 0 approved, 1 refused",
+      ]),
+    }
+  })
+}
+
+test "an addition and a search keep their order, even if both are declared" with scenarios {
+  with_tool(() => {
+    result = run_on([
+      "scalar t sum t peak t",
+      `parallel k for k in 0..2 {`,
+      "  t += k",
+      "  t = max(t, 3)",
+      "}",
+    ])
+    expect result.exit_code == 1
+    expect result.stdout.ends_with(text_of([
+      "REFUSED parallel k (line 2)",
+      "  flow dependence t (line 3) -> t (line 4), direction (k <)",
+      "    first  k=0  adds to t",
+      "    then   k=1  updates t",
+      "    loop k could run these at the same time",
+      "  flow dependence t (line 4) -> t (line 3), direction (k <)",
+      "    first  k=0  updates t",
+      "    then   k=1  adds to t",
+      "    loop k could run these at the same time",
+      "",
+      "1 request: 0 approved, 1 refused",
+    ]))
+  })
+}
+
+test "one array may hold a sum and both searches, in different elements" with scenarios {
+  with_tool(() => {
+    result = run_on([
+      "array x[9] array stats[3] sum stats peak stats",
+      `parallel k for k in 0..9 {`,
+      "  stats[0] = max(stats[0], x[k])",
+      "  stats[1] += x[k]",
+      "  stats[2] = min(stats[2], x[k])",
+      "}",
+    ])
+    expect result.stdout.ends_with(text_of([
+      "APPROVED parallel k (line 2)",
+      "  relies on the declared peak stats, whose updates may be reordered or overlap",
+      "  relies on the declared sum stats, whose additions may be reordered or overlap",
+      "",
+      "1 request: 1 approved, 0 refused",
+    ]))
+  })
+}
+
 test "a statement that never runs gets a warning" with scenarios {
   with_tool(() => {
     result = run_on([`scalar t parallel i for i in 9..0 { t = i }`])

@@ -57,6 +57,10 @@ pub fn totals(approved: Int, refused: Int) -> Text {
 
 fn explanation(violation: Violation) -> Text {
   text = evidence(violation)
+  if violation.dependence.has_opposite_searches() {
+    return "{text}  a max and a min have to keep their order, even in a declared peak\n"
+  }
+
   reduction = violation.dependence.reduction() else return text
   declaration = "{reduction.name} {violation.dependence.source.name}"
   "{text}  if these {reduction.steps} may come in any order, declare above them: {declaration}\n"
