@@ -94,7 +94,17 @@ fn touches(event: Event) -> List<Touch> {
     :overwrite => reads + [write]
     :update => reads + [Touch { ..write, verb: "reads" }, write]
     :sum => reads + [Touch { ..write, verb: "adds to", is_declared: assignment.may_reorder }]
+    :largest | :smallest =>
+      reads + [Touch { ..write, verb: "updates", is_declared: assignment.may_reorder }]
   }
+}
+
+fn have_same_effect(first: Event, second: Event) -> Bool {
+  first.assignment.form.effect == second.assignment.form.effect
+}
+
+fn may_change_order(first: Event, source: Touch, second: Event, sink: Touch) -> Bool {
+  source.is_declared and sink.is_declared and have_same_effect(first, second)
 }
 
 // Calls `visit` for each two uses of an element by different events, unless both are reads.
@@ -120,7 +130,7 @@ fn each_conflict(kernel: Kernel, visit: fn(Event, Touch, Event, Touch)) {
 fn keeps_every_dependence(kernel: Kernel, plan: Plan) -> Bool {
   var is_safe = true
   each_conflict(kernel, (first, source, second, sink) => {
-    if is_safe and not (source.is_declared and sink.is_declared) {
+    if is_safe and not may_change_order(first, source, second, sink) {
       is_safe = plan.is_sure_to_precede(first, second)
     }
   })
@@ -167,17 +177,25 @@ test "with too little effort, a safe request is refused only as undecided" (seed
 
 fn scrambled(value: u64) -> u64 { (value ^ (value >> 29)) *% 0xbf58_476d_1ce4_e5b9 +% 1 }
 
+// It's in the middle of the range, so that both a max and a min can change it.
+const initial_value: u64 = 0x8000_0000_0000_0007
+
 // Runs the events on made-up numbers, and returns what's in memory afterward.
 fn memory_after(events: [Event]) -> Map<Element, u64> {
   var memory = Map<Element, u64>()
   for event in events {
-    previous = memory.get(event.target) else 7
+    previous = memory.get(event.target) else initial_value
     var amount: u64 = 1
-    for input in event.inputs { amount = scrambled(amount +% (memory.get(input) else 7)) }
+    for input in event.inputs {
+      amount = scrambled(amount +% (memory.get(input) else initial_value))
+    }
+
     for position in event.positions { amount = scrambled(amount +% u64.wrap(position.value)) }
     memory[event.target] = match event.assignment.form.effect {
       :overwrite => amount
       :sum => previous +% amount
+      :largest => max(previous, amount)
+      :smallest => min(previous, amount)
       :update => scrambled(previous) *% amount
     }
   }
@@ -238,6 +256,7 @@ fn kind_of(source: Touch, sink: Touch) -> Str {
     ("reads", _) => "anti"
     (_, "writes") => "output"
     ("adds to", "adds to") => "sum"
+    ("updates", "updates") => "peak"
     else => "flow"
   }
 }
@@ -315,24 +334,36 @@ fn Plan.explanation(self, first: Event, source: Touch, second: Event, sink: Touc
     break
   }
 
+  name = first.assignment.target.storage.name
   if kind == "sum" {
-    name = first.assignment.target.storage.name
     lines.push("if these additions may come in any order, declare above them: sum {name}")
+  } else if kind == "peak" and have_same_effect(first, second) {
+    lines.push("if these updates may come in any order, declare above them: peak {name}")
+  } else if kind == "peak" {
+    lines.push("a max and a min have to keep their order, even in a declared peak")
   }
 
   lines.join("\n")
 }
 
 // What a plan does to a kernel. `broken` has every true explanation of a refusal, and names the
-// dependence that it's for. `sums` are the declared ones whose order changes.
-data Damage { broken: Map<Text, Text> = Map(), sums: Set<Text> = Set() }
+// dependence that it's for. `reordered` has a note for each declared sum or peak whose order
+// changes.
+data Damage { broken: Map<Text, Text> = Map(), reordered: Set<Text> = Set() }
 
 fn Plan.damage(self, kernel: Kernel) -> Damage {
   var damage = Damage {}
   each_conflict(kernel, (first, source, second, sink) => {
     if @is_sure_to_precede(first, second) { return }
-    if source.is_declared and sink.is_declared {
-      _ = damage.sums.add(first.assignment.target.storage.name)
+    if may_change_order(first, source, second, sink) {
+      name = first.assignment.target.storage.name
+      _ = damage.reordered.add(
+        if source.verb == "adds to" {
+          "relies on the declared sum {name}, whose additions may be reordered or overlap"
+        } else {
+          "relies on the declared peak {name}, whose updates may be reordered or overlap"
+        }
+      )
       return
     }
 
@@ -345,10 +376,8 @@ fn Plan.damage(self, kernel: Kernel) -> Damage {
 }
 
 // Returns the lines that an approval should have, once the plan has taken it in.
-fn Plan.approval_notes(self, kernel: Kernel, request: Request, sums: Set<Text>) -> List<Text> {
-  var notes = sums.map(
-    name => "relies on the declared sum {name}, whose additions may be reordered or overlap"
-  )
+fn Plan.approval_notes(self, kernel: Kernel, request: Request, reordered: Set<Text>) -> List<Text> {
+  var notes = reordered.keys()
   if request.action == "parallel" { return notes }
 
   band = @band_of(request.loops[0])
@@ -408,7 +437,7 @@ test "all that a verdict says is true, and it leaves nothing out" (seed: u32) {
     damage = next.damage(kernel)
     if damage.broken.is_empty() {
       expect heading == "APPROVED {subject}"
-      expect details.sorted() == next.approval_notes(kernel, request, damage.sums).sorted()
+      expect details.sorted() == next.approval_notes(kernel, request, damage.reordered).sorted()
       plan = next
       applied += 1
     } else {

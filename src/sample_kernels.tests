@@ -12,7 +12,7 @@ pub data Extra { factor: Int, operator: Text, left: Formula, right: Formula }
 pub data Storage { name: Text, rank: Size, owners: Size = 0 }
 pub data Place { storage: Storage, subscripts: List<Formula>, text: Text }
 
-// `may_reorder` says that a `sum` for the target is in force.
+// `may_reorder` says that the `sum` or the `peak` that its form needs is in force for the target.
 pub data Assignment { line: Int, form: Form, target: Place, inputs: List<Place>, may_reorder: Bool }
 
 pub data Loop {
@@ -30,23 +30,36 @@ pub data Request { action: Text, loops: List<Text>, line: Int }
 
 pub fn Request.text(self) -> Text { "{@action} {@loops.join(", ")}" }
 
-// A sum only adds to its target, or takes from it. An update uses the old value in some other way.
-pub type Effect = overwrite | update | sum
+// A sum only adds to its target, or takes from it. A search keeps the largest or the smallest
+// value. An update uses the old value in some other way.
+pub table Effect | keyword: Str? {
+  overwrite      | none
+  update         | none
+  sum            | "sum"
+  largest        | "peak"
+  smallest       | "peak"
+}
 
 // The ways of writing an assignment. T stands for the target, and V for a value.
-pub table Form  | pattern: Str       | effect: Effect {
-  call          | "T = f(V)"         | :overwrite
-  product       | "T = 2 * V"        | :overwrite
-  plus_equals   | "T += V"           | :sum
-  minus_equals  | "T -= V"           | :sum
-  plus          | "T = 2 * V + T"    | :sum
-  minus         | "T = T - V"        | :sum
-  minus_twice   | "T = 1 - (V - T)"  | :sum
-  times_equals  | "T *= V"           | :update
-  divide_equals | "T /= V"           | :update
-  taken_away    | "T = f(V) - T"     | :update
-  negated       | "T = -(T + f(V))"  | :update
-  scaled        | "T = 2 * T + f(V)" | :update
+pub table Form  | pattern: Str        | effect: Effect {
+  call          | "T = f(V)"          | :overwrite
+  product       | "T = 2 * V"         | :overwrite
+  plus_equals   | "T += V"            | :sum
+  minus_equals  | "T -= V"            | :sum
+  plus          | "T = 2 * V + T"     | :sum
+  minus         | "T = T - V"         | :sum
+  minus_twice   | "T = 1 - (V - T)"   | :sum
+  max_first     | "T = max(T, V)"     | :largest
+  max_second    | "T = (max(V, T))"   | :largest
+  min_first     | "T = min((T), V)"   | :smallest
+  min_second    | "T = min(V, T)"     | :smallest
+  times_equals  | "T *= V"            | :update
+  divide_equals | "T /= V"            | :update
+  taken_away    | "T = f(V) - T"      | :update
+  negated       | "T = -(T + f(V))"   | :update
+  scaled        | "T = 2 * T + f(V)"  | :update
+  scaled_max    | "T = 2 * max(T, V)" | :update
+  min_of_three  | "T = min(T, V, 1)"  | :update
 }
 
 // The requests are in the order in which they're written.
@@ -62,8 +75,9 @@ const parameter_ranges: List<(Text, List<Int>)> = [
   ("-7 % 2..=min(7 / 4, 2) step max(2, 1)", [-1, 1]),
 ]
 
-// What a statement can use. `counters` begins with the parameter n.
-data Scope { counters: List<Text>, storage: List<Storage>, sums: List<Text> = [] }
+// What a statement can use. `counters` begins with the parameter n, and `declared` has lines such
+// as "sum x".
+data Scope { counters: List<Text>, storage: List<Storage>, declared: List<Text> = [] }
 
 // Half of the kernels are linear, since those take another path through the solver.
 type Writer {
@@ -83,11 +97,13 @@ pub fn random_kernel(seed: Int) -> Kernel {
   }
 
   for storage in copy scope.storage {
-    if writer.rng.chance(0.5) { scope.sums.push(storage.name) }
+    for keyword in ["sum", "peak"] {
+      if writer.rng.chance(0.5) { scope.declared.push("{keyword} {storage.name}") }
+    }
   }
 
   (range, parameter_values) = writer.pick(parameter_ranges)
-  declarations = scope.storage.map(declaration) + scope.sums.map(name => "sum {name}")
+  declarations = scope.storage.map(declaration) + scope.declared
   writer.lines.push("param n in {range} {declarations.join(" ")}")
   root = writer.for_loop(scope, 4)
   requests = writer.requests.sorted_by(request => request.line)
@@ -214,10 +230,12 @@ fn Writer.maybe_declare(edit self, edit scope: Scope) {
     scope.storage.push(storage)
   }
 
-  if @rng.chance(0.2) {
-    name = @storage(scope).name
-    @lines.push("sum {name}")
-    scope.sums.push(name)
+  for keyword in ["sum", "peak"] {
+    if @rng.chance(0.2) {
+      line = "{keyword} {@storage(scope).name}"
+      @lines.push(line)
+      scope.declared.push(line)
+    }
   }
 
   if @rng.chance(0.1) { @lines.push("const c{@lines.size} = 1") }
@@ -283,7 +301,8 @@ fn Writer.assignment(edit self, scope: Scope) -> Assignment {
   form = @pick(Form.all)
   value = @value(inputs, scope)
   @lines.push(form.pattern.replace("T", target.text).replace("V", value))
-  may_reorder = scope.sums.has(target.storage.name)
+  may_reorder =
+    form.effect.keyword is some(keyword) and scope.declared.has("{keyword} {target.storage.name}")
   Assignment { line: @lines.size, form, target, inputs, may_reorder }
 }
 
