@@ -52,6 +52,14 @@ spec fn are_exempt(source: Access, sink: Access) -> Bool {
   are_declared(source, sink, :sum) or are_declared(source, sink, :peak)
 }
 
+// Two accesses that may change their order leave the same value in their element either way.
+pub proof fn exempt_order_is_harmless(source: Access, sink: Access, start: Int, a: Int, b: Int) {
+  require are_exempt(source, sink)
+  claim source.mode is :combine(one, _)
+    and sink.mode is :combine(other, _)
+    and other.applied(one.applied(start, a), b) == one.applied(other.applied(start, b), a)
+}
+
 // Every possible dependence keeps its order or belongs to a declared sum or a declared search.
 pub spec fn is_safe(accesses: [Frozen<Access>], schedule: Schedule) -> Bool {
   every source in accesses {

@@ -13,3 +13,11 @@ pub table Combiner | reduction: Reduction {
   max              | :peak
   min              | :peak
 }
+
+pub spec fn Combiner.applied(self, element: Int, value: Int) -> Int {
+  match self {
+    :add => element + value
+    :max => max(element, value)
+    :min => min(element, value)
+  }
+}

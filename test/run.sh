@@ -47,6 +47,15 @@ expect_text out '4,000 requests: 2,000 approved, 2,000 refused'
 expect_exit 0 "$PROGRAM" < in
 expect_text out 'has 0 dependences'
 
+# Unrolled searches through a trillion values, where every two statements meet in one element.
+{
+  echo 'array x[1000000000200] scalar best peak best parallel k for k in 0..1000000000000 step 200 {'
+  for k in $(seq 200); do echo "best = max(best, abs(x[k + $k]))"; done
+  echo '}'
+} > in
+expect_exit 0 "$PROGRAM" in
+expect_text out 'relies on the declared peak best'
+
 # A long header of parameters, of which the nest uses one.
 {
   for k in $(seq 60); do echo "param p$k in 12..=96 step 12"; done
