@@ -4,6 +4,7 @@ import ./collision { Collision, Direction }
 import ./dependence { Dependence }
 import ./kernel { Access, Counter, Request }
 import ./planner { Verdict, Violation }
+import ./reduction { Reduction }
 import ./schedule { Schedule }
 
 pub fn dependence_list(outermost: Counter, dependences: [Dependence]) -> Text {
@@ -25,17 +26,16 @@ pub fn decision(request: Request, verdict: Verdict, applied: Int) -> Text {
 
   match verdict {
     :approved(relied_on) => {
-      notes = relied_on.map(
-        ((
-          reduction,
-          name,
-        )) => "relies on the declared {reduction.name} {name}, whose {reduction.steps} may be reordered or overlap"
-      )
+      notes = relied_on.map(((reduction, name)) => reliance(reduction, name))
       "APPROVED {heading}\n{indented(notes.join("\n"))}"
     }
     :refused(violations) => "REFUSED {heading}\n{indented(violations.map(explanation).join(""))}"
     :not_nested(one, other) => "REFUSED {heading}\n  loops {one.name} and {other.name} aren't perfectly nested, so they can't change places\n"
   }
+}
+
+fn reliance(reduction: Reduction, name: Str) -> Text {
+  "relies on the declared {reduction.name} {name}, whose {reduction.steps} may be reordered or overlap"
 }
 
 // Describes the loops of a band, after a request has moved some of them.
