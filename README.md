@@ -37,9 +37,10 @@ APPROVED parallel f (line 3)
 2 requests: 1 approved, 1 refused
 ```
 
-A dependence is `flow` (a write, then a read), `anti` (a read, then a write), `output` (two writes)
-or `sum` (two additions). For each loop, `<` says that the first access is in an earlier iteration
-than the second, `=` in the same and `>` in a later one. `<=`, `>=`, `<>` and `*` combine those.
+A dependence is `flow` (a write, then a read), `anti` (a read, then a write), `output` (two writes),
+`sum` (two additions) or `peak` (two updates by a search). For each loop, `<` says that the first
+access is in an earlier iteration than the second, `=` in the same and `>` in a later one. `<=`, `>=`,
+`<>` and `*` combine those.
 
 ## The kernel language
 
@@ -49,6 +50,7 @@ than the second, `=` in the same and `>` in a later one. `<=`, `>=`, `<>` and `*
 | `param n in 12..=3276 step 12` | a size that's known at run time. A request has to be safe for all its values |
 | `array x[symbols][n]`, `scalar t` | storage, indexed from 0. Inside a loop, each iteration gets its own |
 | `sum x` | letting additions to x come in any order, from here to the end of the enclosing loop or file |
+| `peak x` | letting [searches](#searches) in x come in any order, as far as `sum x` would reach |
 | `for f in 0..n { … }` | a loop. `..` leaves out the end, `..=` includes it, and a constant `step` may be negative |
 | `x[s][f] = conj(w[f]) * t` | an assignment, also with `+=`, `-=`, `*=` or `/=` |
 | `parallel f` | a request to run f's iterations at the same time |
@@ -81,6 +83,37 @@ break it is refused. `--effort N` lets them work longer.
 
 Every pair of accesses to an array is compared, so the list and the time can grow with the square of
 the number of accesses to one array, as in a long unrolled body.
+
+## Searches
+
+A search is `t = max(t, e)` or `t = min(t, e)`, with the arguments in either order, and nothing but
+parentheses around the call. t is a scalar, or an element with the same subscripts on both sides. A
+search counts as one access, and may change its order only if you declare `peak t`.
+
+```
+array x[839]
+scalar best
+peak best
+parallel k
+for k in 0..839 { best = max(best, abs(x[k])) }
+```
+```
+Loop k at line 5 has 1 dependence
+  peak  best (line 5) -> best (line 5)  (k <)
+
+APPROVED parallel k (line 4)
+  relies on the declared peak best, whose updates may be reordered or overlap
+
+1 request: 1 approved, 0 refused
+```
+
+- **`max` and `min` in a value are taken to have their usual meaning:** the larger and the smaller of
+  two values. A parallel search needs atomic updates or partial results.
+- Any further mention of t is an ordinary read. `t = 2 * max(t, e)` and `t = max(t, a, b)` are a read
+  and a write. `sum t` doesn't declare a search, and `peak t` doesn't declare a sum.
+- A `max` and a `min` of the same element keep their order, whatever is declared, since it changes the
+  result. So do a search and an addition. Different elements of one array don't get in each other's
+  way.
 
 ## Blocks, rings and edges
 
@@ -129,10 +162,13 @@ hold for every iteration and every value of the parameters. They go by the real 
 **Proved about a statement,** given what its names mean and what its subscripts come to:
 - If it's accepted, every array and scalar that its value names is counted as a read, wherever it
   stands, and even if a parenthesis follows. That one inside a subscript is rejected is only tested.
-- Its target is counted as a write or a sum, and `*=` and `/=` read it too.
+- Its target is counted as a write, a sum or a search, and `*=` and `/=` read it too.
 - It's taken for a sum only if all that it does is add to its target or take from it. Any further
   mention of the target is an ordinary read. The sum is a declared one only if the analyzer has a
   `sum` in force for that array.
+- It's taken for a search only if its whole value is `max` or `min` of its target and one other value.
+  Any further mention of the target is an ordinary read. The search is a declared one only if the
+  analyzer has a `peak` in force for that array.
 
 **Proved about the parameters,** given what their ranges come to:
 - No accepted parameter takes a value from those above it. Whatever values the first few are allowed,
@@ -140,15 +176,18 @@ hold for every iteration and every value of the parameters. They go by the real 
 
 **Proved about a nest,** given its loops, accesses and requests as the analyzer has read them:
 - A request is approved only when every possible dependence in its nest keeps its order or belongs
-  to a declared sum, under that request together with those approved before it. That includes the
-  divisibility and bounds tests: what they call impossible has no solution.
+  to a declared sum or a declared search, under that request together with those approved before it.
+  That includes the divisibility and bounds tests: what they call impossible has no solution.
+- Two accesses may change their order only if both are declared, and both add, both take a `max` or
+  both take a `min`. On exact integers, either order then leaves the same value in their element.
 - If nothing in a kernel is refused, each nest is safe with all of its requests applied. A refused
   request changes nothing for the later ones.
-- A kernel gets verdicts only if every subscript, of a read, a write or a sum, stays inside its array.
+- A kernel gets verdicts only if every subscript, of a read, a write, a sum or a search, stays inside
+  its array.
 - `swap` exchanges its two loops. `reorder` puts its loops in the order that was asked for, in the
   places that they held between them. No request moves a loop that it doesn't name. This takes it
   that nested loops were read as different loops at different depths.
-- An approval names every sum whose order may change.
+- An approval names every sum and every peak whose order may change.
 - A refusal that shows iterations blames the outermost loop, in the new order, in which they differ.
 - Among some perfectly nested loops, those named as a reason to rewrite the bounds are exactly those
   whose start or end uses one that's now inside them, even within a `/`, `%`, `min` or `max`. Picking
@@ -168,8 +207,9 @@ anything else, the program would stop.
 **Only tested:**
 - Reading the kernel: parsing it, working out subscripts, bounds and sizes, and gathering its
   statements, loops and requests into nests.
-- How far a name or a `sum` reaches, private variables, and which loops are perfectly nested.
-- That safe requests do get approved, and that valid kernels, parameters and real sums are accepted.
+- How far a name, a `sum` or a `peak` reaches, private variables, and which loops are perfectly nested.
+- That safe requests do get approved, and that valid kernels, parameters, real sums and real
+  searches are accepted.
 - That ordinary questions get decided, and how fast. The proofs would allow `undecided` for any of
   them.
 - The printed report, the kinds of its dependences, its warnings, the messages for mistakes and the
