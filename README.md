@@ -155,63 +155,67 @@ REFUSED parallel b (line 3)
 
 ## What's proved, and what's tested
 
-The proofs start from the parsed kernel, and end at the verdicts that are handed to the report. They
-hold for every iteration and every value of the parameters. They go by the real values of `/`, `%`,
-`min` and `max`, with negative operands too.
+The proofs cover the analysis. Reading your kernel and printing the report are only tested, apart
+from the rules below about statements. The proofs hold for every iteration and every value of the
+parameters. They go by the real values of `/`, `%`, `min` and `max`, with negative operands too.
 
 **Proved about a statement,** given what its names mean and what its subscripts come to:
 - If it's accepted, every array and scalar that its value names is counted as a read, wherever it
-  stands, and even if a parenthesis follows. That one inside a subscript is rejected is only tested.
+  stands, and even if a parenthesis follows. One inside a subscript is rejected, but that's only
+  tested.
 - Its target is counted as a write, a sum or a search, and `*=` and `/=` read it too.
-- It's taken for a sum only if all that it does is add to its target or take from it. Any further
-  mention of the target is an ordinary read. The sum is a declared one only if the analyzer has a
-  `sum` in force for that array.
-- It's taken for a search only if its whole value is `max` or `min` of its target and one other value.
-  Any further mention of the target is an ordinary read. The search is a declared one only if the
-  analyzer has a `peak` in force for that array.
+- It's taken for a sum only if all that it does is add to its target or take from it, and for a search
+  only if its whole value is `max` or `min` of its target and one other value. In both, any further
+  mention of the target is an ordinary read.
+- A sum counts as declared only if a `sum` is in force for its array, and a search only if a `peak` is.
 
 **Proved about the parameters,** given what their ranges come to:
-- No accepted parameter takes a value from those above it. Whatever values the first few are allowed,
-  there's a run in which they have those and every later one has a value too.
+- A later parameter never rules out a value of an earlier one. Whatever allowed values the first few
+  have, every later one has a value too.
 
 **Proved about a nest,** given its loops, accesses and requests as the analyzer has read them:
 - A request is approved only when every possible dependence in its nest keeps its order or belongs
   to a declared sum or a declared search, under that request together with those approved before it.
   That includes the divisibility and bounds tests: what they call impossible has no solution.
-- Two accesses may change their order only if both are declared, and both add, both take a `max` or
-  both take a `min`. On exact integers, either order then leaves the same value in their element.
-- If nothing in a kernel is refused, each nest is safe with all of its requests applied. A refused
-  request changes nothing for the later ones.
+- Two accesses that depend on each other may change their order only if both are declared, and both
+  add, both take a `max` or both take a `min`. On exact integers, either order then leaves the same
+  value in their element. That isn't proved for numbers that round, saturate or can be NaN.
+- If nothing in a kernel is refused, those two rules hold for each nest with all of its requests
+  applied. A refused request changes nothing for the later ones.
 - A kernel gets verdicts only if every subscript, of a read, a write, a sum or a search, stays inside
   its array.
 - `swap` exchanges its two loops. `reorder` puts its loops in the order that was asked for, in the
-  places that they held between them. No request moves a loop that it doesn't name. This takes it
-  that nested loops were read as different loops at different depths.
+  places that they held between them. No request moves a loop that it doesn't name.
 - An approval names every sum and every peak whose order may change.
 - A refusal that shows iterations blames the outermost loop, in the new order, in which they differ.
-- Among some perfectly nested loops, those named as a reason to rewrite the bounds are exactly those
-  whose start or end uses one that's now inside them, even within a `/`, `%`, `min` or `max`. Picking
-  them out for the report is only tested.
+- After a move, a loop's bounds are found to need rewriting exactly when its start or end uses a loop
+  that's now inside it, even within a `/`, `%`, `min` or `max`. That the report asks this about the
+  right loops is only tested.
 - A nest's list has every dependence from one run of a statement to a later run of it or of another,
   and none between two reads.
 - A listed dependence has every direction that can happen. Unless it's undecided, it really happens,
-  and so does each of its directions.
+  and so does each loop's direction, taken by itself. `(j *, k *)` doesn't say that every combination
+  of the two happens.
 
-**Checked on every call,** with a proof that the check is right and can't be skipped: colliding
-iterations lie within the loop bounds, address exactly the same element, and would really lose their
-order. The values that are given for a parameter with none are allowed, and really leave its range
-empty. When the simplex method, which takes the harder questions about `/`, `%`, `min` and `max`,
-rules out a case, its evidence really shows that the case has no solution. If a search ever proposed
-anything else, the program would stop.
+**Checked on every call,** with a proof that the check is right and can't be skipped. If one of these
+checks ever failed, the program would stop.
+- Colliding iterations lie within the loop bounds, address exactly the same element, and would really
+  lose their order.
+- In a message such as `k has no values when n=4`, the values are allowed, and really leave k with
+  none.
+- The harder questions about `/`, `%`, `min` and `max` go to the simplex method. A case that it rules
+  out really has no solution.
 
 **Only tested:**
 - Reading the kernel: parsing it, working out subscripts, bounds and sizes, and gathering its
   statements, loops and requests into nests.
 - How far a name, a `sum` or a `peak` reaches, private variables, and which loops are perfectly nested.
+- That a whole kernel computes the same values with its approved requests applied. The proofs are
+  about the order of its accesses.
 - That safe requests do get approved, and that valid kernels, parameters, real sums and real
   searches are accepted.
 - That ordinary questions get decided, and how fast. The proofs would allow `undecided` for any of
-  them.
+  them, and [REVIEWS.md](REVIEWS.md) has some plain loops that get it.
 - The printed report, the kinds of its dependences, its warnings, the messages for mistakes and the
   exit code.
 
