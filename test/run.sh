@@ -73,6 +73,27 @@ expect_exit 2 "$PROGRAM" in
 expect_text err 'in:62:7: k has no values when p0='
 expect_text err ' p60=1000000000'
 
+# Long bodies over a flat buffer and in interleaved workers. Each takes well under a second.
+{
+  echo 'array x[64 * 14 * 4096] parallel p'
+  echo 'for p in 0..273 { for a in 0..64 { for s in 0..14 { for k in 0..12 {'
+  for _ in $(seq 8); do echo 'x[(14 * a + s) * 4096 + 12 * p + k] *= 2'; done
+  echo '} } } }'
+} > in
+expect_exit 0 timeout 10 "$PROGRAM" in
+expect_text out 'has 84 dependences'
+[ "$(grep -c '(p =, a =, s =, k =)$' out)" = 84 ]
+
+{
+  echo 'param n in 64..=61440 step 64 array x[n] parallel p'
+  echo 'for p in 0..9 step 3 { for f in p..n step 16 { for k in 0..3 {'
+  for _ in $(seq 6); do echo 'x[f + k] *= 2'; done
+  echo '} } }'
+} > in
+expect_exit 0 timeout 10 "$PROGRAM" in
+expect_text out 'has 45 dependences'
+[ "$(grep -c '(p =, f =, k =)$' out)" = 45 ]
+
 # Blocks, rings and edges, with three operations in an access. Each has to be decided.
 for carriers in 3276 999999996; do
   for subscript in \
