@@ -17,7 +17,8 @@
 5. Only additions to a sum that I declared, and updates of a search that I declared, may change their
    order: an addition with an addition, a `max` with a `max`, and a `min` with a `min`. Any other use
    of that array keeps its place.
-6. When the analyzer can't decide, it says so and refuses. It never guesses.
+6. When the analyzer can't decide, it says so, and refuses the request or rejects the kernel. It never
+   guesses.
 7. If my kernel gets verdicts, every array or scalar that's named in a value was counted, even where
    a parenthesis follows its name.
 8. If my kernel gets verdicts, they cover every value that I declared for each parameter. No later
@@ -25,10 +26,9 @@
 9. Every verdict is about the iterations that my kernel really runs and the elements that it really
    touches, with negative operands too. Nothing is approved on an approximation of `/`, `%`, `min` or
    `max`.
-10. A kernel with no search that was valid before those four could take variables gets the same
-    report, and is no slower.
-11. A search changes its order only if I declared it, with `peak`.
-12. A valid kernel with no search gets the same report as before there were searches.
+10. A search changes its order only if I declared it, with `peak`.
+11. Deciding more kernels costs the others nothing: one that was fully decided keeps its verdicts and
+    its list, and isn't noticeably slower. The iterations that it shows may change.
 
 ## Other rules that a user would notice
 - Outermost loops run one after another, so dependences between two of them aren't listed.

@@ -77,12 +77,23 @@ access is in an earlier iteration than the second, `=` in the same and `>` in a 
   computes a value from its arguments.
 
 The divisibility and bounds tests are exact when they finish, and don't step through the iterations.
-If many large coefficients, many uses of `/`, `%`, `min` and `max`, or 64-bit overflow keep them from
-settling a dependence or one of its directions, it's marked `undecided`, and a request that might
-break it is refused. `--effort N` lets them work longer.
+They settle plain loops at the default effort, whether those collide or not. That includes flat
+buffers, tiles, interleaved workers, and loops that step from another counter. These are known to be
+too hard at times:
+- A subscript with four or more counters whose coefficients are large and unrelated, as in a hash.
+  The strides of a flat buffer aren't like that.
+- A subscript with a dozen counters or so, even with small coefficients.
+- Many uses of `/`, `%`, `min` and `max`, as in the bit reversal for an FFT of 64 points or more.
+- Numbers so large that working with them overflows 64 bits.
+
+A dependence that isn't settled, or one of whose directions isn't, is marked `undecided`, and a request
+that might break it is refused. A kernel is rejected with `couldn't show` if the question is whether a
+subscript stays inside its array, or a parameter has a value. `--effort N` lets the tests work longer,
+which seldom helps with overflow.
 
 Every pair of accesses to an array is compared, so the list and the time can grow with the square of
-the number of accesses to one array, as in a long unrolled body.
+the number of accesses to one array, as in a long unrolled body. Eight statements in three or four
+plain loops take up to about a second, and deeper nests take longer.
 
 ## Searches
 
@@ -203,8 +214,7 @@ checks ever failed, the program would stop.
   lose their order.
 - In a message such as `k has no values when n=4`, the values are allowed, and really leave k with
   none.
-- The harder questions about `/`, `%`, `min` and `max` go to the simplex method. A case that it rules
-  out really has no solution.
+- The harder questions go to the simplex method. A case that it rules out really has no solution.
 
 **Only tested:**
 - Reading the kernel: parsing it, working out subscripts, bounds and sizes, and gathering its
@@ -215,7 +225,7 @@ checks ever failed, the program would stop.
 - That safe requests do get approved, and that valid kernels, parameters, real sums and real
   searches are accepted.
 - That ordinary questions get decided, and how fast. The proofs would allow `undecided` for any of
-  them, and [REVIEWS.md](REVIEWS.md) has some plain loops that get it.
+  them.
 - The printed report, the kinds of its dependences, its warnings, the messages for mistakes and the
   exit code.
 
@@ -225,4 +235,5 @@ tests compare the list, the warnings, the size check and every line of each verd
 iteration, and check that too little effort never leads to a wrong approval. They also run those
 kernels with the approved requests applied, to see that they compute the same values, and check that
 comments, line ends and unused parameters don't change a report. Random lists of parameters are
-compared with listing all of their values.
+compared with listing all of their values. Random flat buffers, interleaved workers and stepped loops
+of real sizes have to get the right verdict, with nothing undecided.

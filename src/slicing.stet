@@ -1,7 +1,7 @@
 // Looks for an integer point in a region by cutting it into slices across its thinnest direction
 // (Lenstra's method). A region with no such point is always thin in some direction, so this takes
-// few slices, whatever the ranges. Quotients make long, thin regions at a slant, along which
-// elimination and bisection would go a value at a time.
+// few slices, whatever the ranges. Steps, flat buffers and quotients make long, thin regions at a
+// slant, along which elimination and bisection would go a value at a time.
 import ./budget { Budget }
 import ./lattice { Slab }
 import ./linear { Linear, weighted_sum }

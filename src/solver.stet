@@ -4,11 +4,12 @@
 // It removes one variable at a time: by an equation if there is one, and otherwise by comparing
 // each of the variable's lower bounds with each of its upper bounds (Fourier-Motzkin elimination).
 // Every row is divided by its coefficients' greatest common divisor on the way. That settles
-// ordinary subscripts at once, whatever the loops' sizes. Many large coefficients can make it
-// overflow or multiply the rows, and then a second search halves the variables' ranges first.
+// most subscripts at once, whatever the loops' sizes. But steps, flat buffers and quotients make
+// long, thin regions, along which it would go a value at a time, so the second search is the one in
+// slicing.stet. The last halves the variables' ranges, which suits many variables with few values.
 //
 // A *fork* chooses between two rows, and both of its sides may have to be searched. Forks come with
-// quotients, for which halving is too slow, so there the second search is the one in slicing.stet.
+// quotients, for which halving is too slow, so there the last search is slicing.
 //
 // Rows that have no variables in common are searched apart, so that an unused parameter or an
 // unrelated loop can't make a question harder.
@@ -70,16 +71,14 @@ pub fn solve(rows: [Linear], width: Size, effort: Size, forks: [Fork] = []) -> A
 
   groups = independent_groups(simplify(rows) else return :impossible, forks)
 
-  // When elimination works, it needs few rows, so it only gets a small share. Every group has this
-  // quick try first, since one that's impossible saves the long search on all the others. Where
-  // there are forks, slicing soon becomes the quicker of the two.
+  // Every group has a quick try first, since one that's impossible saves the long search on all the
+  // others.
   share = effort / 20
   var values = List.filled(width, 0), hard_groups = List<Group>()
   for group in groups {
     invariant every hard in hard_groups { hard.is_part_of(rows, forks) }
 
-    quick_share = if group.forks.is_empty() { share } else { share / 10 }
-    match attempt(group.rows, width, :eliminate, quick_share, group.forks) {
+    match group.quick_try(width, share) {
       :solution(own) => merge(edit values, own)
       :impossible => return :impossible
       :undecided => hard_groups.push(group)
@@ -97,6 +96,23 @@ pub fn solve(rows: [Linear], width: Size, effort: Size, forks: [Fork] = []) -> A
   }
 
   if is_decided { :solution(values) } else { :undecided }
+}
+
+// Elimination is the fastest when it works. It then makes about as many rows for each variable as
+// it was given, so one that takes more is likely to be going a value at a time.
+fn Group.quick_try(self, width: Size, share: Size) -> Answer {
+  claim if result is :impossible { is_unsolvable(@rows, @forks) }
+
+  if not @forks.is_empty() { return attempt(@rows, width, :eliminate, share / 10, @forks) }
+
+  eliminated = attempt(@rows, width, :eliminate, min(share, @rows.size * @rows.size))
+  if eliminated is not :undecided { return eliminated }
+
+  sliced = attempt(@rows, width, :slice, share)
+  if sliced is not :undecided { return sliced }
+
+  // Slicing gets slow with many variables, where a longer elimination may still finish.
+  attempt(@rows, width, :eliminate, share)
 }
 
 fn Fork.width(self) -> Size { max(@test.width(), max(@then.width(), @otherwise.width())) }
