@@ -1,10 +1,7 @@
 # Notes
 
 ## Open questions
-- Should `peak t` let a `max` and a `min` of one element change places? The ticket has it declare all
-  searches in t, but their order changes the result: from t=0, `t = max(t, 5)` and then
-  `t = min(t, 3)` leave 3, and the other way round they leave 5. That would break rule 2, so they
-  keep their order, and a request that would change it is refused.
+None.
 
 ## Rules that must always hold
 1. A request is approved only when every possible dependence keeps its order or belongs to a
