@@ -110,6 +110,58 @@ test "bounds need rewriting if either end uses a loop that's now inside" with sc
   })
 }
 
+test "a step may need rewriting if it skips values from a start that uses an inner loop"
+    with scenarios {
+  with_tool(() => {
+    result = run_on([
+      "array x[2][12] array y[4][12]",
+      "swap p, f",
+      `for p in 0..2 { for f in p..12 step 2 { x[p][f] = 0 } }`,
+      "swap p, f",
+      `for p in 0..4 { for f in 0..3 * p + 1 step 2 { y[p][f] = 0 } }`,
+      "swap p, f",
+      `for p in 0..2 { for f in 11 - p..=0 step -2 { x[p][f] = 1 } }`,
+      "swap p, f",
+      `for p in 0..4 step 2 { for f in 11 - p..=0 step -1 { y[p][f] = 1 } }`,
+    ])
+
+    var expected = List<Text>()
+    for (line, has_warning) in [(2, true), (4, false), (6, true), (8, false)] {
+      expected.extend([
+        "Loop p at line {line + 1} has 0 dependences",
+        "",
+        "APPROVED swap p, f (line {line})",
+        "  the order is now f, p",
+        "  the bounds need rewriting, since those of f use a loop that's now inside it",
+      ])
+      if has_warning { expected.push("  the step of f may need rewriting too") }
+      expected.push("")
+    }
+
+    expected.push("4 requests: 4 approved, 0 refused\n")
+    expect result == CommandResult { stdout: expected.join("\n") }
+  })
+}
+
+test "each warning about a step is directly under its own loop's bounds" with scenarios {
+  with_tool(() => {
+    result = run_on([
+      "reorder j, k, m, i",
+      `for i in 0..4 { for j in i / 2..9 step 3 { for k in j..i + 9 step 2 { for m in i..9 step 2 {`,
+      `} } } }`,
+    ])
+    expect result.stdout.contains(text_of([
+      "  the order is now j, k, m, i",
+      "  the bounds need rewriting, since those of j use a loop that's now inside it",
+      "  the step of j may need rewriting too",
+      "  the bounds need rewriting, since those of k use a loop that's now inside it",
+      "  the bounds need rewriting, since those of m use a loop that's now inside it",
+      "  the step of m may need rewriting too",
+      "",
+    ]))
+  })
+}
+
 test "the new order has just the loops that are perfectly nested with those that moved"
     with scenarios {
   with_tool(() => {
