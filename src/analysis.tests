@@ -1,6 +1,6 @@
 // Compares reports on random kernels with what happens when every iteration is tried.
 import random
-import ./sample_kernels { Element, Event, Kernel, Position, Request, random_kernel }
+import ./sample_kernels { Element, Event, Kernel, Position, RangeUse, Request, random_kernel }
 import ./solver
 
 // Returns the report's lines, with single spaces.
@@ -382,10 +382,15 @@ fn Plan.approval_notes(self, kernel: Kernel, request: Request, reordered: Set<Te
 
   band = @band_of(request.loops[0])
   notes.push("the order is now {band.join(", ")}")
-  for (name, used) in kernel.root.bound_uses() {
+  for RangeUse { name, step, in_start, in_end } in kernel.root.range_uses() {
     depth = band.find(name) else continue
-    if band[depth + 1..].any(inner => used.has(inner)) {
+    inside = band[depth + 1..]
+    if inside.any(inner => in_start.has(inner) or in_end.has(inner)) {
       notes.push("the bounds need rewriting, since those of {name} use a loop that's now inside it")
+    }
+
+    if inside.any(inner => in_start.has(inner)) and step != 1 and step != -1 {
+      notes.push("the step of {name} may need rewriting too")
     }
   }
 
@@ -450,6 +455,40 @@ test "all that a verdict says is true, and it leaves nothing out" (seed: u32) {
 
   refused = kernel.requests.size - applied
   expect lines.last() == "{kernel.requests.size} requests: {applied} approved, {refused} refused"
+}
+
+// Returns the loops that couldn't reach all of their iterations by their own steps, from any start.
+fn Plan.loops_off_step(self, kernel: Kernel) -> Set<Text> {
+  var starts = Map<(Int, List<(Text, Int)>, Text), Int>(), names = Set<Text>()
+  for event in kernel.all_events() {
+    var outer = List<(Text, Int)>()
+    for Position { name, value, step, .. } in @arrange(event) {
+      start = starts.get_or_insert((event.n, outer, name), value)
+      if (value - start) % step != 0 { _ = names.add(name) }
+      outer.push((name, value))
+    }
+  }
+
+  names
+}
+
+test "a moved loop that keeps its step loses no iteration, unless there's a warning" (seed: u32) {
+  // Few kernels have a loop that a move puts off its step.
+  for offset in 0..10 {
+    kernel = random_kernel(10 * Int(seed) + offset)
+    var plan = Plan { bands: kernel.root.bands() }
+    for index, verdict in verdicts_in(report_on(kernel)) {
+      request = kernel.requests[index]
+      if not verdict[0].starts_with("APPROVED") or request.action == "parallel" { continue }
+
+      plan = plan.after(request) else panic("they're not nested")
+      for name in plan.loops_off_step(kernel) {
+        if plan.band_of(request.loops[0]).has(name) {
+          expect verdict.has("the step of {name} may need rewriting too")
+        }
+      }
+    }
+  }
 }
 
 test "a kernel is rejected exactly when it uses an element past an array's end" (seed: u32) {

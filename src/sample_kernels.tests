@@ -404,16 +404,24 @@ pub fn Loop.bands(self) -> List<List<Text>> {
   bands
 }
 
-// Returns each loop's name, with those of the loops around it that its start or end uses.
-pub fn Loop.bound_uses(self, outer: [Text] = []) -> List<(Text, List<Text>)> {
+// A loop, with the names of the loops around it that its start and its end use.
+pub data RangeUse { name: Text, step: Int, in_start: List<Text>, in_end: List<Text> }
+
+fn Formula.loops_used(self, outer: [Text]) -> List<Text> {
   var used = List<Text>()
   for depth, name in outer {
-    if @start.uses(depth + 1) or @end.uses(depth + 1) { used.push(name) }
+    if @uses(depth + 1) { used.push(name) }
   }
 
-  var uses: List<(Text, List<Text>)> = [(@name, used)]
+  used
+}
+
+pub fn Loop.range_uses(self, outer: [Text] = []) -> List<RangeUse> {
+  var uses: List<RangeUse> = [
+    RangeUse { name: @name, step: @step, in_start: @start.loops_used(outer), in_end: @end.loops_used(outer) },
+  ]
   for node in @body {
-    if node is :for_loop(inner) { uses.append(inner.bound_uses(outer + [@name])) }
+    if node is :for_loop(inner) { uses.append(inner.range_uses(outer + [@name])) }
   }
 
   uses
