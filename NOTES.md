@@ -58,7 +58,7 @@ None.
   cancels out when terms are gathered, as in `(i - i) / 2` or `i / 2 - i / 2`.
 - An array or scalar that's declared between two loops keeps them from changing places.
 - A swap is approved even if the inner loop's bounds use the outer counter. The report then says that
-  the bounds need rewriting, and doesn't work them out.
+  the bounds need rewriting, and perhaps the step, and doesn't work them out.
 - A statement that never runs gets a warning, which doesn't change the exit code.
 - If the tests can't decide whether a subscript stays inside its array, the kernel is rejected.
 - A parameter whose range is empty and uses no other gets `n has no values`. One that cancels out,

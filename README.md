@@ -64,6 +64,10 @@ access is in an earlier iteration than the second, `=` in the same and `>` in a 
   loops change places.
 - When the report says that the bounds need rewriting, that includes the loops that they used.
   After `swap i, j`, the loops `i in 0..9` and `j in 0..=i` become `j in 0..9` and `i in j..9`.
+- If a loop's start uses a loop that's now inside it, and its step is neither 1 nor -1, the report adds
+  that the step may need rewriting too. After `swap p, f`, the loops
+  `for p in 0..2 { for f in p..12 step 2 { … } }` become
+  `for f in 0..12 { for p in f % 2..=f % 2 { … } }`, where f goes by 1.
 - Each request is judged on top of those approved before it, so the approved ones are safe together.
 - `t += e`, `t -= e` and `t = … + t + …` are recognized as sums. If you haven't declared one, the
   refusal says so. A parallel sum needs atomic additions or partial sums, and its rounding may change.
@@ -200,7 +204,8 @@ parameters. They go by the real values of `/`, `%`, `min` and `max`, with negati
 - An approval names every sum and every peak whose order may change.
 - A refusal that shows iterations blames the outermost loop, in the new order, in which they differ.
 - After a move, a loop's bounds are found to need rewriting exactly when its start or end uses a loop
-  that's now inside it, even within a `/`, `%`, `min` or `max`. That the report asks this about the
+  that's now inside it, even within a `/`, `%`, `min` or `max`. Its step is found to be in doubt
+  exactly when its start does, and the step is neither 1 nor -1. That the report asks this about the
   right loops is only tested.
 - A nest's list has every dependence from one run of a statement to a later run of it or of another,
   and none between two reads.

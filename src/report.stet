@@ -45,6 +45,9 @@ pub fn new_order(band: [Counter], schedule: Schedule) -> Text {
     text.add(
       "  the bounds need rewriting, since those of {counter.name} use a loop that's now inside it\n"
     )
+    if schedule.may_need_new_step(counter, band) {
+      text.add("  the step of {counter.name} may need rewriting too\n")
+    }
   }
 
   text

@@ -418,7 +418,12 @@ fn Formula.loops_used(self, outer: [Text]) -> List<Text> {
 
 pub fn Loop.range_uses(self, outer: [Text] = []) -> List<RangeUse> {
   var uses: List<RangeUse> = [
-    RangeUse { name: @name, step: @step, in_start: @start.loops_used(outer), in_end: @end.loops_used(outer) },
+    RangeUse {
+      name: @name,
+      step: @step,
+      in_start: @start.loops_used(outer),
+      in_end: @end.loops_used(outer),
+    },
   ]
   for node in @body {
     if node is :for_loop(inner) { uses.append(inner.range_uses(outer + [@name])) }

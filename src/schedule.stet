@@ -115,6 +115,20 @@ pub fn Schedule.needing_new_bounds(self, band: [Counter]) -> List<Counter> {
   )
 }
 
+// Whether a loop of the band skips values, from a start that mentions a loop that's now inside it.
+pub fn Schedule.may_need_new_step(self, counter: Counter, band: [Counter]) -> Bool {
+  claim result
+    == (counter.step != 1 and counter.step != -1 and any inner in band {
+      @place(inner) > @place(counter) and counter.first.mentions(inner.variable)
+    })
+
+  // The warning goes under the one about bounds, so it mustn't be due without that.
+  claim if result and band.has(counter) { @needing_new_bounds(band).has(counter) }
+
+  counter.skips_values()
+    and band.any(inner => @place(inner) > @place(counter) and counter.first.uses(inner.variable))
+}
+
 // `first` is sure to run before `second`: the outermost of `loops` in which they differ runs one
 // iteration at a time, and reaches `first` first.
 pub spec fn Schedule.keeps_order(self, loops: [Counter], first: Point, second: Point) -> Bool {
