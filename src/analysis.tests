@@ -473,10 +473,13 @@ fn Plan.loops_off_step(self, kernel: Kernel) -> Set<Text> {
 }
 
 test "a moved loop that keeps its step loses no iteration, unless there's a warning" (seed: u32) {
-  // Few kernels have a loop that a move puts off its step.
+  // Few kernels have a loop that a move can put off its step, so this looks through several.
   for offset in 0..10 {
     kernel = random_kernel(10 * Int(seed) + offset)
     var plan = Plan { bands: kernel.root.bands() }
+    inside_out = Plan { bands: plan.bands.map(names => names.reversed()) }
+    if inside_out.loops_off_step(kernel).is_empty() { continue }
+
     for index, verdict in verdicts_in(report_on(kernel)) {
       request = kernel.requests[index]
       if not verdict[0].starts_with("APPROVED") or request.action == "parallel" { continue }
