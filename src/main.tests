@@ -291,6 +291,62 @@ test "parameters that a nest doesn't use don't use up its effort" with scenarios
   })
 }
 
+test "an unused parameter that depends on a used one gets no kernel rejected" with scenarios {
+  with_tool(() => {
+    expect run_on([
+      "param n in 16..=1228800 step 16",
+      "param m in 0..n step 12",
+      "array x[n]",
+      "parallel p",
+      `for p in 0..6 step 3 { for f in p..n step 24 { x[f + 2] = 0 } }`,
+    ]) == plain_approval("p", 4)
+  })
+}
+
+test "an unused parameter may have the widest of ranges" with scenarios {
+  with_tool(() => {
+    result = run_on([
+      "param seed in -1..=9223372036854775807",
+      "array x[9]",
+      `for i in 0..8 { x[i] = x[i + 1] }`,
+    ])
+    expect result == CommandResult {
+      stdout: text_of([
+        "Loop i at line 3 has 1 dependence",
+        "  anti  x[i + 1] (line 3) -> x[i] (line 3)  (i <)",
+        "",
+        "0 requests: 0 approved, 0 refused",
+      ]),
+    }
+  })
+}
+
+test "an unused parameter is shown with an allowed value, even one beyond 64 bits" with scenarios {
+  with_tool(() => {
+    result = run_on([
+      "param n in 1..=8",
+      "param huge in 4611686018427387904 * n..=4611686018427387904 * n",
+      "param wide in -4611686018427387904 * n..=-5",
+      `array x[15] parallel i for i in 0..n { x[i] = x[i + 7] }`,
+    ])
+    expect result == CommandResult {
+      exit_code: 1,
+      stdout: text_of([
+        "Loop i at line 4 has 1 dependence",
+        "  anti  x[i + 7] (line 4) -> x[i] (line 4)  (i <)",
+        "",
+        "REFUSED parallel i (line 4)",
+        "  anti dependence x[i + 7] (line 4) -> x[i] (line 4), direction (i <)",
+        "    first  n=8 huge=36893488147419103232 wide=-5 i=0  reads x[7]",
+        "    then   n=8 huge=36893488147419103232 wide=-5 i=7  writes x[7]",
+        "    loop i could run these at the same time",
+        "",
+        "1 request: 0 approved, 1 refused",
+      ]),
+    }
+  })
+}
+
 test "a mistake is reported with its place, and exits with 2" with scenarios {
   with_tool(() => {
     write_file("fir.kernel", "array x[9]\nx[0] = y")
