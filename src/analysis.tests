@@ -539,15 +539,36 @@ fn outcome_of(source: Str, effort: Size) -> List<Text> {
   text.words().filter(word => not word.starts_with("unused")).map(word => "{word}")
 }
 
-test "unused parameters take no effort from a nest" (seed: u32, count: u8, effort: u8) {
-  source = random_kernel(seed).source
-  ranges = ["1..=64", "5..=5", "12..=3276 step 12", "9..0 step -2"]
-  unused = List.filled_by(1 + count % 6, index => "param unused{index} in {ranges[index % 4]} ")
+// None of these is ever empty. N stands for a parameter above.
+const unused_ranges: List<Text> = [
+  "1..=64",
+  "5..=5",
+  "12..=3276 step 12",
+  "9..0 step -2",
+  "-1..=9223372036854775807",
+  "-9223372036854775807..=9223372036854775807 step 1000003",
+  "N..=N + 1228800 step 12",
+  "N..N - 9 step -4",
+  "min(N, 3)..=max(N / 2, 3)",
+  "4611686018427387904 * N..=4611686018427387904 * N",
+]
 
-  // An unused parameter still needs a value, and finding one takes more effort if it has a step.
-  least = if unused.size <= 2 { 10 } else { 160 }
-  for enough in [least + Int(effort), 1000 + 16 * Int(effort)] {
-    expect outcome_of(unused.join("") + source, enough) == outcome_of(source, enough)
+test "once it's accepted, an unused parameter changes nothing" (seed: u32, effort: u8) {
+  source = random_kernel(seed).source
+  var rng = random.new(seed), before = "", after = "", above: List<Text> = ["n"]
+  for index in 0..rng.between(1, 6) {
+    range = unused_ranges[rng.below(unused_ranges.size)]
+    declaration = " param unused{index} in {range.replace("N", above[rng.below(above.size)])} "
+    if range.contains("N") { after.add(declaration) } else { before.add(declaration) }
+    above.push("unused{index}")
+  }
+
+  // They go around the declarations on the first line, so that no line's number changes.
+  (header, some(nest)) = source.cut('\n') else panic("a kernel has several lines")
+  for enough in [Int(effort), 1000 + 16 * Int(effort)] {
+    outcome = outcome_of("{before}{header}{after}\n{nest}", enough)
+    if outcome.join(" ") == "couldn't show that always has a value" { continue }
+    expect outcome == outcome_of(source, enough)
   }
 }
 

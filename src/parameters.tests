@@ -126,6 +126,38 @@ test "a collision counts at any declared value, whatever parameters follow" (see
   }
 }
 
+test "the values that are shown are allowed, whichever parameter is used" (seed: u32, pick: u16) {
+  all = random_parameters(seed)
+  if not true_messages(all).is_empty() { return }
+
+  used = "p{Int(pick) % all.size}"
+  allowed = combinations(all).map(values => {
+    List.filled_by(all.size, index => "p{index}={values[index]}").join(" ")
+  })
+
+  nest = "parallel i for i in 0..2 \{ x[999 + {used}] = 0 }"
+  report = analyze("{header(all)} array x[9999] {nest}", solver.default_effort).report()
+  expect allowed.any(
+    run => report.contains("first  {run} i=0") and report.contains("then   {run} i=1")
+  )
+
+  problem = problem_in("{header(all)} array x[0] x[{used}] = 0")
+  expect allowed.any(run => problem.ends_with(" is outside the array x[0] when {run}"))
+}
+
+test "an unused parameter doesn't make a later range harder to accept" (seed: u32, effort: u8) {
+  [first, ..] = random_parameters(seed) else panic("there's always a parameter")
+  range = each("p0..=p0 + 999 step 12", "4611686018427387904 * p0..=4611686018427387904 * p0")
+  above = header([first])
+  unused = "param unused in {range}"
+  if problem_in("{above} {unused}", effort) != "none" { return }
+
+  rest = header(random_parameters(seed)).trim_prefix(above)
+  words = problem_in("{above} {unused} {rest}", effort).words().list()
+  expect words.filter(word => not word.starts_with("unused=")).join(" ")
+    == problem_in("{above} {rest}", effort)
+}
+
 test "a constant range is settled with no effort, however wide it is" {
   most = Int.max_value()
   for range in ["0..={most}", "-{most}..={most}", "{most}..=-{most} step -1", "{most}..={most}"] {
