@@ -1,8 +1,9 @@
 // Looks for an iteration of one access and an iteration of another that touch the same element.
+import big { Integer }
 import ./formula { Formula, combine }
 import ./inequalities { hold_at }
 import ./kernel { Access, Counter }
-import ./linear { Point, interleave }
+import ./linear { Point, interleave, point_of }
 
 // Where the second iteration is, compared with the first, in the order in which a loop runs.
 pub table Direction | symbol: Str {
@@ -43,20 +44,19 @@ pub spec fn meet(conditions: [Condition], first: Point, second: Point) -> Bool {
 pub type Collision {
   pub readonly source: Frozen<Access>,
   pub readonly sink: Frozen<Access>,
-  pub readonly first: List<Int>,
-  pub readonly second: List<Int>,
-  pub readonly element: List<Int>,
+  pub readonly first: List<Integer>,
+  pub readonly second: List<Integer>,
+  pub readonly element: List<Integer>,
 }
   // Both iterations lie within their loops' bounds, and address exactly the same element.
-  claim collide(@source, @sink, Point { values: @first }, Point { values: @second })
-  claim @source.addresses(Point { values: @first }, @element)
+  claim collide(@source, @sink, point_of(@first), point_of(@second))
+  claim @source.addresses(point_of(@first), @element)
 
 pub fn Collision.direction(self, counter: Counter) -> Direction {
-  claim result == direction_in(counter, Point { values: @first }, Point { values: @second })
+  claim result == direction_in(counter, point_of(@first), point_of(@second))
 
-  from = @first[counter.variable]
-  to = @second[counter.variable]
-  if from == to { :same } else if (from < to) == (counter.step > 0) { :later } else { :earlier }
+  order = @first[counter.variable].compare(@second[counter.variable])
+  if order == 0 { :same } else if (order < 0) == (counter.step > 0) { :later } else { :earlier }
 }
 
 pub type Finding = impossible | found(Collision) | undecided
@@ -76,7 +76,7 @@ pub fn find_collision(
   claim if result is :found(collision) {
     collision.source == source
       and collision.sink == sink
-      and meet(conditions, Point { values: collision.first }, Point { values: collision.second })
+      and meet(conditions, point_of(collision.first), point_of(collision.second))
   }
 
   if source.array != sink.array or contradict(conditions) { return :impossible }
@@ -86,7 +86,7 @@ pub fn find_collision(
     :impossible => :impossible
     :undecided => :undecided
     :solution(values) => {
-      collision = checked(source, sink, values) catch linear.Overflow(_) { return :undecided }
+      collision = checked(source, sink, values)
       for condition in conditions {
         if collision.direction(condition.counter) != condition.direction {
           panic("the solver's iterations have the wrong direction")
@@ -169,10 +169,10 @@ fn Condition.rows(self) -> List<Formula> {
 // Takes the solver's values apart, and tests them without relying on the rows.
 fn checked(source: Frozen<Access>, sink: Frozen<Access>, values: [Int]) -> Collision {
   require source.array == sink.array
-  claim if succeeds { result.source == source and result.sink == sink }
+  claim result.source == source and result.sink == sink
 
-  first = List.filled_by(source.width, variable => values[2 * variable])
-  second = List.filled_by(sink.width, variable => values[2 * variable + 1])
+  first = List.filled_by(source.width, variable => Integer.from_int(values[2 * variable]))
+  second = List.filled_by(sink.width, variable => Integer.from_int(values[2 * variable + 1]))
   element = source.element_in(first) else panic("the solver's iteration is outside its loops")
   if sink.element_in(second) != element { panic("the solver's iterations don't collide") }
   if source.parameters.any(parameter => first[parameter.variable] != second[parameter.variable]) {

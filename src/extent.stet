@@ -1,5 +1,6 @@
 // Checks that a subscript stays inside its array. The analysis compares subscripts one dimension at
 // a time, so it would miss the collisions of one that ran over into the next row or another array.
+import big { Integer }
 import ./formula { Formula }
 import ./inequalities
 import ./kernel { Access }
@@ -55,9 +56,10 @@ fn undecided(access: Access) -> Mistake {
   Mistake { at: access.at, message: "couldn't show that {access.text} stays inside its array" }
 }
 
-fn overrun(access: Access, values: [Int]) -> Mistake {
+fn overrun(access: Access, solution: [Int]) -> Mistake {
+  values = solution.map(value => Integer.from_int(value))
   element = access.element_in(values) else panic("the solver's iteration is outside its loops")
-  declared = access.element_text(access.sizes.map(size => Int(size.evaluate(values))))
+  declared = access.element_text(access.sizes.map(size => size.evaluate(values)))
   moment = if values.is_empty() { "" } else { " when {access.iteration_text(values)}" }
   Mistake {
     at: access.at,

@@ -18,6 +18,11 @@ test "a subscript may reach both ends of its array, and no further" {
   expect problem_in(`array x[9] x[9] = 0`) == "x[9] is outside the array x[9]"
 }
 
+test "an element is shown even if it's beyond 64 bits" {
+  expect problem_in(`array x[2][9] for i in 2..3 { x[i][4611686018427387904 * i] = 0 }`)
+    == "x[2][9223372036854775808] is outside the array x[2][9] when i=2"
+}
+
 test "a row can't run over into the next" {
   expect problem_in(`array x[2][9] for i in 0..9 { x[0][i + 1] = 0 }`)
     == "x[0][9] is outside the array x[2][9] when i=8"

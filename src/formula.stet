@@ -1,7 +1,8 @@
 // The integer expressions of subscripts, bounds and sizes: a linear expression, plus multiples of
 // quotients, remainders, minimums and maximums. The arithmetic is exact, or else fails with
 // Overflow.
-import ./linear { Linear, Number, Point, Side, interleave, weighted_sum }
+import big { Integer }
+import ./linear { Linear, Number, Point, Side, interleave, point_of, weighted_sum }
 
 part proofs/formula
 
@@ -58,7 +59,9 @@ pub fn apply(take operation: Operation) -> Formula {
     every point: Point { result.value(point) == (old operation).value_at(point) }
   }
 
-  if operation.has_constant_operands() { return constant(operation.evaluate([])) }
+  if operation.has_constant_operands() {
+    return constant(operation.evaluate([]).to_int() else panic("the result outgrew its operands"))
+  }
 
   sorted: Operation = match take operation {
     :min(one, other) if other.sort_key() < one.sort_key() => :min(other, one)
@@ -180,26 +183,37 @@ pub fn Formula.plus_constant(take self, amount: Int) -> Formula {
 }
 
 // `values` needs an item for each variable that appears.
-pub fn Formula.evaluate(self, values: [Int]) -> Number {
-  claim if succeeds { result == @value(Point { values }) }
+pub fn Formula.evaluate(self, values: [Integer]) -> Integer {
+  claim result.value() == @value(point_of(values))
 
-  var total = @linear.evaluate(values)
+  var total = @linear.evaluate_exactly(values)
   for term in @terms {
-    total = weighted_sum(1, total, term.factor, term.operation.evaluate(values))
+    total = total.add(term.operation.evaluate(values).mul_int(term.factor))
   }
 
   total
 }
 
-fn Operation.evaluate(self, values: [Int]) -> Number {
-  claim if succeeds { result == @value_at(Point { values }) }
+fn Operation.evaluate(self, values: [Integer]) -> Integer {
+  claim result.value() == @value_at(point_of(values))
 
   match self {
-    :quotient(dividend, divisor) => dividend.evaluate(values) / divisor
-    :remainder(dividend, divisor) => dividend.evaluate(values) % divisor
-    :min(one, other) => min(one.evaluate(values), other.evaluate(values))
-    :max(one, other) => max(one.evaluate(values), other.evaluate(values))
+    :quotient(dividend, divisor) => divide(dividend.evaluate(values), divisor).quotient
+    :remainder(dividend, divisor) => divide(dividend.evaluate(values), divisor).remainder
+    :min(one, other) => in_order(one.evaluate(values), other.evaluate(values)).0
+    :max(one, other) => in_order(one.evaluate(values), other.evaluate(values)).1
   }
+}
+
+fn divide(dividend: Integer, divisor: Divisor) -> big.Division {
+  claim result.quotient.value() == dividend.value() / divisor
+  claim result.remainder.value() == dividend.value() % divisor
+
+  dividend.div_rem_truncated(Integer.from_int(divisor)) else panic("a divisor is never 0")
+}
+
+fn in_order(take one: Integer, take other: Integer) -> (Integer, Integer) {
+  if one.compare(other) <= 0 { (one, other) } else { (other, one) }
 }
 
 // The variable is in the formula, perhaps inside an operation.

@@ -1,5 +1,9 @@
 import random
 
+fn Formula.at(self, values: [Int]) -> Int {
+  @evaluate(values.map(value => Integer.from_int(value))).to_int() else panic("it's too large")
+}
+
 fn quotient(dividend: Formula, divisor: Divisor) -> Formula { apply(:quotient(dividend, divisor)) }
 
 test "division rounds toward 0, for a variable as for a constant" {
@@ -7,16 +11,16 @@ test "division rounds toward 0, for a variable as for a constant" {
     each((7, 2, 3, 1), (-7, 2, -3, -1), (7, -2, -3, 1), (-7, -2, 3, -1), (-6, 3, -2, 0))
   expect quotient(constant(dividend), divisor) == constant(whole)
   expect apply(:remainder(constant(dividend), divisor)) == constant(left)
-  expect quotient(variable(0), divisor).evaluate([dividend]) == whole
-  expect apply(:remainder(variable(0), divisor)).evaluate([dividend]) == left
+  expect quotient(variable(0), divisor).at([dividend]) == whole
+  expect apply(:remainder(variable(0), divisor)).at([dividend]) == left
 }
 
 test "min and max don't mind the order of their operands" {
   x = variable(0)
   expect apply(:min(x, constant(3))) == apply(:min(constant(3), x))
   expect apply(:max(x, variable(1))) == apply(:max(variable(1), x))
-  expect [-5, 5].map(value => apply(:min(x, constant(3))).evaluate([value])) == [-5, 3]
-  expect [-5, 5].map(value => apply(:max(x, constant(3))).evaluate([value])) == [3, 5]
+  expect [-5, 5].map(value => apply(:min(x, constant(3))).at([value])) == [-5, 3]
+  expect [-5, 5].map(value => apply(:max(x, constant(3))).at([value])) == [3, 5]
   expect apply(:max(constant(-1), constant(-2))) == constant(-1)
 }
 
@@ -43,7 +47,7 @@ test "terms are gathered in any order, and keep their values" (seed: u32, point:
   var total = constant(0)
   for part in parts { total = total.plus(part) }
   expect total.terms.size == parts.size - 1
-  expect total.evaluate(values) == parts.sum(part => Int(part.evaluate(values)))
+  expect total.at(values) == parts.sum(part => part.at(values))
 
   rng.shuffle(edit parts)
   var shuffled = constant(0), left = copy total
@@ -55,11 +59,11 @@ test "terms are gathered in any order, and keep their values" (seed: u32, point:
   expect shuffled == total and left == constant(0) and total.times(0) == constant(0)
 }
 
-test "arithmetic fails instead of wrapping" {
+test "arithmetic never wraps" {
   largest = quotient(variable(0), 2).times(Int.max_value())
   expect largest.times(2) fails linear.Overflow {}
   expect largest.plus(largest) fails linear.Overflow {}
-  expect largest.evaluate([4]) fails linear.Overflow {}
+  expect "{largest.evaluate([Integer.from_int(4)])}" == "18446744073709551614"
 }
 
 test "a variable inside an operation is used" {
@@ -71,7 +75,7 @@ test "a variable inside an operation is used" {
 test "renumbering keeps a formula's value" (first: [i8; 2], second: [i8; 2]) {
   both: List<Int> = [first[0], second[0], first[1], second[1]]
   for part in assorted() {
-    expect part.on(:first).evaluate(both) == part.evaluate([first[0], first[1]])
-    expect part.on(:second).evaluate(both) == part.evaluate([second[0], second[1]])
+    expect part.on(:first).at(both) == part.at([first[0], first[1]])
+    expect part.on(:second).at(both) == part.at([second[0], second[1]])
   }
 }

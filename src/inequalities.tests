@@ -1,3 +1,4 @@
+import big { Integer }
 import random { Rng }
 import ./solver { default_effort }
 
@@ -35,7 +36,8 @@ fn random_formula(edit rng: Rng, depth: Int) -> Formula {
 }
 
 fn is_solution(rows: [Formula], values: [Int]) -> Bool {
-  rows.all(row => row.evaluate(values) >= 0)
+  exact = values.map(value => Integer.from_int(value))
+  rows.all(row => row.evaluate(exact).sign() >= 0)
 }
 
 test "the answer agrees with trying every point" (seed: u32) {

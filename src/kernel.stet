@@ -2,9 +2,11 @@
 //
 // An *iteration* is a value for each variable in scope. The parameters are numbered first, and then
 // the loops from the outside in, so two accesses agree on the numbers of those that they share.
+// The values may be of any size, so that an iteration can always be checked and shown.
+import big { Integer }
 import ./formula { Formula, combine }
 import ./inequalities { hold_at }
-import ./linear { Number, Point }
+import ./linear { Number, Point, point_of }
 import ./reduction { Combiner, Reduction }
 
 // A loop's counter goes from `first` by `step`, and doesn't pass `last`. If it skips values, the
@@ -86,16 +88,15 @@ pub fn Counter.rows(self) -> List<Formula> {
   rows
 }
 
-pub fn Counter.takes_value_in(self, values: [Int]) -> Bool {
-  claim if succeeds { result == @allows(Point { values }) }
+pub fn Counter.takes_value_in(self, values: [Integer]) -> Bool {
+  claim result == @allows(point_of(values))
 
   value = values[@variable]
   first = @first.evaluate(values)
   last = @last.evaluate(values)
-  is_in_range = if @step > 0 { first <= value <= last } else { first >= value >= last }
+  is_in_range = value.compare(first) != -@step.sign() and value.compare(last) != @step.sign()
   is_in_range
-    and (not @skips_values()
-      or value == linear.weighted_sum(1, first, @step, values[@variable + 1]))
+    and (not @skips_values() or value.compare(first.add(values[@variable + 1].mul_int(@step))) == 0)
 }
 
 pub fn rows_of(counters: [Counter]) -> List<Formula> {
@@ -112,7 +113,7 @@ pub fn rows_of(counters: [Counter]) -> List<Formula> {
 }
 
 // Such as "n=64 i=0 j=3".
-pub fn values_text(counters: [Counter], values: [Int]) -> Text {
+pub fn values_text(counters: [Counter], values: [Integer]) -> Text {
   counters.map(counter => "{counter.name}={values[counter.variable]}").join(" ")
 }
 
@@ -168,30 +169,31 @@ pub fn Access.rows(self) -> List<Formula> {
   rows
 }
 
-pub fn Access.iteration_text(self, values: [Int]) -> Text {
+pub fn Access.iteration_text(self, values: [Integer]) -> Text {
   values_text(@parameters + @loops, values)
 }
 
-pub fn Access.element_text(self, element: [Int]) -> Text {
+pub fn Access.element_text(self, element: [Integer]) -> Text {
   @name + @written_part(element).map(index => "[{index}]").join("")
 }
 
-pub spec fn Access.addresses(self, iteration: Point, element: [Int]) -> Bool {
-  element.size == @subscripts.size
-    and every index in 0..element.size { @subscripts[index].value(iteration) == element[index] }
+pub spec fn Access.addresses(self, iteration: Point, element: [Integer]) -> Bool {
+  element.size == @subscripts.size and every index in 0..element.size {
+    @subscripts[index].value(iteration) == element[index].value()
+  }
 }
 
 // Returns the element that it addresses, or none if that iteration never runs.
-pub fn Access.element_in(self, values: [Int]) -> List<Int>? {
-  claim if succeeds and result is some(element) {
-    @runs_in(Point { values }) and @addresses(Point { values }, element)
+pub fn Access.element_in(self, values: [Integer]) -> List<Integer>? {
+  claim if result is some(element) {
+    @runs_in(point_of(values)) and @addresses(point_of(values), element)
   }
 
   for counter in @parameters + @loops {
     if not counter.takes_value_in(values) { return none }
   }
 
-  var element = List<Int>()
+  var element = List<Integer>()
   for subscript in @subscripts { element.push(subscript.evaluate(values)) }
   element
 }

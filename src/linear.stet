@@ -1,5 +1,7 @@
 // Linear expressions over numbered integer variables. The solver's constraints are all of this
 // kind. The arithmetic is exact, or else fails with Overflow.
+import big { Integer }
+
 part proofs/linear
 
 pub data Overflow {}
@@ -16,6 +18,10 @@ pub spec data Point { values: List<Int> }
 
 pub spec fn Point.at(self, index: Int) -> Int {
   if 0 <= index < @values.size { @values[index] } else { 0 }
+}
+
+pub spec fn point_of(values: [Integer]) -> Point {
+  Point { values: values.map(number => number.value()) }
 }
 
 pub spec fn Point.moved(self, variable: Size, distance: Int) -> Point {
@@ -167,6 +173,21 @@ pub fn Linear.evaluate(self, values: [Int]) -> Number {
   var total: Number = @constant
   for index in 0..@width() {
     total = weighted_sum(1, total, @coefficients[index], values[index])
+  }
+
+  total
+}
+
+// Like `evaluate`, but slower, and for numbers of any size.
+pub fn Linear.evaluate_exactly(self, values: [Integer]) -> Integer {
+  require @width() <= values.size
+  claim result.value() == @value(point_of(values))
+
+  var total = Integer.from_int(@constant)
+  for index, coefficient in @coefficients {
+    invariant total.value() == @constant + dot(@coefficients, point_of(values), index)
+
+    if coefficient != 0 { total = total.add(values[index].mul_int(coefficient)) }
   }
 
   total

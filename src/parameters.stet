@@ -1,10 +1,10 @@
 // A kernel's parameters. Every question is about the runs that all of them allow together, so one
 // whose range could be empty would hide the collisions for some values of those above it.
+import big { Integer }
 import ./formula
 import ./inequalities
 import ./kernel { Counter }
-import ./linear { Point }
-import ./solver { Answer }
+import ./linear { Point, point_of }
 import ./syntax { Mistake }
 
 part proofs/parameters
@@ -46,7 +46,7 @@ pub fn Parameters.add(edit self, parameter: Counter, effort: Size) {
       return
     }
     :undecided => "couldn't show that {parameter.name} always has a value"
-    :solution(values) => if has_constant_range(parameter) {
+    :found(values) => if has_constant_range(parameter) {
       "{parameter.name} has no values"
     } else {
       "{parameter.name} has no values when {kernel.values_text(@counters, values)}"
@@ -76,41 +76,44 @@ spec fn is_empty_in(parameter: Counter, run: Point) -> Bool {
   if parameter.step > 0 { first > last } else { first < last }
 }
 
+type Finding = impossible | found(List<Integer>) | undecided
+
 // Looks for values of the parameters above that leave this one with none. A constant range doesn't
 // need any.
-fn find_empty_range(parameter: Counter, above: [Counter], effort: Size) -> Answer {
+fn find_empty_range(parameter: Counter, above: [Counter], effort: Size) -> Finding {
   claim if succeeds and result is :impossible {
     every run: Point { not (allow(above, run) and is_empty_in(parameter, run)) }
   }
 
-  claim if succeeds and result is :solution(values) {
-    is_empty_in(parameter, Point { values })
-      and (has_constant_range(parameter) or allow(above, Point { values }))
+  claim if succeeds and result is :found(values) {
+    is_empty_in(parameter, point_of(values))
+      and (has_constant_range(parameter) or allow(above, point_of(values)))
   }
 
   // Comparing the two ends takes no effort, and can't overflow as subtracting them might.
   if has_constant_range(parameter) {
-    return if is_empty_for(parameter, []) { :solution([]) } else { :impossible }
+    return if is_empty_for(parameter, []) { :found([]) } else { :impossible }
   }
 
   overshoot = parameter.first.minus(parameter.last).times(parameter.step.sign())
   rows = kernel.rows_of(above) + [overshoot.plus_constant(-1)]
-  answer = inequalities.solve(rows, parameter.variable, effort)
-  if answer is :solution(values) {
-    for counter in above {
-      if not counter.takes_value_in(values) { panic("the solver's values aren't allowed") }
+  match inequalities.solve(rows, parameter.variable, effort) {
+    :impossible => :impossible
+    :undecided => :undecided
+    :solution(solution) => {
+      values = solution.map(value => Integer.from_int(value))
+      for counter in above {
+        if not counter.takes_value_in(values) { panic("the solver's values aren't allowed") }
+      }
+
+      if not is_empty_for(parameter, values) { panic("the solver's values don't empty the range") }
+      :found(values)
     }
-
-    if not is_empty_for(parameter, values) { panic("the solver's values don't empty the range") }
   }
-
-  answer
 }
 
-fn is_empty_for(parameter: Counter, values: [Int]) -> Bool {
-  claim if succeeds { result == is_empty_in(parameter, Point { values }) }
+fn is_empty_for(parameter: Counter, values: [Integer]) -> Bool {
+  claim result == is_empty_in(parameter, point_of(values))
 
-  first = parameter.first.evaluate(values)
-  last = parameter.last.evaluate(values)
-  if parameter.step > 0 { first > last } else { first < last }
+  parameter.first.evaluate(values).compare(parameter.last.evaluate(values)) == parameter.step.sign()
 }

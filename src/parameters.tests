@@ -2,6 +2,7 @@
 import random { Rng }
 import ./analysis { analyze }
 import ./sample_kernels { operate }
+import ./solver
 
 // There's a factor for each parameter above. The total may then go through an operation, with a
 // constant as its second operand.

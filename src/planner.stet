@@ -3,7 +3,7 @@ import ./collision { Collision, Condition, Direction, direction_in, find_collisi
 import ./dependence { Dependence, carried_by, depends, lists_all_between, shared_loops }
 import ./extent { stays_inside }
 import ./kernel { Access, Change, Counter }
-import ./linear { Point }
+import ./linear { Point, point_of }
 import ./reduction { Reduction }
 import ./schedule { Schedule, agree_outside }
 
@@ -80,8 +80,8 @@ pub spec fn is_kept(source: Access, sink: Access, carrier: Int, schedule: Schedu
 // Its iterations, if it has any, really depend on each other, and the schedule doesn't order them.
 pub spec fn Violation.is_real(self, schedule: Schedule) -> Bool {
   some(pair) = @collision else return true
-  first = Point { values: pair.first }
-  second = Point { values: pair.second }
+  first = point_of(pair.first)
+  second = point_of(pair.second)
   pair.source == @dependence.source
     and pair.sink == @dependence.sink
     and depends(pair.source, pair.sink, @dependence.carrier, first, second)
@@ -96,8 +96,8 @@ pub spec fn Violation.is_real(self, schedule: Schedule) -> Bool {
 // It either reaches the second one first, or is parallel.
 pub spec fn Violation.blames_right_loop(self, schedule: Schedule) -> Bool {
   some(pair) = @collision else return true
-  first = Point { values: pair.first }
-  second = Point { values: pair.second }
+  first = point_of(pair.first)
+  second = point_of(pair.second)
   loops = schedule.order(shared_loops(pair.source, pair.sink))
   not schedule.keeps_order_in(@culprit, first, second) and any depth in 0..loops.size {
     loops[depth] == @culprit and agree_outside(loops, depth, first, second)
@@ -240,8 +240,8 @@ fn find_disorder(
   }
 
   claim if result is :found(pair) {
-    first = Point { values: pair.first }
-    second = Point { values: pair.second }
+    first = point_of(pair.first)
+    second = point_of(pair.second)
     pair.source == dependence.source
       and pair.sink == dependence.sink
       and meet(conditions, first, second)

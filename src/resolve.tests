@@ -1,3 +1,4 @@
+import big { Integer }
 import random { Rng }
 import ./sample_kernels { operate }
 
@@ -116,7 +117,7 @@ test "a subscript, a bound and a size have the value that was written" (seed: u3
   write = nest.accesses[0]
   k = nest.loops[2]
   for read in [write.subscripts[2], write.sizes[0], k.first, k.last] {
-    expect read.evaluate(point) == value
+    expect read.evaluate(point.map(number => Integer.from_int(number))).to_int() == value
   }
 }
 
@@ -130,7 +131,7 @@ test "in a value, % reads its operands, and any divisor will do" {
 }
 
 fn constant_called(text: Str) -> Int {
-  read_kernel("const c = {text} for i in c..0 \{}")[0].loops[0].first.evaluate([])
+  read_kernel("const c = {text} for i in c..0 \{}")[0].loops[0].first.linear.constant
 }
 
 test "a constant's division rounds toward 0, and % is what it leaves" {
