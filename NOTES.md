@@ -26,6 +26,9 @@ None.
 10. A search changes its order only if I declared it, with `peak`.
 11. Deciding more kernels costs the others nothing: one that was fully decided keeps its verdicts and
     its list, and isn't noticeably slower. The iterations that it shows may change.
+12. Once its range is accepted, a parameter that nothing uses changes no verdict or listed dependence,
+    and gets no kernel rejected, at any `--effort`. Colliding iterations still show an allowed value
+    for it.
 
 ## Other rules that a user would notice
 - Outermost loops run one after another, so dependences between two of them aren't listed.
@@ -66,9 +69,11 @@ None.
 - If the tests can't decide whether a parameter's range can be empty, the kernel is rejected with
   `couldn't show that k always has a value`. Too little `--effort` can cause that, and so can 64-bit
   overflow, as in `n..=9223372036854775807`. A constant range is always decided.
-- Parameters and loops that have nothing to do with each other get `--effort` separately, so unused
-  parameters don't make a question harder.
+- Parameters and loops that have nothing to do with each other get `--effort` separately.
+- A parameter that has no part in a collision or a mistake, such as an unused one, is shown with its
+  allowed value that's nearest to 0, or with its first value if its step is neither 1 nor -1.
 - Only the first mistake in a kernel is reported, with no verdicts. Its syntax is checked first, then
   its names and ranges, including a parameter with no values, and last its arrays' sizes.
-- Integers have 64 bits. Loops, parentheses, and `/`, `%`, `min` and `max` of variables each nest less
-  than 500 deep, to protect the stack. `f / 2 / 2` nests as `(f / 2) / 2` does.
+- Integers have 64 bits, but an element or an unused parameter is shown exactly even if it's larger.
+- Loops, parentheses, and `/`, `%`, `min` and `max` of variables each nest less than 500 deep, to
+  protect the stack. `f / 2 / 2` nests as `(f / 2) / 2` does.

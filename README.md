@@ -74,7 +74,7 @@ access is in an earlier iteration than the second, `=` in the same and `>` in a 
 - A kernel with a subscript that can leave its array is rejected, since it would hide collisions.
 - A parameter needs a value for every allowed combination of those above it, even if nothing uses
   it. After `param n in 4..=8`, `param k in 4..n` is rejected with `k has no values when n=4`. A loop
-  may be empty.
+  may be empty. Once it's accepted, a parameter that nothing uses changes no answer.
 - A function can't have the name of an array or a scalar that's in scope, since `x(i)` may be meant
   as `x[i]`, and `g (i + 1)` as `g * (i + 1)`. For `max = max(max, x[i])`, rename the scalar.
 - The analysis assumes that different arrays don't overlap, and that a function such as `conj` only
@@ -229,6 +229,7 @@ checks ever failed, the program would stop.
   about the order of its accesses.
 - That safe requests do get approved, and that valid kernels, parameters, real sums and real
   searches are accepted.
+- That an unused parameter never leaves a question undecided.
 - That ordinary questions get decided, and how fast. The proofs would allow `undecided` for any of
   them.
 - The printed report, the kinds of its dependences, its warnings, the messages for mistakes and the

@@ -3,7 +3,7 @@ import big { Integer }
 import ./formula { Formula, combine }
 import ./inequalities { hold_at }
 import ./kernel { Access, Counter }
-import ./linear { Point, interleave, point_of }
+import ./linear { Point, Side, interleave, point_of }
 
 // Where the second iteration is, compared with the first, in the order in which a loop runs.
 pub table Direction | symbol: Str {
@@ -117,11 +117,13 @@ fn rows_for(source: Access, sink: Access, conditions: [Condition]) -> List<Formu
     }
   }
 
+  used = source.parameters_for(source.subscripts).union(sink.parameters_for(sink.subscripts))
   var rows = List<Formula>()
   rows.reserve(4 * (source.width + sink.width))
-  for row in source.rows() { rows.push(row.on(:first)) }
-  for row in sink.rows() { rows.push(row.on(:second)) }
+  for row in source.rows(used) { rows.push(row.on(:first)) }
+  for row in sink.rows(used) { rows.push(row.on(:second)) }
   for parameter in source.parameters {
+    if not used.has(parameter.variable) { continue }
     rows.append(Condition { counter: parameter, direction: :same }.rows())
   }
 
@@ -171,8 +173,8 @@ fn checked(source: Frozen<Access>, sink: Frozen<Access>, values: [Int]) -> Colli
   require source.array == sink.array
   claim result.source == source and result.sink == sink
 
-  first = List.filled_by(source.width, variable => Integer.from_int(values[2 * variable]))
-  second = List.filled_by(sink.width, variable => Integer.from_int(values[2 * variable + 1]))
+  first = iteration_of(source, :first, values)
+  second = iteration_of(sink, :second, values)
   element = source.element_in(first) else panic("the solver's iteration is outside its loops")
   if sink.element_in(second) != element { panic("the solver's iterations don't collide") }
   if source.parameters.any(parameter => first[parameter.variable] != second[parameter.variable]) {
@@ -180,4 +182,9 @@ fn checked(source: Frozen<Access>, sink: Frozen<Access>, values: [Int]) -> Colli
   }
 
   Collision { source, sink, first, second, element }
+}
+
+fn iteration_of(access: Access, side: Side, values: [Int]) -> List<Integer> {
+  own = List.filled_by(access.width, variable => values[2 * variable + side.offset])
+  kernel.with_every_parameter(own, access.parameters)
 }

@@ -1,6 +1,5 @@
 // Checks that a subscript stays inside its array. The analysis compares subscripts one dimension at
 // a time, so it would miss the collisions of one that ran over into the next row or another array.
-import big { Integer }
 import ./formula { Formula }
 import ./inequalities
 import ./kernel { Access }
@@ -40,10 +39,10 @@ fn refuse_if_below(value: Formula, limit: Formula, access: Access, effort: Size)
     }
   }
 
-  var rows = access.rows()
   shortfall = limit.minus(value).plus_constant(-1)
   if shortfall.is_constant() and shortfall.linear.constant < 0 { return }
 
+  var rows = access.rows(access.parameters_for([shortfall]))
   rows.push(shortfall)
   match inequalities.solve(rows, access.width, effort) {
     :impossible => {}
@@ -57,7 +56,7 @@ fn undecided(access: Access) -> Mistake {
 }
 
 fn overrun(access: Access, solution: [Int]) -> Mistake {
-  values = solution.map(value => Integer.from_int(value))
+  values = kernel.with_every_parameter(solution, access.parameters)
   element = access.element_in(values) else panic("the solver's iteration is outside its loops")
   declared = access.element_text(access.sizes.map(size => size.evaluate(values)))
   moment = if values.is_empty() { "" } else { " when {access.iteration_text(values)}" }
@@ -69,6 +68,6 @@ fn overrun(access: Access, solution: [Int]) -> Mistake {
 
 // Any request is safe for a statement that never runs, but its bounds are likely to be a slip.
 pub fn never_runs(access: Access, effort: Size) -> Bool {
-  rows = access.rows() catch linear.Overflow(_) { return false }
+  rows = access.rows(access.parameters_for([])) catch linear.Overflow(_) { return false }
   inequalities.solve(rows, access.width, effort) is :impossible
 }

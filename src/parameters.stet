@@ -96,12 +96,13 @@ fn find_empty_range(parameter: Counter, above: [Counter], effort: Size) -> Findi
   }
 
   overshoot = parameter.first.minus(parameter.last).times(parameter.step.sign())
-  rows = kernel.rows_of(above) + [overshoot.plus_constant(-1)]
+  used = kernel.used_parameters(above, [], [overshoot])
+  rows = kernel.rows_of(above, used) + [overshoot.plus_constant(-1)]
   match inequalities.solve(rows, parameter.variable, effort) {
     :impossible => :impossible
     :undecided => :undecided
     :solution(solution) => {
-      values = solution.map(value => Integer.from_int(value))
+      values = kernel.with_every_parameter(solution, above)
       for counter in above {
         if not counter.takes_value_in(values) { panic("the solver's values aren't allowed") }
       }

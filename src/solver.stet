@@ -11,8 +11,8 @@
 // A *fork* chooses between two rows, and both of its sides may have to be searched. Forks come with
 // quotients, for which halving is too slow, so there the last search is slicing.
 //
-// Rows that have no variables in common are searched apart, so that an unused parameter or an
-// unrelated loop can't make a question harder.
+// Rows that have no variables in common are searched apart, so that an unrelated loop or parameter
+// can't make a question harder.
 import graph { UnionFind }
 import ./budget { Budget }
 import ./linear { Linear, Number, Point, combine }
