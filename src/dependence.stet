@@ -239,7 +239,8 @@ fn dependence_at(
     if depth < conditions.size {
       directions.push([conditions[depth].direction])
     } else {
-      (possible, is_exact) = inner_directions(source, sink, carrier, depth, effort)
+      known: Direction? = if finding is :found(pair) { pair.direction(loops[depth]) } else { none }
+      (possible, is_exact) = inner_directions(source, sink, carrier, depth, known, effort)
       directions.push(possible)
       is_certain = is_certain and is_exact
     }
@@ -249,13 +250,16 @@ fn dependence_at(
 }
 
 // Returns the directions that aren't ruled out for one loop, and whether each of them was found.
+// One that's `known` to happen needs no search.
 fn inner_directions(
   source: Frozen<Access>,
   sink: Frozen<Access>,
   carrier: Size,
   depth: Size,
+  known: Direction?,
   effort: Size,
 ) -> (List<Direction>, Bool) {
+  proved require if known is some(seen) { happens(source, sink, carrier, depth, seen) }
   proved require may_depend(source, sink, carrier) and depth < shared_loops(source, sink).size
   claim describes(result.0, result.1, source, sink, carrier, depth)
 
@@ -268,6 +272,11 @@ fn inner_directions(
 
     invariant if is_exact {
       every listed in possible { happens(source, sink, carrier, depth, listed) }
+    }
+
+    if known == direction {
+      possible.push(direction)
+      continue
     }
 
     conditions = carried_by(loops, carrier) + [Condition { counter: loops[depth], direction }]
