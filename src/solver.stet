@@ -99,13 +99,13 @@ pub fn solve(rows: [Linear], width: Size, effort: Size, forks: [Fork] = []) -> A
 }
 
 // Elimination is the fastest when it works. It then makes about as many rows for each variable as
-// it was given, so one that takes more is likely to be going a value at a time.
+// it was given, so one that takes far more is likely to be going a value at a time.
 fn Group.quick_try(self, width: Size, share: Size) -> Answer {
   claim if result is :impossible { is_unsolvable(@rows, @forks) }
 
   if not @forks.is_empty() { return attempt(@rows, width, :eliminate, share / 10, @forks) }
 
-  eliminated = attempt(@rows, width, :eliminate, min(share, @rows.size * @rows.size))
+  eliminated = attempt(@rows, width, :eliminate, min(share, 2 * @rows.size * @rows.size))
   if eliminated is not :undecided { return eliminated }
 
   sliced = attempt(@rows, width, :slice, share)
