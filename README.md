@@ -87,6 +87,7 @@ too hard at times:
 - A subscript with four or more counters whose coefficients are large and unrelated, as in a hash.
   The strides of a flat buffer aren't like that.
 - A subscript with a dozen counters or so, even with small coefficients.
+- A loop that depends on a chain of a hundred or so parameters, each bounded by the one before.
 - Many uses of `/`, `%`, `min` and `max`, as in the bit reversal for an FFT of 64 points or more.
 - Numbers so large that working with them overflows 64 bits.
 
@@ -229,7 +230,7 @@ checks ever failed, the program would stop.
   about the order of its accesses.
 - That safe requests do get approved, and that valid kernels, parameters, real sums and real
   searches are accepted.
-- That an unused parameter never leaves a question undecided.
+- That an unused parameter never leaves a question undecided, and that a value is found to show for it.
 - That ordinary questions get decided, and how fast. The proofs would allow `undecided` for any of
   them.
 - The printed report, the kinds of its dependences, its warnings, the messages for mistakes and the
