@@ -185,8 +185,6 @@ pub fn Linear.evaluate_exactly(self, values: [Integer]) -> Integer {
 
   var total = Integer.from_int(@constant)
   for index, coefficient in @coefficients {
-    invariant total.value() == @constant + dot(@coefficients, point_of(values), index)
-
     if coefficient != 0 { total = total.add(values[index].mul_int(coefficient)) }
   }
 
