@@ -1,45 +1,38 @@
 # Notes
 
-## Open questions
-None.
-
 ## Rules that must always hold
-1. A request is approved only when every possible dependence keeps its order or belongs to a
-   declared sum or a declared search.
+1. A request is approved only when every possible dependence keeps its order, apart from additions to
+   a sum that I declared with `sum`, and updates by a search that I declared with `peak`. Those may
+   change their order only with their own kind: an addition with an addition, a `max` with a `max`,
+   and a `min` with a `min`. Any other use of that array keeps its place.
 2. The approved requests are safe together: with all of them applied, my kernel computes what it did
    before, apart from the order in which a declared sum is added up.
 3. Two reads never conflict.
 4. Any colliding iterations that I'm shown lie within the loop bounds and address exactly the same
    element.
-5. Only additions to a sum that I declared, and updates of a search that I declared, may change their
-   order: an addition with an addition, a `max` with a `max`, and a `min` with a `min`. Any other use
-   of that array keeps its place.
-6. When the analyzer can't decide, it says so, and refuses the request or rejects the kernel. It never
+5. When the analyzer can't decide, it says so, and refuses the request or rejects the kernel. It never
    guesses.
-7. If my kernel gets verdicts, every array or scalar that's named in a value was counted, even where
+6. If my kernel gets verdicts, every array or scalar that's named in a value was counted, even where
    a parenthesis follows its name.
-8. If my kernel gets verdicts, they cover every value that I declared for each parameter. No later
+7. If my kernel gets verdicts, they cover every value that I declared for each parameter. No later
    parameter takes any of them away.
-9. Every verdict is about the iterations that my kernel really runs and the elements that it really
+8. Every verdict is about the iterations that my kernel really runs and the elements that it really
    touches, with negative operands too. Nothing is approved on an approximation of `/`, `%`, `min` or
    `max`.
-10. A search changes its order only if I declared it, with `peak`.
-11. Deciding more kernels costs the others nothing: one that was fully decided keeps its verdicts and
-    its list, and isn't noticeably slower. The iterations that it shows may change.
-12. Once its range is accepted, a parameter that nothing uses changes no verdict or listed dependence,
-    and gets no kernel rejected, at any `--effort`. Colliding iterations still show an allowed value
-    for it.
+9. Once its range is accepted, a parameter that nothing uses changes no verdict or listed dependence,
+   and gets no kernel rejected, at any `--effort`. Colliding iterations still show an allowed value
+   for it.
 
 ## Other rules that a user would notice
 - Outermost loops run one after another, so dependences between two of them aren't listed.
 - Dependences within one run of one statement aren't listed.
-- A dependence is listed once for each loop that carries it. Each inner loop's directions are found
-  separately, so not every combination of them has to happen.
+- A dependence is listed once for each loop that carries it.
 - A name is declared before it's used, and can't hide another. A request that could mean two loops
   is a mistake, with exit code 2.
 - No word is reserved, so a variable may be called `sum`, `peak` or `step`.
 - A scalar that's called anywhere in a value, even in a subscript, gets `g is a scalar, not a
-  function`. One that's declared later, or whose loop has ended, doesn't count.
+  function`. One that's declared later, or whose loop has ended, doesn't count. In a target's
+  subscript, a range or a size, such a call only gets `expected a linear integer expression`.
 - A line, and so a comment, ends at LF, CR LF, CR, or Unicode's next-line, line or paragraph separator.
 - In an integer expression, a divisor that uses a counter or a parameter gets `this has to be a
   constant`, and one of 0 gets `this divides by 0`. One that isn't an integer expression at all, such
@@ -60,10 +53,7 @@ None.
 - A counter or a parameter inside `/`, `%`, `min` or `max` counts as used, even in `i % 1`, unless it
   cancels out when terms are gathered, as in `(i - i) / 2` or `i / 2 - i / 2`.
 - An array or scalar that's declared between two loops keeps them from changing places.
-- A swap is approved even if the inner loop's bounds use the outer counter. The report then says that
-  the bounds need rewriting, and perhaps the step, and doesn't work them out.
 - A statement that never runs gets a warning, which doesn't change the exit code.
-- If the tests can't decide whether a subscript stays inside its array, the kernel is rejected.
 - A parameter whose range is empty and uses no other gets `n has no values`. One that cancels out,
   as in `n - n`, isn't used. Otherwise the message gives a value for every parameter above.
 - If the tests can't decide whether a parameter's range can be empty, the kernel is rejected with
