@@ -35,6 +35,37 @@ test "each nest's dependences are listed" with scenarios {
   })
 }
 
+test "the README's antennas are combined in any order" with scenarios {
+  with_tool(() => {
+    write_file("combine.kernel", text_of([
+      "array x[4][14][12] array y[14][12]",
+      "sum y",
+      "reorder f, s, a",
+      "parallel f",
+      "parallel a",
+      `for a in 0..4 { for s in 0..14 { for f in 0..12 {`,
+      "  y[s][f] += x[a][s][f]",
+      "} } }",
+    ]))
+    expect run_command("combine.kernel") == CommandResult {
+      stdout: text_of([
+        "Loop a at line 6 has 1 dependence",
+        "  sum  y[s][f] (line 7) -> y[s][f] (line 7)  (a <, s =, f =)",
+        "",
+        "APPROVED reorder f, s, a (line 3)",
+        "  the order is now f, s, a",
+        "",
+        "APPROVED parallel f (line 4), on top of 1 approved request",
+        "",
+        "APPROVED parallel a (line 5), on top of 2 approved requests",
+        "  relies on the declared sum y, whose additions may be reordered or overlap",
+        "",
+        "3 requests: 3 approved, 0 refused",
+      ]),
+    }
+  })
+}
+
 test "a refusal names the iterations, and exits with 1" with scenarios {
   with_tool(() => {
     result = run_on([
@@ -211,6 +242,40 @@ test "a sum is pointed out, and approved once it's declared" with scenarios {
   })
 }
 
+test "a private array frees its own loop, but no loop inside it" with scenarios {
+  with_tool(() => {
+    result = run_on([
+      "swap s, f",
+      "parallel s",
+      "parallel f",
+      `for s in 5..6 {`,
+      "  array u[2]",
+      `  for f in 0..2 { u[1] = f }`,
+      "}",
+    ])
+    expect result == CommandResult {
+      exit_code: 1,
+      stdout: text_of([
+        "Loop s at line 4 has 1 dependence",
+        "  output  u[1] (line 6) -> u[1] (line 6)  (s =, f <)",
+        "",
+        "REFUSED swap s, f (line 1)",
+        "  loops s and f aren't perfectly nested, so they can't change places",
+        "",
+        "APPROVED parallel s (line 2)",
+        "",
+        "REFUSED parallel f (line 3), on top of 1 approved request",
+        "  output dependence u[1] (line 6) -> u[1] (line 6), direction (s =, f <)",
+        "    first  s=5 f=0  writes u[1]",
+        "    then   s=5 f=1  writes u[1]",
+        "    loop f could run these at the same time",
+        "",
+        "3 requests: 1 approved, 2 refused",
+      ]),
+    }
+  })
+}
+
 test "a private element is shown as it was written" with scenarios {
   with_tool(() => {
     result = run_on([`parallel j for i in 5..9 { array u[2] for j in 0..9 { u[1] = j } }`])
@@ -251,6 +316,25 @@ test "what can't be decided is refused, with no iterations" with scenarios {
         "",
         "REFUSED parallel i (line 1)",
         "  output dependence x[i] (line 1) -> x[i] (line 1)",
+        "    undecided: the tests couldn't show that loop i keeps its order",
+        "",
+        "1 request: 0 approved, 1 refused",
+      ]),
+    }
+  })
+}
+
+test "with no effort, even a scalar's collision is undecided" with scenarios {
+  with_tool(() => {
+    result = run_on(["scalar t", "parallel i", `for i in 0..8 { t = i }`], "--effort 0")
+    expect result == CommandResult {
+      exit_code: 1,
+      stdout: text_of([
+        "Loop i at line 3 has 1 dependence",
+        "  output  t (line 3) -> t (line 3)  (i <)  undecided",
+        "",
+        "REFUSED parallel i (line 2)",
+        "  output dependence t (line 3) -> t (line 3)",
         "    undecided: the tests couldn't show that loop i keeps its order",
         "",
         "1 request: 0 approved, 1 refused",
@@ -316,6 +400,34 @@ test "an unused parameter may have the widest of ranges" with scenarios {
         "  anti  x[i + 1] (line 3) -> x[i] (line 3)  (i <)",
         "",
         "0 requests: 0 approved, 0 refused",
+      ]),
+    }
+  })
+}
+
+test "an unused parameter is shown nearest to 0, or at its start if it has a step" with scenarios {
+  with_tool(() => {
+    result = run_on([
+      "param gain in -9..=-3",
+      "param n in 1..=2",
+      "param m in n + 20..0 step -4",
+      "array x[3]",
+      "parallel f",
+      `for f in 0..n { x[f + 1] = x[f] }`,
+    ])
+    expect result == CommandResult {
+      exit_code: 1,
+      stdout: text_of([
+        "Loop f at line 6 has 1 dependence",
+        "  flow  x[f + 1] (line 6) -> x[f] (line 6)  (f <)",
+        "",
+        "REFUSED parallel f (line 5)",
+        "  flow dependence x[f + 1] (line 6) -> x[f] (line 6), direction (f <)",
+        "    first  gain=-3 n=2 m=22 f=0  writes x[1]",
+        "    then   gain=-3 n=2 m=22 f=1  reads x[1]",
+        "    loop f could run these at the same time",
+        "",
+        "1 request: 0 approved, 1 refused",
       ]),
     }
   })
@@ -478,6 +590,25 @@ test "a scalar with a forgotten * after it is a mistake" with scenarios {
       "parallel i",
       `for i in 0..8 { g += 1; y[i] = g (i + 1) }`,
     ]) == rejection("5:32: g is a scalar, not a function")
+  })
+}
+
+test "a scalar that's called in a subscript is named only if that's in a value" with scenarios {
+  with_tool(() => {
+    expect run_on(["array x[8] scalar g", `for i in 0..8 { x[i] = x[min(1 + g(i), 7)] }`])
+      == rejection("2:34: g is a scalar, not a function")
+    expect run_on(["array x[8] scalar g", `for i in 0..8 { x[min(1 + g(i), 7)] += 1 }`])
+      == rejection("2:27: expected a linear integer expression, but this calls a function")
+  })
+}
+
+test "an array called max is reported before a mistake in the search's arguments" with scenarios {
+  with_tool(() => {
+    expect run_on([
+      "array max[2] scalar best",
+      "peak best",
+      `for k in 0..8 { best = max(best, unknown) }`,
+    ]) == rejection("3:24: max is an array, so its subscripts go in square brackets")
   })
 }
 
@@ -980,6 +1111,36 @@ test "a max and a min keep their order, and no declaration is suggested" with sc
         "",
         "REFUSED parallel k (line 2)",
         "  peak dependence m[k + 1] (line 3) -> m[k] (line 4), direction (k <)",
+        "    first  k=0  updates m[1]",
+        "    then   k=1  updates m[1]",
+        "    loop k could run these at the same time",
+        "    a max and a min have to keep their order, even in a declared peak",
+        "",
+        "1 request: 0 approved, 1 refused",
+      ]),
+    }
+  })
+}
+
+test "a min keeps its order with a max, whichever argument is its target" with scenarios {
+  with_tool(() => {
+    result = run_on([
+      "array x[2] array m[3]",
+      "peak m",
+      "parallel k",
+      `for k in 0..2 {`,
+      "  m[k + 1] = min(x[k], m[k + 1])",
+      "  m[k] = max(m[k], 0)",
+      "}",
+    ])
+    expect result == CommandResult {
+      exit_code: 1,
+      stdout: text_of([
+        "Loop k at line 4 has 1 dependence",
+        "  peak  m[k + 1] (line 5) -> m[k] (line 6)  (k <)",
+        "",
+        "REFUSED parallel k (line 3)",
+        "  peak dependence m[k + 1] (line 5) -> m[k] (line 6), direction (k <)",
         "    first  k=0  updates m[1]",
         "    then   k=1  updates m[1]",
         "    loop k could run these at the same time",

@@ -315,9 +315,16 @@ expect accesses_of("x[i] = max(x[i + 1], t)") == "reads x[i + 1], reads t, write
 
 test "a search's first mistake is the one that's reported" {
   expect mistake_in("x[i] = max(y, x[z])") == "y: y isn't declared"
+  expect mistake_in("x[i] = max(x[z], {each("y", "x[y]", "x[i]")})") == "z: z isn't declared"
+  expect mistake_in("scalar min x[i] = min(x[z], 1)") == "m: min is a scalar, not a function"
   expect mistake_in("scalar min t = min(t, y)") == "m: min is a scalar, not a function"
   expect mistake_in("array max[2] t = max(t, 1)")
     == "m: max is an array, so its subscripts go in square brackets"
+}
+
+test "a mistake in what may be a sum's own element is reported before those in its other terms" {
+  expect mistake_in("x[i] = y + x[z]") == "z: z isn't declared"
+  expect mistake_in("x[i] = y - x[z]") == "y: y isn't declared"
 }
 
 test "a peak gets the messages that a sum does" {
