@@ -1,17 +1,16 @@
 // Turns a kernel's syntax into nests: looks up its names, works out its subscripts and bounds as
 // formulas, and lists what each statement reads and writes.
-import scan { LineIndex }
 import ./formula { Divisor, Formula, Operation }
 import ./kernel { Access, Change, Counter, Mode, Nest, Request }
 import ./linear { Number }
-import ./parameters { Parameters }
-import ./reduction { Combiner, Reduction }
+import ./reduction { Combiner }
+import ./scope { Scope }
 import ./solver
-import ./syntax { Assignment, Expression, Factor, Mistake, Name, Reference, Statement, Term }
+import ./syntax { Assignment, Expression, Factor, Mistake, Name, Reference, Statement, Term, about }
 
 // `effort` is for showing that each parameter always has a value.
 pub fn read_kernel(source: Str, effort: Size = solver.default_effort) -> List<Nest> {
-  var resolver = Resolver { lines: LineIndex(source), effort }, nests = List<Nest>()
+  var resolver = Resolver { scope: Scope(source), effort }, nests = List<Nest>()
   for statement in syntax.parse(source) {
     resolver.statement(statement, none)
     var nest = replace(edit resolver.nest, Nest {})
@@ -22,89 +21,41 @@ pub fn read_kernel(source: Str, effort: Size = solver.default_effort) -> List<Ne
   nests
 }
 
-// Constants, parameters and counters are all integers, and can't be assigned to.
-type Meaning = integer(Formula) | storage(Storage)
-
-// `owners` are the counters of the loops around the declaration.
-data Storage { id: Size, owners: List<Formula>, sizes: List<Formula> }
-
-// `names`, `reductions`, `loops` and `width` are about the place that it has reached.
-type Resolver {
-  lines: LineIndex,
-  effort: Size,
-  parameters: Parameters = Parameters(),
-  names: Map<Text, Meaning> = Map(),
-  reductions: List<(Reduction, Size)> = [],
-  loops: List<Counter> = [],
-  width: Size = 0,
-  nest: Nest = Nest {},
-}
+// `scope` is that of the place that it has reached, and `nest` has what it has read of the nest
+// there.
+type Resolver { scope: Scope, effort: Size, nest: Nest = Nest {} }
 
 // `band` is that of the loop around the statement, if a loop here would be perfectly nested in it.
 fn Resolver.statement(edit self, statement: Statement, band: Size?) {
   match statement {
-    :constant(name, value) => @declare(name, :integer(formula.constant(@constant(value))))
+    :constant(name, value) => @scope.declare_constant(name, @constant(value))
     :parameter(name, range) => {
-      if not @loops.is_empty() {
+      if not @scope.loops.is_empty() {
         fail about(name, "is a parameter, so it belongs outside the loops")
       }
 
-      parameter = @declare_counter(name, range, name.at)
-      @parameters.add(parameter, @effort)
+      @scope.declare_parameter(@counter(name, range, name.at), @effort)
     }
-    :storage(name, sizes) => {
-      owners = @loops.map(counter => formula.variable(counter.variable))
-      @declare(name, :storage(Storage {
-        id: name.at,
-        owners,
-        sizes: sizes.map(size => @integer(size)),
-      }))
-    }
-    :reduction(reduction, name) => @reductions.push((reduction, @storage(name).id))
+    :storage(name, sizes) => @scope.declare_storage(name, sizes.map(size => @integer(size)))
+    :reduction(reduction, name) => @scope.declare_reduction(reduction, name)
     :for_loop(for_loop) => @for_loop(for_loop, band else for_loop.name.at)
     :assignment(assignment) => @assignment(assignment)
   }
 }
 
-fn Resolver.declare(edit self, name: Name, take meaning: Meaning) {
-  if @names.has(name.text) { fail about(name, "is already declared") }
-  @names[name.text] = meaning
-}
-
-fn Resolver.meaning(self, name: Name) -> read Meaning {
-  @names.get(name.text) else fail about(name, "isn't declared")
-}
-
-fn Resolver.storage(self, name: Name) -> Storage {
-  :storage(storage) = @meaning(name) else fail about(name, "isn't an array or a scalar")
-  storage
-}
-
-fn about(name: Name, problem: Str) -> Mistake {
-  Mistake { at: name.at, message: "{name.text} {problem}" }
-}
-
 fn too_large(at: Size) -> Mistake { Mistake { at, message: "this doesn't fit in 64 bits" } }
 
 fn Resolver.for_loop(edit self, for_loop: syntax.Loop, band: Size) {
-  outer_names = @names.size
-  outer_reductions = @reductions.size
   earlier_loops = @nest.loops.size
-  counter = @declare_counter(for_loop.name, for_loop.range, band)
+  counter = @counter(for_loop.name, for_loop.range, band)
   @nest.loops.push(counter)
-  @loops.push(counter)
+  @scope.enter_loop(counter)
   inner_band = if for_loop.body.count(takes_a_place) == 1 { band } else { none }
   for statement in for_loop.body { @statement(statement, inner_band) }
+  @scope.leave_loop()
+
   for request in for_loop.requests {
     @nest.requests.push(@request(request, @nest.loops[earlier_loops..]))
-  }
-
-  _ = @loops.pop()
-  @reductions.truncate(outer_reductions)
-  @width = counter.variable
-  while @names.size > outer_names {
-    newest = copy @names.key_at(@names.size - 1)
-    _ = @names.swap_remove(newest)
   }
 }
 
@@ -128,7 +79,7 @@ fn Resolver.request(self, request: syntax.Request, loops: [Counter]) -> Request 
     change: change_for(request, named),
     text: "{request.action.name} {request.loops.map(name => name.text).join(", ")}",
     at: request.at,
-    line: @lines.line_at(request.at),
+    line: @scope.lines.line_at(request.at),
   }
 }
 
@@ -154,7 +105,7 @@ fn loop_called(name: Name, loops: [Counter]) -> Counter {
   }
 }
 
-fn Resolver.declare_counter(edit self, name: Name, range: syntax.Range, band: Size) -> Counter {
+fn Resolver.counter(self, name: Name, range: syntax.Range, band: Size) -> Counter {
   step = if range.step is some(given) { @constant(given) } else { 1 }
   if step == 0 { fail about(name, "has a step of 0") }
 
@@ -164,20 +115,16 @@ fn Resolver.declare_counter(edit self, name: Name, range: syntax.Range, band: Si
     fail too_large(range.end.at)
   }
 
-  counter = Counter {
+  Counter {
     name: name.text,
     at: name.at,
-    line: @lines.line_at(name.at),
+    line: @scope.lines.line_at(name.at),
     band,
-    variable: @width,
+    variable: @scope.width,
     first,
     last,
     step,
   }
-
-  @declare(name, :integer(formula.variable(@width)))
-  @width += counter.variable_count()
-  counter
 }
 
 spec fn is_same_use(one: Access, other: Access) -> Bool {
@@ -187,8 +134,8 @@ spec fn is_same_use(one: Access, other: Access) -> Bool {
 // The access is by this statement, in the loops that the resolver has reached.
 spec fn Resolver.is_here(self, access: Access, statement: Size) -> Bool {
   access.statement == statement
-    and access.loops == @loops
-    and access.parameters == @parameters.counters
+    and access.loops == @scope.loops
+    and access.parameters == @scope.parameters.counters
 }
 
 fn Resolver.assignment(edit self, assignment: Assignment) {
@@ -225,7 +172,7 @@ spec fn Resolver.lists_write(
 // The accesses have the target as a sum, which is declared only if a `sum` for it is in force, and
 // all that the added terms read.
 spec fn Resolver.lists_sum(self, terms: [Term], target: Access, accesses: [Access]) -> Bool {
-  mode: Mode = :combine(:add, @reductions.has((:sum, target.array)))
+  mode: Mode = :combine(:add, @scope.reductions.has((:sum, target.array)))
   accesses.has(Access { ..target, mode })
     and every term in terms { @lists_reads(term.value, target.statement, accesses) }
 }
@@ -233,7 +180,7 @@ spec fn Resolver.lists_sum(self, terms: [Term], target: Access, accesses: [Acces
 // The accesses have the target as a search, which is declared only if a `peak` for it is in force,
 // and all that the candidate reads.
 spec fn Resolver.lists_search(self, search: Search, target: Access, accesses: [Access]) -> Bool {
-  mode: Mode = :combine(search.combiner, @reductions.has((:peak, target.array)))
+  mode: Mode = :combine(search.combiner, @scope.reductions.has((:peak, target.array)))
   accesses.has(Access { ..target, mode })
     and @lists_reads(search.candidate, target.statement, accesses)
 }
@@ -283,7 +230,7 @@ fn Resolver.accesses_in(self, assignment: Assignment) -> List<Access> {
 }
 
 fn Resolver.as_step(self, take target: Access, combiner: Combiner) -> Access {
-  is_declared = @reductions.has((combiner.reduction, target.array))
+  is_declared = @scope.reductions.has((combiner.reduction, target.array))
   Access { ..target, mode: :combine(combiner, is_declared) }
 }
 
@@ -375,7 +322,7 @@ fn Resolver.is_element(self, value: Expression, target: Access) -> Bool {
 // Each array or scalar that the value mentions is among the accesses, as a read by this statement.
 spec fn Resolver.lists_reads(self, value: Expression, statement: Size, accesses: [Access]) -> Bool {
   every reference: Reference {
-    if value.mentions(reference) and @names.get(reference.name.text) is some(:storage(_)) {
+    if value.mentions(reference) and @scope.names.get(reference.name.text) is some(:storage(_)) {
       @access(reference, :read, statement) returns read and accesses.has(read)
     }
   }
@@ -389,11 +336,11 @@ fn Resolver.add_reads(self, value: Expression, statement: Size, edit accesses: L
   match value.shape {
     :number(_) => {}
     :reference(reference) => {
-      is_integer = @meaning(reference.name) is :integer(_) and reference.subscripts.is_empty()
+      is_integer = @scope.meaning(reference.name) is :integer(_) and reference.subscripts.is_empty()
       if not is_integer { accesses.push(@access(reference, :read, statement)) }
     }
     :call(name, arguments) => {
-      @reject_called_storage(name)
+      @scope.reject_called_storage(name)
       for argument in arguments { @add_reads(argument, statement, edit accesses) }
     }
     :sum(terms) => for term in terms { @add_reads(term.value, statement, edit accesses) }
@@ -403,33 +350,17 @@ fn Resolver.add_reads(self, value: Expression, statement: Size, edit accesses: L
   }
 }
 
-fn Resolver.reject_called_storage(self, name: Name) {
-  @reject_called_scalar(name)
-
-  // Other languages index with x(i). Taking that for a call would hide the read.
-  if @names.get(name.text) is some(:storage(_)) {
-    fail about(name, "is an array, so its subscripts go in square brackets")
-  }
-}
-
-// `g (i + 1)` may be a product with its `*` forgotten. Taking that for a call would hide the read.
-fn Resolver.reject_called_scalar(self, name: Name) {
-  if @names.get(name.text) is some(:storage(storage)) and storage.sizes.is_empty() {
-    fail about(name, "is a scalar, not a function")
-  }
-}
-
 fn Resolver.access(self, reference: Reference, mode: Mode, statement: Size) -> Access {
   // The claims above call this function, so they rely on these.
   claim if succeeds { result.mode == mode and @is_here(result, statement) }
   claim if succeeds {
-    @names.get(reference.name.text) is some(:storage(named))
+    @scope.names.get(reference.name.text) is some(:storage(named))
       and result.array == named.id
       and result.sizes == named.sizes
   }
 
   name = reference.name
-  storage = @storage(name)
+  storage = @scope.storage(name)
   if reference.subscripts.size != storage.sizes.size {
     fail about(name, "needs {storage.sizes.size.with_noun("subscript", "subscripts")}")
   }
@@ -443,11 +374,11 @@ fn Resolver.access(self, reference: Reference, mode: Mode, statement: Size) -> A
     mode,
     text: reference.text,
     at: name.at,
-    line: @lines.line_at(name.at),
+    line: @scope.lines.line_at(name.at),
     statement,
-    parameters: @parameters.counters,
-    loops: @loops,
-    width: @width,
+    parameters: @scope.parameters.counters,
+    loops: @scope.loops,
+    width: @scope.width,
   }
 }
 
@@ -473,19 +404,20 @@ fn Resolver.formula_for(self, expression: Expression, is_in_value: Bool) -> Form
       formula.constant(text.to_int() else fail too_large(at))
     }
     :reference(reference) => {
-      :integer(value) = @meaning(reference.name) else fail not_linear(at, "depends on stored data")
+      :integer(value) =
+        @scope.meaning(reference.name) else fail not_linear(at, "depends on stored data")
       if not reference.subscripts.is_empty() { fail about(reference.name, "isn't an array") }
       value
     }
     :call(name, arguments) if name.text == "min" or name.text == "max" => {
-      @reject_called_storage(name)
+      @scope.reject_called_storage(name)
       [first, second] = arguments else fail about(name, "takes two integers")
       one = @formula_for(first, is_in_value)
       other = @formula_for(second, is_in_value)
       apply_operation(if name.text == "min" { :min(one, other) } else { :max(one, other) }, at)
     }
     :call(name, _) => {
-      if is_in_value { @reject_called_scalar(name) }
+      if is_in_value { @scope.reject_called_scalar(name) }
       fail not_linear(at, "calls a function")
     }
     :sum(terms) => {

@@ -11,6 +11,10 @@ pub data Mistake { at: Size, message: Text }
 
 pub data Name { text: Text, at: Size }
 
+pub fn about(name: Name, problem: Str) -> Mistake {
+  Mistake { at: name.at, message: "{name.text} {problem}" }
+}
+
 pub type Statement =
   | constant(Name, Expression)
   | parameter(Name, Range)
