@@ -1,12 +1,12 @@
 // Turns a kernel's syntax into nests: looks up its names, works out its subscripts and bounds as
 // formulas, and lists what each statement reads and writes.
-import ./formula { Divisor, Formula, Operation }
+import ./formula { Formula }
+import ./integers { integer, subscript_in_value }
 import ./kernel { Access, Change, Counter, Mode, Nest, Request }
-import ./linear { Number }
 import ./reduction { Combiner }
 import ./scope { Scope }
 import ./solver
-import ./syntax { Assignment, Expression, Factor, Mistake, Name, Reference, Statement, Term, about }
+import ./syntax { Assignment, Expression, Mistake, Name, Reference, Statement, Term, about }
 
 // `effort` is for showing that each parameter always has a value.
 pub fn read_kernel(source: Str, effort: Size = solver.default_effort) -> List<Nest> {
@@ -28,7 +28,7 @@ type Resolver { scope: Scope, effort: Size, nest: Nest = Nest {} }
 // `band` is that of the loop around the statement, if a loop here would be perfectly nested in it.
 fn Resolver.statement(edit self, statement: Statement, band: Size?) {
   match statement {
-    :constant(name, value) => @scope.declare_constant(name, @constant(value))
+    :constant(name, value) => @scope.declare_constant(name, integers.constant(value, @scope))
     :parameter(name, range) => {
       if not @scope.loops.is_empty() {
         fail about(name, "is a parameter, so it belongs outside the loops")
@@ -36,14 +36,12 @@ fn Resolver.statement(edit self, statement: Statement, band: Size?) {
 
       @scope.declare_parameter(@counter(name, range, name.at), @effort)
     }
-    :storage(name, sizes) => @scope.declare_storage(name, sizes.map(size => @integer(size)))
+    :storage(name, sizes) => @scope.declare_storage(name, sizes.map(size => integer(size, @scope)))
     :reduction(reduction, name) => @scope.declare_reduction(reduction, name)
     :for_loop(for_loop) => @for_loop(for_loop, band else for_loop.name.at)
     :assignment(assignment) => @assignment(assignment)
   }
 }
-
-fn too_large(at: Size) -> Mistake { Mistake { at, message: "this doesn't fit in 64 bits" } }
 
 fn Resolver.for_loop(edit self, for_loop: syntax.Loop, band: Size) {
   earlier_loops = @nest.loops.size
@@ -106,14 +104,8 @@ fn loop_called(name: Name, loops: [Counter]) -> Counter {
 }
 
 fn Resolver.counter(self, name: Name, range: syntax.Range, band: Size) -> Counter {
-  step = if range.step is some(given) { @constant(given) } else { 1 }
+  step = if range.step is some(given) { integers.constant(given, @scope) } else { 1 }
   if step == 0 { fail about(name, "has a step of 0") }
-
-  first = @integer(range.start)
-  end = @integer(range.end)
-  last = end.plus_constant(if range.includes_end { 0 } else { -step.sign() }) catch _ {
-    fail too_large(range.end.at)
-  }
 
   Counter {
     name: name.text,
@@ -121,8 +113,8 @@ fn Resolver.counter(self, name: Name, range: syntax.Range, band: Size) -> Counte
     line: @scope.lines.line_at(name.at),
     band,
     variable: @scope.width,
-    first,
-    last,
+    first: integer(range.start, @scope),
+    last: integers.last_in(range, step, @scope),
     step,
   }
 }
@@ -365,7 +357,10 @@ fn Resolver.access(self, reference: Reference, mode: Mode, statement: Size) -> A
     fail about(name, "needs {storage.sizes.size.with_noun("subscript", "subscripts")}")
   }
 
-  written = reference.subscripts.map(subscript => @integer(subscript, is_in_value: mode is :read))
+  written = reference.subscripts.map(subscript => {
+    if mode is :read { subscript_in_value(subscript, @scope) } else { integer(subscript, @scope) }
+  })
+
   Access {
     array: storage.id,
     name: name.text,
@@ -380,94 +375,4 @@ fn Resolver.access(self, reference: Reference, mode: Mode, statement: Size) -> A
     loops: @scope.loops,
     width: @scope.width,
   }
-}
-
-fn Resolver.constant(self, expression: Expression) -> Number {
-  as_constant(@integer(expression), expression.at)
-}
-
-fn as_constant(value: Formula, at: Size) -> Number {
-  if not value.is_constant() { fail Mistake { at, message: "this has to be a constant" } }
-  value.linear.constant
-}
-
-// `is_in_value` says that the expression is a subscript in an assignment's value.
-fn Resolver.integer(self, expression: Expression, is_in_value: Bool = false) -> Formula {
-  @formula_for(expression, is_in_value) catch linear.Overflow(_) { fail too_large(expression.at) }
-}
-
-fn Resolver.formula_for(self, expression: Expression, is_in_value: Bool) -> Formula {
-  at = expression.at
-  match expression.shape {
-    :number(text) => {
-      if not text.bytes.all(byte => byte.is_digit()) { fail not_linear(at, "isn't an integer") }
-      formula.constant(text.to_int() else fail too_large(at))
-    }
-    :reference(reference) => {
-      :integer(value) =
-        @scope.meaning(reference.name) else fail not_linear(at, "depends on stored data")
-      if not reference.subscripts.is_empty() { fail about(reference.name, "isn't an array") }
-      value
-    }
-    :call(name, arguments) if name.text == "min" or name.text == "max" => {
-      @scope.reject_called_storage(name)
-      [first, second] = arguments else fail about(name, "takes two integers")
-      one = @formula_for(first, is_in_value)
-      other = @formula_for(second, is_in_value)
-      apply_operation(if name.text == "min" { :min(one, other) } else { :max(one, other) }, at)
-    }
-    :call(name, _) => {
-      if is_in_value { @scope.reject_called_scalar(name) }
-      fail not_linear(at, "calls a function")
-    }
-    :sum(terms) => {
-      var total = @formula_for(terms[0].value, is_in_value)
-      if terms[0].is_negated { total = total.times(-1) }
-      for term in terms[1..] {
-        value = @formula_for(term.value, is_in_value)
-        total = if term.is_negated { total.minus(value) } else { total.plus(value) }
-      }
-
-      total
-    }
-    :product(factors) => {
-      var product = @formula_for(factors[0].value, is_in_value)
-      for factor in factors[1..] {
-        product = apply_factor(product, factor, @formula_for(factor.value, is_in_value))
-      }
-
-      product
-    }
-  }
-}
-
-fn apply_factor(take product: Formula, factor: Factor, value: Formula) -> Formula {
-  at = factor.value.at
-  if factor.role is not :multiplier {
-    divisor = Divisor.of(as_constant(value, at))
-      else fail Mistake { at, message: "this divides by 0" }
-    return apply_operation(
-      if factor.role is :divisor {
-        :quotient(product, divisor)
-      } else {
-        :remainder(product, divisor)
-      },
-      at,
-    )
-  }
-
-  if value.is_constant() { return product.times(value.linear.constant) }
-  if product.is_constant() { return value.times(product.linear.constant) }
-  fail not_linear(at, "multiplies two variables")
-}
-
-// `f / 2 / 2` nests as `(f / 2) / 2` does, so the stack needs the limit that parentheses have.
-fn apply_operation(take operation: Operation, at: Size) -> Formula {
-  applied = formula.apply(operation)
-  if applied.depth() >= 500 { fail Mistake { at, message: "this is nested too deeply" } }
-  applied
-}
-
-fn not_linear(at: Size, problem: Str) -> Mistake {
-  Mistake { at, message: "expected a linear integer expression, but this {problem}" }
 }
