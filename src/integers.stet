@@ -1,5 +1,4 @@
-// Works out a kernel's integer expressions as formulas: its subscripts, bounds, sizes and
-// constants.
+// Works out a kernel's subscripts, bounds, sizes and constants as formulas.
 import ./formula { Divisor, Formula, Operation }
 import ./linear { Number }
 import ./scope { Scope }
