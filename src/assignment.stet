@@ -3,7 +3,7 @@ import ./integers { integer, subscript_in_value }
 import ./kernel { Access, Mode }
 import ./reduction { Combiner }
 import ./scope { Scope }
-import ./syntax { Assignment, Expression, Reference, Term, about }
+import ./syntax { Assignment, Expression, Mistake, Reference, Term, about }
 
 // The access is by this statement, in the scope's loops.
 pub spec fn is_here(access: Access, statement: Size, scope: Scope) -> Bool {
@@ -69,18 +69,13 @@ pub fn accesses_in(assignment: Assignment, scope: Scope) -> List<Access> {
     }
 
     accesses.push(as_step(target, :add, scope))
+  } else if search_in(assignment, target, scope) is some(search) {
+    add_reads(search.candidate, statement, edit accesses, scope)
+    accesses.push(as_step(target, search.combiner, scope))
   } else {
     if assignment.operator is not :set { accesses.push(Access { ..target, mode: :read }) }
-
-    // A search is read whole first too, so that its mistakes are found as any other value's are.
     add_reads(assignment.value, statement, edit accesses, scope)
-    if search_in(assignment, target, scope) is some(search) {
-      accesses.clear()
-      add_reads(search.candidate, statement, edit accesses, scope)
-      accesses.push(as_step(target, search.combiner, scope))
-    } else {
-      accesses.push(target)
-    }
+    accesses.push(target)
   }
 
   accesses
@@ -149,6 +144,7 @@ spec fn only_searches(
     and assignment.value.shape is :call(name, arguments)
     and ((name.text == "max" and search.combiner is :max)
       or (name.text == "min" and search.combiner is :min))
+    and scope.names.get(name.text) is not some(:storage(_))
     and arguments.size == 2
     and any own in 0..2 {
       is_old_value(arguments[own], target, scope)
@@ -168,9 +164,14 @@ fn search_in(assignment: Assignment, target: Access, scope: Scope) -> Search? {
     else => return none
   }
 
+  scope.reject_called_storage(name)
   [first, second] = arguments else return none
   if is_element(first, target, scope) { return Search { combiner, candidate: second } }
-  if is_element(second, target, scope) { Search { combiner, candidate: first } } else { none }
+
+  // A mistake in the second argument has to wait for any in the first. Reading the call as an
+  // ordinary value reports them in that order.
+  is_second = is_element(second, target, scope) catch Mistake(_) { return none }
+  if is_second { Search { combiner, candidate: first } } else { none }
 }
 
 fn is_element(value: Expression, target: Access, scope: Scope) -> Bool {

@@ -91,6 +91,7 @@ expect accesses_of("x[i] = max(x[i + 1], t)") == "reads x[i + 1], reads t, write
 
 test "a search's first mistake is the one that's reported" {
   expect mistake_in("x[i] = max(y, x[z])") == "y: y isn't declared"
+  expect mistake_in("x[i] = max(1, x[z])") == "z: z isn't declared"
   expect mistake_in("x[i] = max(x[z], {each("y", "x[y]", "x[i]")})") == "z: z isn't declared"
   expect mistake_in("scalar min x[i] = min(x[z], 1)") == "m: min is a scalar, not a function"
   expect mistake_in("scalar min t = min(t, y)") == "m: min is a scalar, not a function"
