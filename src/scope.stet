@@ -46,6 +46,10 @@ pub fn Scope.declare_reduction(edit self, reduction: Reduction, name: Name) {
 // `effort` is for showing that the parameter always has a value.
 pub fn Scope.declare_parameter(edit self, parameter: Counter, effort: Size) {
   @declare_counter(parameter)
+
+  // The proof that no value is lost needs each parameter to be numbered after those above it.
+  // `width` sees to that, but it isn't proved to, so `add` checks against each of them.
+  // allow(slow-guard): it runs once for each `param`, whose own formula is as long as that list.
   @parameters.add(parameter, effort)
 }
 
