@@ -1,8 +1,9 @@
 // Decides whether some formulas can all be at least 0. Each operation in them gets a variable of
 // its own, with rows and a fork that leave it just its real value. The solver does the rest.
+import ./constraints { Fork, solves }
 import ./formula { Divisor, Formula, Operation }
 import ./linear { Linear, Point, combine }
-import ./solver { Answer, Fork, solves }
+import ./solver { Answer }
 
 pub spec fn hold_at(point: Point, rows: [Formula]) -> Bool {
   every row in rows { row.value(point) >= 0 }

@@ -2,9 +2,9 @@
 // there are none, and a proved check decides.
 import big { Integer }
 import ./budget { Budget }
+import ./constraints { has_no_solution, satisfies }
 import ./linear { Linear, Point, dot, item }
 import ./simplex { Multiple, Tableau }
-import ./solver { has_no_solution, satisfies }
 import ./whole { Fraction }
 
 part proofs/region

@@ -3,10 +3,10 @@
 // few slices, whatever the ranges. Steps, flat buffers and quotients make long, thin regions at a
 // slant, along which elimination and bisection would go a value at a time.
 import ./budget { Budget }
+import ./constraints { has_no_solution }
 import ./lattice { Slab }
 import ./linear { Linear, weighted_sum }
 import ./region { Region }
-import ./solver { has_no_solution }
 
 // Returns `width` values, or none if there's no solution. It fails if it can't tell.
 pub fn find(rows: [Linear], width: Size, edit budget: Budget) -> List<Int>? {

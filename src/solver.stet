@@ -1,5 +1,4 @@
-// Decides whether linear inequalities have a solution in integers. Each *row* is an expression that
-// has to be at least 0, and an equation is two opposite rows.
+// Decides whether linear inequalities have a solution in integers.
 //
 // It removes one variable at a time: by an equation if there is one, and otherwise by comparing
 // each of the variable's lower bounds with each of its upper bounds (Fourier-Motzkin elimination).
@@ -10,53 +9,14 @@
 //
 // A *fork* chooses between two rows, and both of its sides may have to be searched. Forks come with
 // quotients, for which halving is too slow, so there the last search is slicing.
-//
-// Rows that have no variables in common are searched apart, so that an unrelated loop or parameter
-// can't make a question harder.
-import graph { UnionFind }
 import ./budget { Budget }
+import ./constraints { Fork, has_no_solution, implies, is_unsolvable, satisfies, simplify }
+import ./grouping { Group, independent_groups, merge }
 import ./linear { Linear, Number, Point, combine }
 import ./region { Region }
 import ./slicing
 
 pub type Answer = solution(List<Int>) | impossible | undecided
-
-pub spec fn satisfies(point: Point, rows: [Linear]) -> Bool {
-  every row in rows { row.value(point) >= 0 }
-}
-
-pub spec fn has_no_solution(rows: [Linear]) -> Bool {
-  every point: Point { not satisfies(point, rows) }
-}
-
-spec fn implies(rows: [Linear], others: [Linear]) -> Bool {
-  every point: Point {
-    if satisfies(point, rows) { satisfies(point, others) }
-  }
-}
-
-// Where `test` is at least 0, `then` has to be too. Everywhere else, `otherwise` has to be.
-pub data Fork { test: Linear, then: Linear, otherwise: Linear }
-
-pub spec fn Fork.holds_at(self, point: Point) -> Bool {
-  if @test.value(point) >= 0 { @then.value(point) >= 0 } else { @otherwise.value(point) >= 0 }
-}
-
-pub spec fn solves(point: Point, rows: [Linear], forks: [Fork]) -> Bool {
-  satisfies(point, rows) and every fork in forks { fork.holds_at(point) }
-}
-
-pub spec fn is_unsolvable(rows: [Linear], forks: [Fork]) -> Bool {
-  every point: Point { not solves(point, rows, forks) }
-}
-
-data Group { rows: List<Linear> = [], forks: List<Fork> = [] }
-
-spec fn Group.is_part_of(self, rows: [Linear], forks: [Fork]) -> Bool {
-  every point: Point {
-    if solves(point, rows, forks) { solves(point, @rows, @forks) }
-  }
-}
 
 pub const default_effort = 1_000_000
 
@@ -78,7 +38,7 @@ pub fn solve(rows: [Linear], width: Size, effort: Size, forks: [Fork] = []) -> A
   for group in groups {
     invariant every hard in hard_groups { hard.is_part_of(rows, forks) }
 
-    match group.quick_try(width, share) {
+    match quick_try(group, width, share) {
       :solution(own) => merge(edit values, own)
       :impossible => return :impossible
       :undecided => hard_groups.push(group)
@@ -100,57 +60,22 @@ pub fn solve(rows: [Linear], width: Size, effort: Size, forks: [Fork] = []) -> A
 
 // Elimination is the fastest when it works. It then makes about as many rows for each variable as
 // it was given, so one that takes far more is likely to be going a value at a time.
-fn Group.quick_try(self, width: Size, share: Size) -> Answer {
-  claim if result is :impossible { is_unsolvable(@rows, @forks) }
+fn quick_try(group: Group, width: Size, share: Size) -> Answer {
+  claim if result is :impossible { is_unsolvable(group.rows, group.forks) }
 
-  if not @forks.is_empty() { return attempt(@rows, width, :eliminate, share / 10, @forks) }
+  if not group.forks.is_empty() {
+    return attempt(group.rows, width, :eliminate, share / 10, group.forks)
+  }
 
-  eliminated = attempt(@rows, width, :eliminate, min(share, 2 * @rows.size * @rows.size))
+  eliminated =
+    attempt(group.rows, width, :eliminate, min(share, 2 * group.rows.size * group.rows.size))
   if eliminated is not :undecided { return eliminated }
 
-  sliced = attempt(@rows, width, :slice, share)
+  sliced = attempt(group.rows, width, :slice, share)
   if sliced is not :undecided { return sliced }
 
   // Slicing gets slow with many variables, where a longer elimination may still finish.
-  attempt(@rows, width, :eliminate, share)
-}
-
-fn Fork.width(self) -> Size { max(@test.width(), max(@then.width(), @otherwise.width())) }
-
-// Divides the rows and the forks, none of which is constant, so that no two groups have a variable
-// in common.
-fn independent_groups(rows: [Linear], forks: [Fork]) -> List<Group> {
-  claim every group in result { group.is_part_of(rows, forks) }
-
-  var linked = UnionFind()
-  for row in rows { link(edit linked, row, row.width() - 1) }
-  for fork in forks {
-    for row in [fork.test, fork.then, fork.otherwise] { link(edit linked, row, fork.width() - 1) }
-  }
-
-  var groups = Map<Size, Group>()
-  for row in rows {
-    groups.get_or_insert(linked.find(row.width() - 1), Group {}).rows.push(row)
-  }
-
-  for fork in forks {
-    groups.get_or_insert(linked.find(fork.width() - 1), Group {}).forks.push(fork)
-  }
-
-  groups.values()
-}
-
-fn link(edit linked: UnionFind, row: Linear, other: Size) {
-  for variable, coefficient in row.coefficients {
-    if coefficient != 0 { _ = linked.union(variable, other) }
-  }
-}
-
-// A group's solution has 0 for the variables of all the other groups.
-fn merge(edit values: [Int], own: [Int]) {
-  for variable, value in own {
-    if value != 0 { values[variable] = value }
-  }
+  attempt(group.rows, width, :eliminate, share)
 }
 
 fn attempt(
@@ -210,25 +135,6 @@ fn Search.settle(edit self, rows: [Linear], forks: [Fork]) -> Group? {
   Group { rows: part.rows, forks: open }
 }
 
-// Returns the rows for each way that the fork can go.
-fn Fork.sides(self) -> (List<Linear>, List<Linear>) {
-  claim if succeeds {
-    every point: Point {
-      @holds_at(point) == (satisfies(point, result.0) or satisfies(point, result.1))
-    }
-  }
-
-  ([@test, @then], [@test.times(-1).plus_constant(-1), @otherwise])
-}
-
-fn Fork.is_broken_by(self, values: [Int]) -> Bool {
-  if @test.evaluate(values) >= 0 {
-    @then.evaluate(values) < 0
-  } else {
-    @otherwise.evaluate(values) < 0
-  }
-}
-
 // Returns none if there's no solution, and fails if it can't tell.
 fn Search.find(edit self, given: [Linear]) -> List<Int>? {
   max_depth 1_000
@@ -261,24 +167,6 @@ fn Search.slice(edit self, rows: [Linear]) -> List<Int>? {
   }
 
   slicing.find(rows, @width, edit @budget)
-}
-
-// Reduces the rows, and drops those that say nothing or say less than a parallel one. Returns none
-// if a row is a negative constant.
-fn simplify(rows: [Linear]) -> List<Linear>? {
-  claim if result is some(simpler) { implies(rows, simpler) } else { has_no_solution(rows) }
-
-  var tightest = Map<List<Number>, Linear>()
-  for given in rows {
-    row = given.reduced()
-    if row.is_constant() {
-      if row.constant < 0 { return none }
-    } else if not (tightest.get(row.coefficients) is some(kept) and kept.constant <= row.constant) {
-      tightest[row.coefficients] = row
-    }
-  }
-
-  tightest.values()
 }
 
 // `row` is 0 in every solution, and `pivot` is its variable with the smallest coefficient.
