@@ -4,15 +4,22 @@
 // slant, along which elimination and bisection would go a value at a time.
 import ./budget { Budget }
 import ./constraints { has_no_solution }
+import ./equations { simplest_equation, solve_equation }
 import ./lattice { Slab }
 import ./linear { Linear, weighted_sum }
 import ./region { Region }
+import ./solver { Attempt }
 
-// Returns `width` values, or none if there's no solution. It fails if it can't tell.
-pub fn find(rows: [Linear], width: Size, edit budget: Budget) -> List<Int>? {
+pub fn find(edit attempt: Attempt, rows: [Linear]) -> List<Int>? {
   claim if succeeds and result is none { has_no_solution(rows) }
 
-  find_in(Region(rows), rows, width, edit budget)
+  // Slicing is faster with fewer variables, so the easy equations go first, unless that makes the
+  // coefficients too large.
+  if simplest_equation(rows) is some(equation) and equation.pivot_size() == 1 {
+    { return solve_equation(edit attempt, rows, equation) } catch linear.Overflow(_) {}
+  }
+
+  find_in(Region(rows), rows, attempt.width, edit attempt.budget)
 }
 
 // Searches the part of the region where the rows hold.

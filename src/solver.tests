@@ -1,4 +1,5 @@
 import random
+import ./linear { Number }
 
 fn between(variable: Size, low: Number, high: Number) -> List<Linear> {
   x = linear.variable(variable)
