@@ -2,7 +2,7 @@
 import ./constraints { has_no_solution, implies, satisfies, simplify }
 import ./elimination
 import ./linear { Linear, Point, combine }
-import ./solver { Attempt }
+import ./strategy { Attempt }
 
 pub fn find(edit attempt: Attempt, rows: [Linear]) -> List<Int>? {
   claim if succeeds and result is none { has_no_solution(rows) }

@@ -4,7 +4,7 @@ import ./budget { Budget }
 import ./constraints { has_no_solution, implies }
 import ./equations { simplest_equation, solve_equation }
 import ./linear { Linear, Number, combine }
-import ./solver { Attempt }
+import ./strategy { Attempt }
 
 pub fn find(edit attempt: Attempt, rows: [Linear]) -> List<Int>? {
   claim if succeeds and result is none { has_no_solution(rows) }

@@ -1,7 +1,7 @@
 // Uses an equation among the rows to remove a variable. Every strategy does this.
 import ./constraints { has_no_solution, satisfies }
 import ./linear { Linear, Number, Point, combine }
-import ./solver { Attempt }
+import ./strategy { Attempt }
 
 // `row` is 0 in every solution, and `pivot` is its variable with the smallest coefficient.
 pub data Equation { row: Linear, pivot: Size }

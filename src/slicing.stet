@@ -8,7 +8,7 @@ import ./equations { simplest_equation, solve_equation }
 import ./lattice { Slab }
 import ./linear { Linear, weighted_sum }
 import ./region { Region }
-import ./solver { Attempt }
+import ./strategy { Attempt }
 
 pub fn find(edit attempt: Attempt, rows: [Linear]) -> List<Int>? {
   claim if succeeds and result is none { has_no_solution(rows) }
