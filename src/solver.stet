@@ -1,14 +1,5 @@
-// Decides whether linear inequalities have a solution in integers.
-//
-// It removes one variable at a time: by an equation if there is one, and otherwise by comparing
-// each of the variable's lower bounds with each of its upper bounds (Fourier-Motzkin elimination).
-// Every row is divided by its coefficients' greatest common divisor on the way. That settles
-// most subscripts at once, whatever the loops' sizes. But steps, flat buffers and quotients make
-// long, thin regions, along which it would go a value at a time, so the second search is the one in
-// slicing.stet. The last halves the variables' ranges, which suits many variables with few values.
-//
-// A *fork* chooses between two rows, and both of its sides may have to be searched. Forks come with
-// quotients, for which halving is too slow, so there the last search is slicing.
+// Decides whether linear inequalities have a solution in integers. This module has the plan: which
+// strategies are tried on a group of rows, in what order, and with how much effort.
 import ./constraints { Fork, is_unsolvable, simplify }
 import ./grouping { Group, independent_groups, merge }
 import ./linear { Linear }
@@ -18,6 +9,33 @@ pub type Answer = solution(List<Int>) | impossible | undecided
 
 pub const default_effort = 1_000_000
 
+// Each attempt has its own effort, whatever those before it spent. So a group with no forks can use
+// up to 5% three times and then 95%, which makes 110%. The shares were chosen for speed. Any others
+// would be as safe, but would change what's undecided at a given effort.
+
+// Returns the first attempts, in order. Their shares are small, so that little is lost on a
+// strategy that doesn't suit the group.
+fn quick_attempts(group: Group, effort: Size) -> List<(Strategy, Size)> {
+  // Only the easiest groups with forks yield to elimination, so it soon makes way for slicing.
+  half_a_percent = effort / 200
+  if not group.forks.is_empty() { return [(:eliminate, half_a_percent)] }
+
+  five_percent = effort / 20
+  [
+    // Elimination is the fastest when it works. It then makes about as many rows for each variable
+    // as it was given, so one that takes far more is likely to be going a value at a time.
+    (:eliminate, min(five_percent, 2 * group.rows.size * group.rows.size)),
+    (:slice, five_percent),
+    // Slicing gets slow with many variables, where a longer elimination may still finish.
+    (:eliminate, five_percent),
+  ]
+}
+
+// Returns the last attempt. Forks come with quotients, for which bisection is too slow.
+fn long_attempt(group: Group, effort: Size) -> (Strategy, Size) {
+  (if group.forks.is_empty() { :bisect } else { :slice }, (95 * effort).ceil_div(100))
+}
+
 // A solution has `width` values, and unless it took slicing, they tend to be close to 0.
 pub fn solve(rows: [Linear], width: Size, effort: Size, forks: [Fork] = []) -> Answer {
   require rows.all(row => row.width() <= width)
@@ -26,14 +44,13 @@ pub fn solve(rows: [Linear], width: Size, effort: Size, forks: [Fork] = []) -> A
 
   groups = independent_groups(simplify(rows) else return :impossible, forks)
 
-  // Every group has a quick try first, since one that's impossible saves the long search on all the
-  // others.
-  share = effort / 20
+  // Every group has its quick attempts first, since one that's impossible saves the long attempt on
+  // all the others.
   var values = List.filled(width, 0), hard_groups = List<Group>()
   for group in groups {
     invariant every hard in hard_groups { hard.is_part_of(rows, forks) }
 
-    match quick_try(group, width, share) {
+    match first_answer(group, width, quick_attempts(group, effort)) {
       :solution(own) => merge(edit values, own)
       :impossible => return :impossible
       :undecided => hard_groups.push(group)
@@ -42,8 +59,7 @@ pub fn solve(rows: [Linear], width: Size, effort: Size, forks: [Fork] = []) -> A
 
   var is_decided = true
   for group in hard_groups {
-    strategy: Strategy = if group.forks.is_empty() { :bisect } else { :slice }
-    match attempt(group.rows, width, strategy, effort - share, group.forks) {
+    match first_answer(group, width, [long_attempt(group, effort)]) {
       :solution(own) => merge(edit values, own)
       :impossible => return :impossible
       :undecided => is_decided = false
@@ -53,22 +69,14 @@ pub fn solve(rows: [Linear], width: Size, effort: Size, forks: [Fork] = []) -> A
   if is_decided { :solution(values) } else { :undecided }
 }
 
-// Elimination is the fastest when it works. It then makes about as many rows for each variable as
-// it was given, so one that takes far more is likely to be going a value at a time.
-fn quick_try(group: Group, width: Size, share: Size) -> Answer {
+// Makes the attempts in turn, until one of them decides.
+fn first_answer(group: Group, width: Size, attempts: [(Strategy, Size)]) -> Answer {
   claim if result is :impossible { is_unsolvable(group.rows, group.forks) }
 
-  if not group.forks.is_empty() {
-    return attempt(group.rows, width, :eliminate, share / 10, group.forks)
+  for (strategy, effort) in attempts {
+    answer = attempt(group.rows, width, strategy, effort, group.forks)
+    if answer is not :undecided { return answer }
   }
 
-  eliminated =
-    attempt(group.rows, width, :eliminate, min(share, 2 * group.rows.size * group.rows.size))
-  if eliminated is not :undecided { return eliminated }
-
-  sliced = attempt(group.rows, width, :slice, share)
-  if sliced is not :undecided { return sliced }
-
-  // Slicing gets slow with many variables, where a longer elimination may still finish.
-  attempt(group.rows, width, :eliminate, share)
+  :undecided
 }
