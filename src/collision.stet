@@ -1,5 +1,6 @@
 // Looks for an iteration of one access and an iteration of another that touch the same element.
 import big { Integer }
+import ./answer { Answer }
 import ./formula { Formula, combine }
 import ./inequalities { hold_at }
 import ./kernel { Access, Counter }
@@ -59,14 +60,12 @@ pub fn Collision.direction(self, counter: Counter) -> Direction {
   if order == 0 { :same } else if (order < 0) == (counter.step > 0) { :later } else { :earlier }
 }
 
-pub type Finding = impossible | found(Collision) | undecided
-
 pub fn find_collision(
   source: Frozen<Access>,
   sink: Frozen<Access>,
   conditions: [Condition],
   effort: Size,
-) -> Finding {
+) -> Answer<Collision> {
   claim if result is :impossible {
     every first: Point, second: Point {
       not (collide(source, sink, first, second) and meet(conditions, first, second))
@@ -85,7 +84,7 @@ pub fn find_collision(
   match inequalities.solve(rows, 2 * max(source.width, sink.width), effort) {
     :impossible => :impossible
     :undecided => :undecided
-    :solution(values) => {
+    :found(values) => {
       collision = checked(source, sink, values)
       for condition in conditions {
         if collision.direction(condition.counter) != condition.direction {

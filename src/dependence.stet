@@ -225,13 +225,13 @@ fn dependence_at(
 
   loops = shared_loops(source, sink)
   conditions = carried_by(loops, carrier)
-  finding = find_collision(source, sink, conditions, effort)
-  if finding is :impossible { return none }
+  answer = find_collision(source, sink, conditions, effort)
+  if answer is :impossible { return none }
 
-  var directions = List<List<Direction>>(), is_certain = finding is :found(_)
+  var directions = List<List<Direction>>(), is_certain = answer is :found(_)
   for depth in 0..loops.size {
     invariant directions.size == depth
-    invariant if is_certain { finding is :found(_) }
+    invariant if is_certain { answer is :found(_) }
     invariant every done in 0..depth {
       describes(directions[done], is_certain, source, sink, carrier, done)
     }
@@ -239,7 +239,7 @@ fn dependence_at(
     if depth < conditions.size {
       directions.push([conditions[depth].direction])
     } else {
-      known: Direction? = if finding is :found(pair) { pair.direction(loops[depth]) } else { none }
+      known: Direction? = if answer is :found(pair) { pair.direction(loops[depth]) } else { none }
       (possible, is_exact) = inner_directions(source, sink, carrier, depth, known, effort)
       directions.push(possible)
       is_certain = is_certain and is_exact

@@ -47,7 +47,7 @@ fn refuse_if_below(value: Formula, limit: Formula, access: Access, effort: Size)
   match inequalities.solve(rows, access.width, effort) {
     :impossible => {}
     :undecided => fail undecided(access)
-    :solution(values) => fail overrun(access, values)
+    :found(values) => fail overrun(access, values)
   }
 }
 

@@ -1,16 +1,17 @@
 // Decides whether some formulas can all be at least 0. Each operation in them gets a variable of
 // its own, with rows and a fork that leave it just its real value. The solver does the rest.
+import ./answer { Answer }
 import ./constraints { Fork, solves }
 import ./formula { Divisor, Formula, Operation }
 import ./linear { Linear, Point, combine }
-import ./solver { Answer }
+import ./solver
 
 pub spec fn hold_at(point: Point, rows: [Formula]) -> Bool {
   every row in rows { row.value(point) >= 0 }
 }
 
 // A solution has `width` values.
-pub fn solve(take rows: List<Formula>, width: Size, effort: Size) -> Answer {
+pub fn solve(take rows: List<Formula>, width: Size, effort: Size) -> Answer<List<Int>> {
   claim if result is :impossible {
     every point: Point { not hold_at(point, old rows) }
   }
@@ -28,7 +29,7 @@ pub fn solve(take rows: List<Formula>, width: Size, effort: Size) -> Answer {
   }
 
   match solver.solve(problem.rows, width + variables.operations.size, effort, problem.forks) {
-    :solution(values) => :solution(values[..width])
+    :found(values) => :found(values[..width])
     :impossible => :impossible
     :undecided => :undecided
   }

@@ -10,7 +10,7 @@ test "a negative dividend leaves a negative remainder" {
   x = formula.variable(0)
   left = formula.apply(:remainder(x, each(8, -8)))
   expect solve(between(x, -1, 1_000_000_000) + between(left, -9, -1), 1, default_effort)
-    == :solution([-1])
+    == :found([-1])
   expect solve(between(x, -1_000_000_000, 0) + between(left, 1, 9), 1, default_effort)
     == :impossible
 }
@@ -51,7 +51,7 @@ test "the answer agrees with trying every point" (seed: u32) {
     .any(values => is_solution(rows, values))
   for effort in [50, 500, default_effort] {
     match solve(rows, 2, effort) {
-      :solution(values) => expect values.size == 2 and is_solution(rows, values)
+      :found(values) => expect values.size == 2 and is_solution(rows, values)
       :impossible => expect not is_possible
       :undecided => expect effort < default_effort
     }

@@ -1,6 +1,7 @@
 // A kernel's parameters. Every question is about the runs that all of them allow together, so one
 // whose range could be empty would hide the collisions for some values of those above it.
 import big { Integer }
+import ./answer { Answer }
 import ./formula
 import ./inequalities
 import ./kernel { Counter }
@@ -76,11 +77,9 @@ spec fn is_empty_in(parameter: Counter, run: Point) -> Bool {
   if parameter.step > 0 { first > last } else { first < last }
 }
 
-type Finding = impossible | found(List<Integer>) | undecided
-
 // Looks for values of the parameters above that leave this one with none. A constant range doesn't
 // need any.
-fn find_empty_range(parameter: Counter, above: [Counter], effort: Size) -> Finding {
+fn find_empty_range(parameter: Counter, above: [Counter], effort: Size) -> Answer<List<Integer>> {
   claim if succeeds and result is :impossible {
     every run: Point { not (allow(above, run) and is_empty_in(parameter, run)) }
   }
@@ -101,7 +100,7 @@ fn find_empty_range(parameter: Counter, above: [Counter], effort: Size) -> Findi
   match inequalities.solve(rows, parameter.variable, effort) {
     :impossible => :impossible
     :undecided => :undecided
-    :solution(solution) => {
+    :found(solution) => {
       values = kernel.with_every_parameter(solution, above)
       for counter in above {
         if not counter.takes_value_in(values) { panic("the solver's values aren't allowed") }

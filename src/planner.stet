@@ -1,4 +1,5 @@
 // Approves or refuses a nest's requests, each on top of those that were approved before it.
+import ./answer { Answer }
 import ./collision { Collision, Condition, Direction, direction_in, find_collision, meet }
 import ./dependence { Dependence, carried_by, depends, lists_all_between, shared_loops }
 import ./extent { stays_inside }
@@ -229,7 +230,7 @@ fn find_disorder(
   counter: Counter,
   schedule: Schedule,
   effort: Size,
-) -> collision.Finding {
+) -> Answer<Collision> {
   claim if result is :impossible {
     every first: Point, second: Point {
       if collision.collide(dependence.source, dependence.sink, first, second)

@@ -1,11 +1,10 @@
 // Decides whether linear inequalities have a solution in integers. This module has the plan: which
 // strategies are tried on a group of rows, in what order, and with how much effort.
+import ./answer { Answer }
 import ./constraints { Fork, is_unsolvable, simplify }
 import ./grouping { Group, independent_groups, merge }
 import ./linear { Linear }
 import ./strategy { Strategy, attempt }
-
-pub type Answer = solution(List<Int>) | impossible | undecided
 
 pub const default_effort = 1_000_000
 
@@ -37,7 +36,7 @@ fn long_attempt(group: Group, effort: Size) -> (Strategy, Size) {
 }
 
 // A solution has `width` values, and unless it took slicing, they tend to be close to 0.
-pub fn solve(rows: [Linear], width: Size, effort: Size, forks: [Fork] = []) -> Answer {
+pub fn solve(rows: [Linear], width: Size, effort: Size, forks: [Fork] = []) -> Answer<List<Int>> {
   require rows.all(row => row.width() <= width)
   require forks.all(fork => 0 < fork.width() <= width)
   claim if result is :impossible { is_unsolvable(rows, forks) }
@@ -51,7 +50,7 @@ pub fn solve(rows: [Linear], width: Size, effort: Size, forks: [Fork] = []) -> A
     invariant every hard in hard_groups { hard.is_part_of(rows, forks) }
 
     match first_answer(group, width, quick_attempts(group, effort)) {
-      :solution(own) => merge(edit values, own)
+      :found(own) => merge(edit values, own)
       :impossible => return :impossible
       :undecided => hard_groups.push(group)
     }
@@ -60,17 +59,17 @@ pub fn solve(rows: [Linear], width: Size, effort: Size, forks: [Fork] = []) -> A
   var is_decided = true
   for group in hard_groups {
     match first_answer(group, width, [long_attempt(group, effort)]) {
-      :solution(own) => merge(edit values, own)
+      :found(own) => merge(edit values, own)
       :impossible => return :impossible
       :undecided => is_decided = false
     }
   }
 
-  if is_decided { :solution(values) } else { :undecided }
+  if is_decided { :found(values) } else { :undecided }
 }
 
 // Makes the attempts in turn, until one of them decides.
-fn first_answer(group: Group, width: Size, attempts: [(Strategy, Size)]) -> Answer {
+fn first_answer(group: Group, width: Size, attempts: [(Strategy, Size)]) -> Answer<List<Int>> {
   claim if result is :impossible { is_unsolvable(group.rows, group.forks) }
 
   for (strategy, effort) in attempts {

@@ -34,7 +34,7 @@ test "a region with fractions but no integers is impossible" {
 test "one solution is found among a billion values" {
   rows = between(0, 0, 1_000_000_000) + between(1, 0, 3299) + is_zero(Linear([1, -3301], -999))
   expect solve(rows + between(1, 3299, 5000), 2, default_effort)
-    == :solution([3299 * 3301 + 999, 3299])
+    == :found([3299 * 3301 + 999, 3299])
 }
 
 test "running out of effort or of bits is undecided" {
@@ -67,7 +67,7 @@ test "each strategy agrees with trying every point" (seed: u32, strategy: Strate
     rows = random_rows(edit rng, width)
     answer = attempt(rows, width, strategy, default_effort)
     if has_small_solution(rows, width, []) {
-      expect answer is :solution(values) and is_solution(rows, values)
+      expect answer is :found(values) and is_solution(rows, values)
     } else {
       expect answer == :impossible
     }
@@ -100,7 +100,7 @@ test "with forks, the answer agrees with trying every point" (seed: u32) {
   ways = ways_through(rows, forks)
   for strategy in Strategy.all {
     match attempt(rows, 3, strategy, default_effort, forks) {
-      :solution(values) => expect ways.any(way => is_solution(way, values))
+      :found(values) => expect ways.any(way => is_solution(way, values))
       :impossible => expect not ways.any(way => has_small_solution(way, 3, []))
       :undecided => panic("{strategy} gave up")
     }
@@ -108,7 +108,7 @@ test "with forks, the answer agrees with trying every point" (seed: u32) {
 
   for effort in [20, 200, default_effort] {
     match solve(rows, 3, effort, forks) {
-      :solution(values) => expect ways.any(way => is_solution(way, values))
+      :found(values) => expect ways.any(way => is_solution(way, values))
       :impossible => expect not ways.any(way => has_small_solution(way, 3, []))
       :undecided => expect effort < default_effort
     }
@@ -135,7 +135,7 @@ test "unrelated problems can be solved together exactly when each can alone" (se
   // With less effort, one group or both are left to bisection, or are undecided.
   for effort in [5, 19, 60, 200, default_effort] {
     match solve(rows, 4, effort) {
-      :solution(values) => expect is_solution(rows, values)
+      :found(values) => expect is_solution(rows, values)
       :impossible => expect not is_possible
       :undecided => expect effort < default_effort
     }
@@ -149,7 +149,7 @@ test "bisection settles an equation that's too much for elimination" {
 
   reachable = box + is_zero(Linear(weights, -Linear(weights, 0).evaluate([3, 1, 4, 1, 5, 2, 6, 5])))
   expect attempt(reachable, 8, :eliminate, default_effort / 20) == :undecided
-  expect solve(reachable, 8, default_effort) is :solution(values) and is_solution(reachable, values)
+  expect solve(reachable, 8, default_effort) is :found(values) and is_solution(reachable, values)
 
   // The terms add up to at most 976,136.
   expect attempt(box + is_zero(Linear(weights, -976_137)), 8, :bisect, 100) == :impossible
@@ -163,5 +163,5 @@ test "slicing settles a thin region at a slant, however long it is" {
   }
 
   expect attempt(rows + [Linear([0, -1, -1, 3], -2)], 4, :slice, 2000) == :impossible
-  expect attempt(rows + [Linear([0, -1, -1, 3], -1)], 4, :slice, 2000) is :solution(_)
+  expect attempt(rows + [Linear([0, -1, -1, 3], -1)], 4, :slice, 2000) is :found(_)
 }

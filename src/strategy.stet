@@ -1,4 +1,5 @@
 // Runs one of the solver's strategies, until it has an answer or gives up.
+import ./answer { Answer }
 import ./bisection
 import ./branching
 import ./budget { Budget }
@@ -7,7 +8,6 @@ import ./elimination
 import ./grouping { Group }
 import ./linear { Linear }
 import ./slicing
-import ./solver { Answer }
 
 pub type Strategy =
   | eliminate  // Settles most subscripts at once, whatever the loops' sizes.
@@ -24,12 +24,12 @@ pub fn attempt(
   strategy: Strategy,
   effort: Size,
   forks: [Fork] = [],
-) -> Answer {
+) -> Answer<List<Int>> {
   claim if result is :impossible { is_unsolvable(rows, forks) }
 
   var work = Attempt { width, strategy, budget: Budget { rows_left: effort } }
   found = work.find_with(rows, forks) catch _ { return :undecided }
-  if found is some(values) { :solution(values) } else { :impossible }
+  if found is some(values) { :found(values) } else { :impossible }
 }
 
 // Like `find`, for rows that may come with forks.
