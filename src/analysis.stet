@@ -2,6 +2,7 @@
 import ./extent { stays_inside }
 import ./kernel { Nest }
 import ./planner { Planner, is_safe }
+import ./question
 import ./report
 import ./resolve
 import ./schedule { Schedule }
@@ -56,7 +57,9 @@ fn Analysis.add_nest(edit self, nest: Nest, effort: Size) {
 
   for access in nest.accesses {
     extent.check(access, effort)
-    if access.mode is not :read and extent.never_runs(access, effort) {
+
+    // Any request is safe for a statement that never runs, but its bounds are likely to be a slip.
+    if access.mode is not :read and question.never_runs(access, effort) {
       @sections.push(report.never_runs(access))
     }
   }

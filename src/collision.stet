@@ -1,10 +1,11 @@
 // Looks for an iteration of one access and an iteration of another that touch the same element.
 import big { Integer }
 import ./answer { Answer }
-import ./formula { Formula, combine }
-import ./inequalities { hold_at }
+import ./formula { Formula }
+import ./inequalities { add_equation, hold_at }
 import ./kernel { Access, Counter }
-import ./linear { Point, Side, interleave, point_of }
+import ./linear { Point, interleave, point_of }
+import ./question { collide, find_pair, lead_of }
 
 // Where the second iteration is, compared with the first, in the order in which a loop runs.
 pub table Direction | symbol: Str {
@@ -17,19 +18,6 @@ pub spec fn direction_in(counter: Counter, first: Point, second: Point) -> Direc
   from = first.at(counter.variable)
   to = second.at(counter.variable)
   if from == to { :same } else if (from < to) == (counter.step > 0) { :later } else { :earlier }
-}
-
-pub spec fn collide(source: Access, sink: Access, first: Point, second: Point) -> Bool {
-  source.array == sink.array
-    and source.runs_in(first)
-    and sink.runs_in(second)
-    and every parameter in source.parameters {
-      first.at(parameter.variable) == second.at(parameter.variable)
-    }
-    and source.subscripts.size == sink.subscripts.size
-    and every index in 0..source.subscripts.size {
-      source.subscripts[index].value(first) == sink.subscripts[index].value(second)
-    }
 }
 
 // Narrows a search to the iterations that have this direction in one loop.
@@ -80,12 +68,12 @@ pub fn find_collision(
 
   if source.array != sink.array or contradict(conditions) { return :impossible }
 
-  rows = rows_for(source, sink, conditions) catch linear.Overflow(_) { return :undecided }
-  match inequalities.solve(rows, 2 * max(source.width, sink.width), effort) {
+  order = rows_for(conditions) catch linear.Overflow(_) { return :undecided }
+  match find_pair(source, sink, order, effort) {
     :impossible => :impossible
     :undecided => :undecided
-    :found(values) => {
-      collision = checked(source, sink, values)
+    :found((first, second)) => {
+      collision = checked(source, sink, first, second)
       for condition in conditions {
         if collision.direction(condition.counter) != condition.direction {
           panic("the solver's iterations have the wrong direction")
@@ -107,73 +95,36 @@ fn contradict(conditions: [Condition]) -> Bool {
 }
 
 // The rows are about both iterations, interleaved.
-fn rows_for(source: Access, sink: Access, conditions: [Condition]) -> List<Formula> {
+fn rows_for(conditions: [Condition]) -> List<Formula> {
   claim if succeeds {
     every first: Point, second: Point {
-      if collide(source, sink, first, second) and meet(conditions, first, second) {
-        hold_at(interleave(first, second), result)
-      }
+      if meet(conditions, first, second) { hold_at(interleave(first, second), result) }
     }
   }
 
-  used = source.parameters_for(source.subscripts).union(sink.parameters_for(sink.subscripts))
   var rows = List<Formula>()
-  rows.reserve(4 * (source.width + sink.width))
-  for row in source.rows(used) { rows.push(row.on(:first)) }
-  for row in sink.rows(used) { rows.push(row.on(:second)) }
-  for parameter in source.parameters {
-    if not used.has(parameter.variable) { continue }
-    rows.append(Condition { counter: parameter, direction: :same }.rows())
+  rows.reserve(2 * conditions.size)
+  for Condition { counter, direction } in conditions {
+    match direction {
+      :later => rows.push(lead_of(:second, counter).plus_constant(-1))
+      :earlier => rows.push(lead_of(:first, counter).plus_constant(-1))
+      :same => add_equation(edit rows, lead_of(:second, counter))
+    }
   }
 
-  for index, subscript in source.subscripts {
-    rows.append(equal(subscript, sink.subscripts[index]))
-  }
-
-  for condition in conditions { rows.append(condition.rows()) }
   rows
 }
 
-// Says that one expression has the value in the first iteration that the other has in the second.
-fn equal(in_first: Formula, in_second: Formula) -> List<Formula> {
-  claim if succeeds {
-    every first: Point, second: Point {
-      if in_first.value(first) == in_second.value(second) {
-        hold_at(interleave(first, second), result)
-      }
-    }
-  }
-
-  difference = in_second.on(:second).minus(in_first.on(:first))
-  [difference, difference.times(-1)]
-}
-
-fn Condition.rows(self) -> List<Formula> {
-  claim if succeeds {
-    every first: Point, second: Point {
-      if direction_in(@counter, first, second) == @direction {
-        hold_at(interleave(first, second), result)
-      }
-    }
-  }
-
-  sign = @counter.step.sign()
-  from = formula.variable(2 * @counter.variable)
-  to = formula.variable(2 * @counter.variable + 1)
-  match @direction {
-    :same => [combine(sign, to, -sign, from), combine(sign, from, -sign, to)]
-    :later => [combine(sign, to, -sign, from).plus_constant(-1)]
-    :earlier => [combine(sign, from, -sign, to).plus_constant(-1)]
-  }
-}
-
-// Takes the solver's values apart, and tests them without relying on the rows.
-fn checked(source: Frozen<Access>, sink: Frozen<Access>, values: [Int]) -> Collision {
+// Tests the solver's iterations without relying on the rows.
+fn checked(
+  source: Frozen<Access>,
+  sink: Frozen<Access>,
+  take first: List<Integer>,
+  take second: List<Integer>,
+) -> Collision {
   require source.array == sink.array
   claim result.source == source and result.sink == sink
 
-  first = iteration_of(source, :first, values)
-  second = iteration_of(sink, :second, values)
   element = source.element_in(first) else panic("the solver's iteration is outside its loops")
   if sink.element_in(second) != element { panic("the solver's iterations don't collide") }
   if source.parameters.any(parameter => first[parameter.variable] != second[parameter.variable]) {
@@ -181,9 +132,4 @@ fn checked(source: Frozen<Access>, sink: Frozen<Access>, values: [Int]) -> Colli
   }
 
   Collision { source, sink, first, second, element }
-}
-
-fn iteration_of(access: Access, side: Side, values: [Int]) -> List<Integer> {
-  own = List.filled_by(access.width, variable => values[2 * variable + side.offset])
-  kernel.with_every_parameter(own, access.parameters)
 }

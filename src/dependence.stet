@@ -1,7 +1,8 @@
 // Lists the ways in which one access has to wait for another.
-import ./collision { Condition, Direction, collide, direction_in, find_collision, meet }
+import ./collision { Condition, Direction, direction_in, find_collision, meet }
 import ./kernel { Access, Counter }
 import ./linear { Point }
+import ./question { collide }
 import ./reduction { Reduction }
 
 // The loops that are around both accesses, the outermost first.

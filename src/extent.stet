@@ -1,9 +1,10 @@
 // Checks that a subscript stays inside its array. The analysis compares subscripts one dimension at
 // a time, so it would miss the collisions of one that ran over into the next row or another array.
+import big { Integer }
 import ./formula { Formula }
-import ./inequalities
 import ./kernel { Access }
 import ./linear { Point }
+import ./question { find_iteration }
 import ./syntax { Mistake }
 
 pub spec fn stays_inside(access: Access) -> Bool {
@@ -42,9 +43,7 @@ fn refuse_if_below(value: Formula, limit: Formula, access: Access, effort: Size)
   shortfall = limit.minus(value).plus_constant(-1)
   if shortfall.is_constant() and shortfall.linear.constant < 0 { return }
 
-  var rows = access.rows(access.parameters_for([shortfall]))
-  rows.push(shortfall)
-  match inequalities.solve(rows, access.width, effort) {
+  match find_iteration(access.parameters, access.loops, shortfall, access.width, effort) {
     :impossible => {}
     :undecided => fail undecided(access)
     :found(values) => fail overrun(access, values)
@@ -55,8 +54,7 @@ fn undecided(access: Access) -> Mistake {
   Mistake { at: access.at, message: "couldn't show that {access.text} stays inside its array" }
 }
 
-fn overrun(access: Access, solution: [Int]) -> Mistake {
-  values = kernel.with_every_parameter(solution, access.parameters)
+fn overrun(access: Access, values: [Integer]) -> Mistake {
   element = access.element_in(values) else panic("the solver's iteration is outside its loops")
   declared = access.element_text(access.sizes.map(size => size.evaluate(values)))
   moment = if values.is_empty() { "" } else { " when {access.iteration_text(values)}" }
@@ -64,10 +62,4 @@ fn overrun(access: Access, solution: [Int]) -> Mistake {
     at: access.at,
     message: "{access.element_text(element)} is outside the array {declared}{moment}",
   }
-}
-
-// Any request is safe for a statement that never runs, but its bounds are likely to be a slip.
-pub fn never_runs(access: Access, effort: Size) -> Bool {
-  rows = access.rows(access.parameters_for([])) catch linear.Overflow(_) { return false }
-  inequalities.solve(rows, access.width, effort) is :impossible
 }

@@ -42,8 +42,3 @@ test "only values that a counter takes matter" {
 
 expect problem_in(`array x[9] for i in 0..9 { x[i] = 0 }`, effort: 0)
   == "couldn't show that x[i] stays inside its array"
-
-test "a statement isn't said to never run just because the tests gave up" {
-  write = resolve.read_kernel(`scalar t for i in 0..9 { t = i }`)[0].accesses[0]
-  expect not never_runs(write, 0)
-}

@@ -10,6 +10,19 @@ pub spec fn hold_at(point: Point, rows: [Formula]) -> Bool {
   every row in rows { row.value(point) >= 0 }
 }
 
+// Adds the two rows which say that `difference` is 0.
+pub fn add_equation(edit rows: List<Formula>, take difference: Formula) {
+  claim if succeeds {
+    every point: Point {
+      hold_at(point, rows) == (hold_at(point, old rows) and (old difference).value(point) == 0)
+    }
+  }
+
+  opposite = difference.times(-1)
+  rows.push(difference)
+  rows.push(opposite)
+}
+
 // A solution has `width` values.
 pub fn solve(take rows: List<Formula>, width: Size, effort: Size) -> Answer<List<Int>> {
   claim if result is :impossible {

@@ -65,6 +65,10 @@ pub spec fn Counter.allows(self, iteration: Point) -> Bool {
   is_in_range and (-1 <= @step <= 1 or value == first + @step * iteration.at(@variable + 1))
 }
 
+pub spec fn allow(counters: [Counter], run: Point) -> Bool {
+  every counter in counters { counter.allows(run) }
+}
+
 // Returns the counter's bounds as rows for the solver.
 pub fn Counter.rows(self) -> List<Formula> {
   claim if succeeds {
@@ -99,59 +103,8 @@ pub fn Counter.takes_value_in(self, values: [Integer]) -> Bool {
     and (not @skips_values() or value.compare(first.add(values[@variable + 1].mul_int(@step))) == 0)
 }
 
-fn Counter.has_range_with(self, variable: Size) -> Bool {
+pub fn Counter.has_range_with(self, variable: Size) -> Bool {
   @first.uses(variable) or @last.uses(variable)
-}
-
-// Returns the variables of the parameters that the loops or the formulas use, even by way of
-// another parameter's range. The rest have a value whatever these are, so they can't change the
-// answer to a question, and leaving them out keeps them from making it harder.
-pub fn used_parameters(parameters: [Counter], loops: [Counter], formulas: [Formula]) -> Set<Size> {
-  var places = List<Size>()
-  for place, parameter in reverse parameters {
-    variable = parameter.variable
-    if formulas.any(used => used.uses(variable))
-        or loops.any(counter => counter.has_range_with(variable))
-        or places.any(later => parameters[later].has_range_with(variable)) {
-      places.push(place)
-    }
-  }
-
-  Set.of(places.map(place => parameters[place].variable))
-}
-
-// Gives a value to each parameter that the solver wasn't asked about, and so left at 0.
-pub fn with_every_parameter(solution: [Int], parameters: [Counter]) -> List<Integer> {
-  var values = solution.map(value => Integer.from_int(value))
-  for parameter in parameters {
-    if parameter.takes_value_in(values) { continue }
-
-    // It takes the end that's nearer to 0, unless its step might skip that.
-    first = parameter.first.evaluate(values)
-    last = parameter.last.evaluate(values)
-    takes_last = not parameter.skips_values() and last.abs().compare(first.abs()) < 0
-    values[parameter.variable] = if takes_last { last } else { first }
-  }
-
-  values
-}
-
-// Leaves out the parameters whose variables aren't in `used`.
-pub fn rows_of(parameters: [Counter], used: Set<Size>) -> List<Formula> {
-  claim if succeeds {
-    every iteration: Point {
-      if every parameter in parameters { parameter.allows(iteration) } {
-        hold_at(iteration, result)
-      }
-    }
-  }
-
-  var rows = List<Formula>()
-  for parameter in parameters {
-    if used.has(parameter.variable) { rows.append(parameter.rows()) }
-  }
-
-  rows
 }
 
 // Such as "n=64 i=0 j=3".
@@ -196,24 +149,7 @@ pub fn Access.written_part<T>(self, subscripts: [T]) -> [T] { subscripts.last_it
 
 // The iteration lies within the range of every parameter, and of every loop around the access.
 pub spec fn Access.runs_in(self, iteration: Point) -> Bool {
-  every counter in @parameters + @loops { counter.allows(iteration) }
-}
-
-// Returns the variables of the parameters that matter to a question about these formulas.
-pub fn Access.parameters_for(self, formulas: [Formula]) -> Set<Size> {
-  used_parameters(@parameters, @loops, formulas)
-}
-
-pub fn Access.rows(self, used: Set<Size>) -> List<Formula> {
-  claim if succeeds {
-    every iteration: Point {
-      if @runs_in(iteration) { hold_at(iteration, result) }
-    }
-  }
-
-  var rows = rows_of(@parameters, used)
-  for counter in @loops { rows.append(counter.rows()) }
-  rows
+  allow(@parameters + @loops, iteration)
 }
 
 pub fn Access.iteration_text(self, values: [Integer]) -> Text {

@@ -3,16 +3,12 @@
 import big { Integer }
 import ./answer { Answer }
 import ./formula
-import ./inequalities
-import ./kernel { Counter }
+import ./kernel { Counter, allow }
 import ./linear { Point, point_of }
+import ./question { find_iteration }
 import ./syntax { Mistake }
 
 part proofs/parameters
-
-spec fn allow(counters: [Counter], run: Point) -> Bool {
-  every counter in counters { counter.allows(run) }
-}
 
 spec fn agree_on(counters: [Counter], one: Point, other: Point) -> Bool {
   every counter in counters { one.at(counter.variable) == other.at(counter.variable) }
@@ -95,13 +91,10 @@ fn find_empty_range(parameter: Counter, above: [Counter], effort: Size) -> Answe
   }
 
   overshoot = parameter.first.minus(parameter.last).times(parameter.step.sign())
-  used = kernel.used_parameters(above, [], [overshoot])
-  rows = kernel.rows_of(above, used) + [overshoot.plus_constant(-1)]
-  match inequalities.solve(rows, parameter.variable, effort) {
+  match find_iteration(above, [], overshoot.plus_constant(-1), parameter.variable, effort) {
     :impossible => :impossible
     :undecided => :undecided
-    :found(solution) => {
-      values = kernel.with_every_parameter(solution, above)
+    :found(values) => {
       for counter in above {
         if not counter.takes_value_in(values) { panic("the solver's values aren't allowed") }
       }

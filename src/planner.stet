@@ -5,6 +5,7 @@ import ./dependence { Dependence, carried_by, depends, lists_all_between, shared
 import ./extent { stays_inside }
 import ./kernel { Access, Change, Counter }
 import ./linear { Point, point_of }
+import ./question { collide }
 import ./reduction { Reduction }
 import ./schedule { Schedule, agree_outside }
 
@@ -233,7 +234,7 @@ fn find_disorder(
 ) -> Answer<Collision> {
   claim if result is :impossible {
     every first: Point, second: Point {
-      if collision.collide(dependence.source, dependence.sink, first, second)
+      if collide(dependence.source, dependence.sink, first, second)
           and meet(conditions, first, second) {
         schedule.keeps_order_in(counter, first, second)
       }
