@@ -68,10 +68,10 @@ pub fn accesses_in(assignment: Assignment, scope: Scope) -> List<Access> {
       add_reads(term.value, statement, edit accesses, scope)
     }
 
-    accesses.push(as_step(target, :add, scope))
+    accesses.push(as_contribution(target, :add, scope))
   } else if search_in(assignment, target, scope) is some(search) {
     add_reads(search.candidate, statement, edit accesses, scope)
-    accesses.push(as_step(target, search.combiner, scope))
+    accesses.push(as_contribution(target, search.combiner, scope))
   } else {
     if assignment.operator is not :set { accesses.push(Access { ..target, mode: :read }) }
     add_reads(assignment.value, statement, edit accesses, scope)
@@ -81,7 +81,7 @@ pub fn accesses_in(assignment: Assignment, scope: Scope) -> List<Access> {
   accesses
 }
 
-fn as_step(take target: Access, combiner: Combiner, scope: Scope) -> Access {
+fn as_contribution(take target: Access, combiner: Combiner, scope: Scope) -> Access {
   is_declared = scope.reductions.has((combiner.reduction, target.array))
   Access { ..target, mode: :combine(combiner, is_declared) }
 }

@@ -115,7 +115,7 @@ pub fn Dependence.kind(self) -> Str {
   if @reduction() is some(shared) { shared.name } else { "flow" }
 }
 
-// Returns none unless both accesses are steps of the same sort of reduction.
+// Returns none unless both accesses contribute to the same sort of reduction.
 pub fn Dependence.reduction(self) -> Reduction? {
   (:combine(one, _), :combine(other, _)) = (@source.mode, @sink.mode) else return none
   if one.reduction == other.reduction { one.reduction } else { none }

@@ -112,7 +112,7 @@ pub fn values_text(counters: [Counter], values: [Integer]) -> Text {
   counters.map(counter => "{counter.name}={values[counter.variable]}").join(" ")
 }
 
-// A step of a reduction reads and writes its element, only to combine a value with it.
+// A contribution to a reduction reads and writes its element, only to combine a value with it.
 pub type Mode = read | write | combine(Combiner, is_declared: Bool)
 
 pub fn Mode.verb(self) -> Str {

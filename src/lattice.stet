@@ -10,29 +10,29 @@ import ./whole { Whole, weighted_sum }
 // The region lies between two values of `form`, which are `thickness` apart.
 pub data Slab { form: Linear, thickness: F64 }
 
-// A step from one integer point to another. `changes` says what it adds to each slab's form, and
-// `count` has the coefficients of the expression that says how many such steps it takes to reach a
-// point. Both can outgrow 64 bits on the way to being small.
-data Step { changes: List<Whole>, count: List<Whole> }
+// Leads from one integer point to another. `changes` says what it adds to each slab's form, and
+// `count` has the coefficients of the expression that says how many of this vector it takes to
+// reach a point. Both can outgrow 64 bits on the way to being small.
+data Vector { changes: List<Whole>, count: List<Whole> }
 
 // Returns an expression for each variable, the thinnest first. They're all integers exactly where
 // the variables are.
 pub fn thin_directions(slabs: [Slab], variables: [Size], edit budget: Budget) -> List<Linear> {
   scales = slabs.map(slab => 1.0 / (slab.thickness + 0.1))
-  var steps = variables.map(variable => Step {
+  var vectors = variables.map(variable => Vector {
     changes: slabs.map(slab => Whole.small(slab.form.coefficient(variable))),
     count: variables.map(other => Whole.small(if other == variable { 1 } else { 0 })),
   })
 
-  // The first steps are already short, and in order. For each, this has the part of it that's at
+  // The first vectors are already short, and in order. For each, this has the part of it that's at
   // right angles to those before it.
   var axes = List<Axis>()
-  while axes.size < steps.size {
+  while axes.size < vectors.size {
     budget.spend_wide(axes.size + 1, slabs.size)
     next = axes.size
-    shorten(edit steps, axes, scales)
+    shorten(edit vectors, axes, scales)
 
-    var rest = steps[next].scaled(scales), last_share = 0.0
+    var rest = vectors[next].scaled(scales), last_share = 0.0
     for axis in axes {
       last_share = axis.share_of(rest)
       for index in 0..rest.size { rest[index] -= last_share * axis.parts[index] }
@@ -41,18 +41,18 @@ pub fn thin_directions(slabs: [Slab], variables: [Size], edit budget: Budget) ->
     square = dot(rest, rest)
     if axes.last() is some(previous)
         and square < (0.75 - last_share * last_share) * previous.square {
-      steps.swap(next - 1, next)
+      vectors.swap(next - 1, next)
       _ = axes.pop()
     } else {
       axes.push(Axis { parts: rest, square })
     }
   }
 
-  // Few of the longest steps fit across the region.
-  steps.reversed().map(step => step.direction(variables))
+  // Few of the longest vectors fit across the region.
+  vectors.reversed().map(vector => vector.direction(variables))
 }
 
-fn Step.direction(self, variables: [Size]) -> Linear {
+fn Vector.direction(self, variables: [Size]) -> Linear {
   var coefficients = List<Number>()
   for index, variable in variables {
     coefficients.grow_to(variable + 1, 0)
@@ -75,26 +75,26 @@ fn dot(one: [F64], other: [F64]) -> F64 {
   total
 }
 
-// Measures the step in thicknesses of each slab.
-fn Step.scaled(self, scales: [F64]) -> List<F64> {
+// Measures the vector in thicknesses of each slab.
+fn Vector.scaled(self, scales: [F64]) -> List<F64> {
   List.filled_by(scales.size, index => @changes[index].roughly() * scales[index])
 }
 
-// Takes a multiple of each step that has an axis from the first one that doesn't.
-fn shorten(edit steps: List<Step>, axes: [Axis], scales: [F64]) {
+// Takes a multiple of each vector that has an axis from the first one that doesn't.
+fn shorten(edit vectors: List<Vector>, axes: [Axis], scales: [F64]) {
   next = axes.size
-  var parts = steps[next].scaled(scales)
+  var parts = vectors[next].scaled(scales)
   for earlier in reverse 0..next {
     share = axes[earlier].share_of(parts)
     if share.abs() <= 0.51 { continue }
 
     times = whole.nearest(share)
-    steps.edit_two(earlier, next, (known, new) => {
+    vectors.edit_two(earlier, next, (known, new) => {
       add_multiple(edit new.changes, times.negated(), known.changes)
       add_multiple(edit known.count, times, new.count)
     })
 
-    parts = steps[next].scaled(scales)
+    parts = vectors[next].scaled(scales)
   }
 }
 

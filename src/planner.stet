@@ -42,7 +42,7 @@ pub fn Planner.new(accesses: [Frozen<Access>], effort: Size) -> Planner {
   }
 }
 
-// Both are declared steps of this reduction, and they combine in the same way.
+// Both are declared contributions to this reduction, and they combine in the same way.
 spec fn are_declared(source: Access, sink: Access, reduction: Reduction) -> Bool {
   source.mode == sink.mode and match reduction {
     :sum => source.mode is :combine(:add, true)

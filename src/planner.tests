@@ -153,10 +153,10 @@ test "a peak between two loops doesn't keep them from being swapped" {
   expect answers(`swap i, j for i in 0..9 { peak t for j in 0..9 { t = max(t, j) } }`) == "yes"
 }
 
-test "two declared steps change their order only if they combine in the same way" {
-  steps = ["T += i", "T = max(T, i)", "T = min(T, j)"]
-  one = steps[each(0..3)]
-  other = steps[each(0..3)]
+test "two declared contributions change their order only if they combine in the same way" {
+  contributions = ["T += i", "T = max(T, i)", "T = min(T, j)"]
+  one = contributions[each(0..3)]
+  other = contributions[each(0..3)]
   declarations = "sum x peak x parallel i swap i, j"
   expect in_square(declarations, "{one} {other}".replace("T", "x[0]"))
     == if one == other { "yes yes" } else { "no no" }

@@ -1,13 +1,13 @@
-// A reduction gathers many values into one element, by steps that may be declared to come in any
-// order.
+// A reduction gathers many values into one element. Each access that brings it one is a
+// *contribution*, and those may be declared to come in any order.
 
-// Each is named by the word that declares it. The columns are what the report calls its steps.
-pub table Reduction | verb: Str | steps: Str {
+// Each is named by the word that declares it. The columns are the report's words for contributions.
+pub table Reduction | verb: Str | plural: Str {
   sum               | "adds to" | "additions"
   peak              | "updates" | "updates"
 }
 
-// What one step does with the element and a value.
+// What one contribution does with the element and a value.
 pub table Combiner | reduction: Reduction {
   add              | :sum
   max              | :peak

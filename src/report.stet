@@ -35,7 +35,7 @@ pub fn decision(request: Request, verdict: Verdict, applied: Int) -> Text {
 }
 
 fn reliance(reduction: Reduction, name: Str) -> Text {
-  "relies on the declared {reduction.name} {name}, whose {reduction.steps} may be reordered or overlap"
+  "relies on the declared {reduction.name} {name}, whose {reduction.plural} may be reordered or overlap"
 }
 
 // Describes the loops of a band, after a request has moved some of them.
@@ -66,7 +66,7 @@ fn explanation(violation: Violation) -> Text {
 
   reduction = violation.dependence.reduction() else return text
   declaration = "{reduction.name} {violation.dependence.source.name}"
-  "{text}  if these {reduction.steps} may come in any order, declare above them: {declaration}\n"
+  "{text}  if these {reduction.plural} may come in any order, declare above them: {declaration}\n"
 }
 
 fn evidence(violation: Violation) -> Text {
