@@ -109,28 +109,23 @@ pub type Dependence {
 
 pub fn Dependence.loops(self) -> List<Counter> { shared_loops(@source, @sink) }
 
-pub fn Dependence.kind(self) -> Str {
-  if @source.mode is :read { return "anti" }
-  if @sink.mode is :write { return "output" }
-  if @reduction() is some(shared) { shared.name } else { "flow" }
-}
+pub type Kind =
+  | flow
+  | anti
+  | output
+  | reduction(Reduction, is_declared: Bool)  // Both add, both take a max, or both take a min.
+  | opposite_searches                        // One takes a max, and the other a min.
 
-// Returns none unless both accesses contribute to the same sort of reduction.
-pub fn Dependence.reduction(self) -> Reduction? {
-  (:combine(one, _), :combine(other, _)) = (@source.mode, @sink.mode) else return none
-  if one.reduction == other.reduction { one.reduction } else { none }
-}
-
-// One access is a search for the largest value, and the other for the smallest.
-pub fn Dependence.has_opposite_searches(self) -> Bool {
-  (@source.mode, @sink.mode) is (:combine(:max, _), :combine(:min, _))
-    | (:combine(:min, _), :combine(:max, _))
-}
-
-// Returns the reduction whose declaration lets the two accesses come in either order, if any does.
-pub fn Dependence.excused_by(self) -> Reduction? {
-  (:combine(one, true), :combine(other, true)) = (@source.mode, @sink.mode) else return none
-  if one == other { one.reduction } else { none }
+pub fn Dependence.kind(self) -> Kind {
+  match (@source.mode, @sink.mode) {
+    (:read, _) => :anti
+    (_, :write) => :output
+    (:combine(one, source_is_declared), :combine(other, sink_is_declared)) if one == other =>
+      :reduction(one.reduction, source_is_declared and sink_is_declared)
+    (:combine(:max, _), :combine(:min, _)) | (:combine(:min, _), :combine(:max, _)) =>
+      :opposite_searches
+    else => :flow
+  }
 }
 
 // Returns the conditions under which two iterations first differ in the loop at `carrier`.

@@ -1,3 +1,4 @@
+import ./report { word_for }
 import ./resolve
 import ./solver
 
@@ -7,7 +8,7 @@ fn dependences_in(source: Str, effort: Size = solver.default_effort) -> List<Tex
   find_dependences(nest.accesses, effort).map(found => {
     directions = found.directions.map(each_loop => each_loop.map(way => way.symbol).join(""))
     doubt = if found.is_certain { "" } else { "?" }
-    "{found.kind()}{doubt} {found.source.text} {found.sink.text} {directions.join(" ")}"
+    "{word_for(found.kind())}{doubt} {found.source.text} {found.sink.text} {directions.join(" ")}"
   })
 }
 

@@ -165,7 +165,7 @@ pub fn Planner.decide(edit self, change: Change) -> Verdict {
     }
 
     violation = find_violation(listed, proposed, @effort) else continue
-    if listed.excused_by() is some(reduction) {
+    if listed.kind() is :reduction(reduction, is_declared) and is_declared {
       _ = relied_on.add((reduction, listed.source.name))
     } else {
       violations.push(violation)

@@ -1,7 +1,7 @@
 // Writes the results for a person to read.
 import unicode
 import ./collision { Collision, Direction }
-import ./dependence { Dependence }
+import ./dependence { Dependence, Kind }
 import ./kernel { Access, Counter, Request }
 import ./planner { Verdict, Violation }
 import ./reduction { Reduction }
@@ -58,20 +58,32 @@ pub fn totals(approved: Int, refused: Int) -> Text {
   "{(approved + refused).with_noun("request", "requests")}: {outcomes}\n"
 }
 
-fn explanation(violation: Violation) -> Text {
-  text = evidence(violation)
-  if violation.dependence.has_opposite_searches() {
-    return "{text}  a max and a min have to keep their order, even in a declared peak\n"
-  }
+fn explanation(violation: Violation) -> Text { evidence(violation) + advice(violation.dependence) }
 
-  reduction = violation.dependence.reduction() else return text
-  declaration = "{reduction.name} {violation.dependence.source.name}"
-  "{text}  if these {reduction.plural} may come in any order, declare above them: {declaration}\n"
+fn advice(found: Dependence) -> Text {
+  match found.kind() {
+    :reduction(reduction, _) => {
+      declaration = "{reduction.name} {found.source.name}"
+      "  if these {reduction.plural} may come in any order, declare above them: {declaration}\n"
+    }
+    :opposite_searches => "  a max and a min have to keep their order, even in a declared peak\n"
+    :flow | :anti | :output => ""
+  }
+}
+
+pub fn word_for(kind: Kind) -> Text {
+  match kind {
+    :flow => "flow"
+    :anti => "anti"
+    :output => "output"
+    :reduction(reduction, _) => reduction.name
+    :opposite_searches => "peak"
+  }
 }
 
 fn evidence(violation: Violation) -> Text {
   Violation { dependence: found, culprit, collision } = violation
-  subject = "{found.kind()} dependence {located(found.source)} -> {located(found.sink)}"
+  subject = "{word_for(found.kind())} dependence {located(found.source)} -> {located(found.sink)}"
   some(pair) = collision
     else return "{subject}\n  undecided: the tests couldn't show that loop {culprit.name} keeps its order\n"
 
@@ -102,7 +114,7 @@ fn indented(text: Str) -> Text { text.lines().map(line => "  {line}\n").join("")
 
 fn dependence_row(found: Dependence) -> List<Text> {
   var row: List<Text> = [
-    found.kind(),
+    word_for(found.kind()),
     "{located(found.source)} -> {located(found.sink)}",
     direction_vector(found.loops(), found.directions),
   ]
