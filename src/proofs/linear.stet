@@ -65,11 +65,6 @@ proof fn dot_after_move(
   }
 }
 
-pub proof fn value_is_same(form: Linear, one: Point, other: Point) {
-  require every index in 0..form.width() { one.at(index) == other.at(index) }
-  claim form.value(one) == form.value(other)
-}
-
 pub proof fn value_up_to(form: Linear, point: Point, count: Size) {
   require form.width() <= count
   claim form.value(point) == form.constant + dot(form.coefficients, point, count)
@@ -81,11 +76,6 @@ pub proof fn value_with_same_terms(form: Linear, one: Point, other: Point) {
   }
 
   claim form.value(one) == form.value(other)
-}
-
-pub proof fn value_of_constant(form: Linear, point: Point) {
-  require form.is_constant()
-  claim form.value(point) == form.constant
 }
 
 proof fn dot_on_side(
