@@ -1,38 +1,34 @@
-// These tests run the real main on a simulated machine.
+// These helpers run the real main on a simulated machine. The tests here are about its input and
+// output, and those in command/ are about what it says of a kernel, with a file for each subject.
 import random
 import server/scenarios { CommandResult, run_command, start_command, write_file }
 import ./sample_kernels { random_kernel }
 
-fn with_tool(scene: fn()) { scenarios.run(main, autostart: false, scene) }
+pub fn with_tool(scene: fn()) { scenarios.run(main, autostart: false, scene) }
 
 // Runs the tool on a kernel, with an input line for each item.
-fn run_on(lines: [Str], options: Str = "") -> CommandResult {
+pub fn run_on(lines: [Str], options: Str = "") -> CommandResult {
   run_command(options, input: lines.join("\n"))
 }
 
-fn text_of(lines: [Str]) -> Text { lines.map(line => "{line}\n").join("") }
+pub fn text_of(lines: [Str]) -> Text { lines.map(line => "{line}\n").join("") }
 
-test "each nest's dependences are listed" with scenarios {
-  with_tool(() => {
-    result = run_on([
-      `array x[14][12] array last[12]`,
-      `for s in 1..14 { for f in 0..12 {`,
-      `  x[s][f] = x[s - 1][11 - f]`,
-      `} }`,
-      `last[0] = 0`,
-      `for f in 0..12 { last[f] = x[13][f] }`,
-    ])
-    expect result == CommandResult {
-      stdout: text_of([
-        "Loop s at line 2 has 1 dependence",
-        "  flow  x[s][f] (line 3) -> x[s - 1][11 - f] (line 3)  (s <, f <>)",
-        "",
-        "Loop f at line 6 has 0 dependences",
-        "",
-        "0 requests: 0 approved, 0 refused",
-      ]),
-    }
-  })
+// What a kernel gets if it has a mistake. The message begins with its line and column.
+pub fn rejection(message: Str) -> CommandResult {
+  CommandResult { exit_code: 2, stderr: "loopsafe: -:{message}\n" }
+}
+
+// What a kernel gets if its one request is `parallel`, just above a nest with no dependences.
+pub fn plain_approval(counter: Str, request_line: Int) -> CommandResult {
+  CommandResult {
+    stdout: text_of([
+      "Loop {counter} at line {request_line + 1} has 0 dependences",
+      "",
+      "APPROVED parallel {counter} (line {request_line})",
+      "",
+      "1 request: 1 approved, 0 refused",
+    ]),
+  }
 }
 
 test "the README's antennas are combined in any order" with scenarios {
@@ -63,145 +59,6 @@ test "the README's antennas are combined in any order" with scenarios {
         "3 requests: 3 approved, 0 refused",
       ]),
     }
-  })
-}
-
-test "a refusal names the iterations, and exits with 1" with scenarios {
-  with_tool(() => {
-    result = run_on([
-      `array x[14][12]`,
-      `parallel s`,
-      `parallel f`,
-      `for s in 1..14 { for f in 0..12 { x[s][f] = x[s - 1][f] } }`,
-    ])
-    expect result == CommandResult {
-      exit_code: 1,
-      stdout: text_of([
-        "Loop s at line 4 has 1 dependence",
-        "  flow  x[s][f] (line 4) -> x[s - 1][f] (line 4)  (s <, f =)",
-        "",
-        "REFUSED parallel s (line 2)",
-        "  flow dependence x[s][f] (line 4) -> x[s - 1][f] (line 4), direction (s <, f =)",
-        "    first  s=1 f=0  writes x[1][0]",
-        "    then   s=2 f=0  reads x[1][0]",
-        "    loop s could run these at the same time",
-        "",
-        "APPROVED parallel f (line 3)",
-        "",
-        "2 requests: 1 approved, 1 refused",
-      ]),
-    }
-  })
-}
-
-test "a swap says what the new order is, or why there isn't one" with scenarios {
-  with_tool(() => {
-    result = run_on([
-      `array r[9][9]`,
-      `swap i, j for i in 0..9 { for j in 0..=i { r[i][j] = 0 } }`,
-      `swap i, j for i in 0..9 { r[i][0] = 0 for j in 1..9 { r[i][j] = 1 } }`,
-      `swap i, j for i in 1..9 { for j in 0..8 { r[i][j] = r[i - 1][j + 1] } }`,
-    ])
-    expect result.stdout == text_of([
-      "Loop i at line 2 has 0 dependences",
-      "",
-      "APPROVED swap i, j (line 2)",
-      "  the order is now j, i",
-      "  the bounds need rewriting, since those of j use a loop that's now inside it",
-      "",
-      "Loop i at line 3 has 0 dependences",
-      "",
-      "REFUSED swap i, j (line 3)",
-      "  loops i and j aren't perfectly nested, so they can't change places",
-      "",
-      "Loop i at line 4 has 1 dependence",
-      "  flow  r[i][j] (line 4) -> r[i - 1][j + 1] (line 4)  (i <, j >)",
-      "",
-      "REFUSED swap i, j (line 4)",
-      "  flow dependence r[i][j] (line 4) -> r[i - 1][j + 1] (line 4), direction (i <, j >)",
-      "    first  i=1 j=1  writes r[1][1]",
-      "    then   i=2 j=0  reads r[1][1]",
-      "    loop j could run these in the opposite order",
-      "",
-      "3 requests: 1 approved, 2 refused",
-    ])
-  })
-}
-
-test "bounds need rewriting if either end uses a loop that's now inside" with scenarios {
-  with_tool(() => {
-    range = each("i..9", "0..i", "8..=i step -1", "i..0 step -2")
-    result =
-      run_on(["array r[9][9] swap i, j for i in 0..9 \{ for j in {range} \{ r[i][j] = 0 } }"])
-    expect result.stdout.contains(text_of([
-      "APPROVED swap i, j (line 1)",
-      "  the order is now j, i",
-      "  the bounds need rewriting, since those of j use a loop that's now inside it",
-    ]))
-  })
-}
-
-test "a step may need rewriting if it skips values from a start that uses an inner loop"
-    with scenarios {
-  with_tool(() => {
-    result = run_on([
-      "array x[2][12] array y[4][12]",
-      "swap p, f",
-      `for p in 0..2 { for f in p..12 step 2 { x[p][f] = 0 } }`,
-      "swap p, f",
-      `for p in 0..4 { for f in 0..3 * p + 1 step 2 { y[p][f] = 0 } }`,
-      "swap p, f",
-      `for p in 0..2 { for f in 11 - p..=0 step -2 { x[p][f] = 1 } }`,
-      "swap p, f",
-      `for p in 0..4 step 2 { for f in 11 - p..=0 step -1 { y[p][f] = 1 } }`,
-    ])
-
-    var expected = List<Text>()
-    for (line, has_warning) in [(2, true), (4, false), (6, true), (8, false)] {
-      expected.extend([
-        "Loop p at line {line + 1} has 0 dependences",
-        "",
-        "APPROVED swap p, f (line {line})",
-        "  the order is now f, p",
-        "  the bounds need rewriting, since those of f use a loop that's now inside it",
-      ])
-      if has_warning { expected.push("  the step of f may need rewriting too") }
-      expected.push("")
-    }
-
-    expected.push("4 requests: 4 approved, 0 refused\n")
-    expect result == CommandResult { stdout: expected.join("\n") }
-  })
-}
-
-test "each warning about a step is directly under its own loop's bounds" with scenarios {
-  with_tool(() => {
-    result = run_on([
-      "reorder j, k, m, i",
-      `for i in 0..4 { for j in i / 2..9 step 3 { for k in j..i + 9 step 2 { for m in i..9 step 2 {`,
-      `} } } }`,
-    ])
-    expect result.stdout.contains(text_of([
-      "  the order is now j, k, m, i",
-      "  the bounds need rewriting, since those of j use a loop that's now inside it",
-      "  the step of j may need rewriting too",
-      "  the bounds need rewriting, since those of k use a loop that's now inside it",
-      "  the bounds need rewriting, since those of m use a loop that's now inside it",
-      "  the step of m may need rewriting too",
-      "",
-    ]))
-  })
-}
-
-test "the new order has just the loops that are perfectly nested with those that moved"
-    with scenarios {
-  with_tool(() => {
-    result = run_on([
-      `for a in 0..9 { scalar u reorder k, i`,
-      `  for i in 0..9 { for j in 0..9 { for k in 0..9 { scalar v for b in 0..9 { v = u } } } }`,
-      "}",
-    ])
-    expect result.stdout.contains("APPROVED reorder k, i (line 1)\n  the order is now k, j, i\n\n")
   })
 }
 
@@ -242,47 +99,6 @@ test "a sum is pointed out, and approved once it's declared" with scenarios {
   })
 }
 
-test "a private array frees its own loop, but no loop inside it" with scenarios {
-  with_tool(() => {
-    result = run_on([
-      "swap s, f",
-      "parallel s",
-      "parallel f",
-      `for s in 5..6 {`,
-      "  array u[2]",
-      `  for f in 0..2 { u[1] = f }`,
-      "}",
-    ])
-    expect result == CommandResult {
-      exit_code: 1,
-      stdout: text_of([
-        "Loop s at line 4 has 1 dependence",
-        "  output  u[1] (line 6) -> u[1] (line 6)  (s =, f <)",
-        "",
-        "REFUSED swap s, f (line 1)",
-        "  loops s and f aren't perfectly nested, so they can't change places",
-        "",
-        "APPROVED parallel s (line 2)",
-        "",
-        "REFUSED parallel f (line 3), on top of 1 approved request",
-        "  output dependence u[1] (line 6) -> u[1] (line 6), direction (s =, f <)",
-        "    first  s=5 f=0  writes u[1]",
-        "    then   s=5 f=1  writes u[1]",
-        "    loop f could run these at the same time",
-        "",
-        "3 requests: 1 approved, 2 refused",
-      ]),
-    }
-  })
-}
-
-test "a private element is shown as it was written" with scenarios {
-  with_tool(() => {
-    result = run_on([`parallel j for i in 5..9 { array u[2] for j in 0..9 { u[1] = j } }`])
-    expect result.stdout.contains("first  i=5 j=0  writes u[1]\n    then   i=5 j=1  writes u[1]\n")
-  })
-}
-
 test "a collision says which parameters it takes" with scenarios {
   with_tool(() => {
     result =
@@ -290,80 +106,6 @@ test "a collision says which parameters it takes" with scenarios {
     expect result.stdout.contains(
       "first  n=64 i=0   reads x[63]\n    then   n=64 i=63  writes x[63]\n"
     )
-  })
-}
-
-test "a verdict says that earlier requests were taken into account" with scenarios {
-  with_tool(() => {
-    result = run_on([
-      `array x[9][9] parallel j swap i, j`,
-      `for i in 1..9 { for j in 1..9 { x[i][j] = x[i - 1][j - 1] } }`,
-    ])
-    expect result.stdout.contains("APPROVED parallel j (line 1)\n")
-    expect result.stdout.contains("REFUSED swap i, j (line 1), on top of 1 approved request\n")
-  })
-}
-
-test "what can't be decided is refused, with no iterations" with scenarios {
-  with_tool(() => {
-    lines = [`array x[9] parallel i for i in 0..9 { x[i] = 0 }`]
-    expect run_on(lines).exit_code == 0
-    expect run_on(lines, "--effort 5") == CommandResult {
-      exit_code: 1,
-      stdout: text_of([
-        "Loop i at line 1 has 1 dependence",
-        "  output  x[i] (line 1) -> x[i] (line 1)  (i <)  undecided",
-        "",
-        "REFUSED parallel i (line 1)",
-        "  output dependence x[i] (line 1) -> x[i] (line 1)",
-        "    undecided: the tests couldn't show that loop i keeps its order",
-        "",
-        "1 request: 0 approved, 1 refused",
-      ]),
-    }
-  })
-}
-
-test "with no effort, even a scalar's collision is undecided" with scenarios {
-  with_tool(() => {
-    result = run_on(["scalar t", "parallel i", `for i in 0..8 { t = i }`], "--effort 0")
-    expect result == CommandResult {
-      exit_code: 1,
-      stdout: text_of([
-        "Loop i at line 3 has 1 dependence",
-        "  output  t (line 3) -> t (line 3)  (i <)  undecided",
-        "",
-        "REFUSED parallel i (line 2)",
-        "  output dependence t (line 3) -> t (line 3)",
-        "    undecided: the tests couldn't show that loop i keeps its order",
-        "",
-        "1 request: 0 approved, 1 refused",
-      ]),
-    }
-  })
-}
-
-test "the list marks an undecided dependence at any depth" with scenarios {
-  with_tool(() => {
-    result = run_on([`scalar t for i in 0..9 { for j in 0..9 { t = 0 } }`], "--effort 0")
-    expect result.stdout.starts_with(text_of([
-      "Loop i at line 1 has 2 dependences",
-      "  output  t (line 1) -> t (line 1)  (i <, j *)  undecided",
-      "  output  t (line 1) -> t (line 1)  (i =, j <)  undecided",
-    ]))
-  })
-}
-
-test "an inner loop's direction that wasn't decided is marked" with scenarios {
-  with_tool(() => {
-    lines = [`array x[9][9] for i in 1..9 { for j in 0..9 { x[i][j] = x[i - 1][j] } }`]
-    for effort in 10..400 by 10 {
-      row = run_on(lines, "--effort {effort}").stdout
-          .lines()
-          .first_where(line => line.contains("flow") and line.contains("(i <"))
-        else panic("the dependence isn't listed")
-      expect row.ends_with("(i <, j =)") or row.ends_with("undecided")
-    }
   })
 }
 
@@ -503,10 +245,6 @@ test "a statement outside the loops can't leave its array" with scenarios {
       stderr: "loopsafe: -:1:19: x[9] is outside the array x[9]\n",
     }
   })
-}
-
-fn rejection(message: Str) -> CommandResult {
-  CommandResult { exit_code: 2, stderr: "loopsafe: -:{message}\n" }
 }
 
 test "an unused parameter can't take a value from an earlier one" with scenarios {
@@ -1198,19 +936,6 @@ test "one array may hold a sum and both searches, in different elements" with sc
   })
 }
 
-// What a kernel gets if its one request is `parallel`, just above a nest with no dependences.
-fn plain_approval(counter: Str, request_line: Int) -> CommandResult {
-  CommandResult {
-    stdout: text_of([
-      "Loop {counter} at line {request_line + 1} has 0 dependences",
-      "",
-      "APPROVED parallel {counter} (line {request_line})",
-      "",
-      "1 request: 1 approved, 0 refused",
-    ]),
-  }
-}
-
 test "each iteration has its own element of a flat buffer" with scenarios {
   with_tool(() => {
     expect run_on([
@@ -1280,16 +1005,6 @@ test "interleaved workers stay inside an array with no room to spare" with scena
       "parallel p",
       `for p in 0..12 step 3 { for f in p..n step 32 { for k in 0..3 { x[f + k] = 0 } } }`,
     ]) == plain_approval("p", 3)
-  })
-}
-
-test "a statement that never runs gets a warning" with scenarios {
-  with_tool(() => {
-    result = run_on([`scalar t parallel i for i in 9..0 { t = i }`])
-    expect result.exit_code == 0
-    expect result.stdout.starts_with(
-      "WARNING the assignment to t (line 1) never runs, because a range is empty\n"
-    )
   })
 }
 
