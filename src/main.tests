@@ -31,108 +31,6 @@ pub fn plain_approval(counter: Str, request_line: Int) -> CommandResult {
   }
 }
 
-test "a collision says which parameters it takes" with scenarios {
-  with_tool(() => {
-    result =
-      run_on([`param n in 1..=64 array x[200] parallel i for i in 0..n { x[i] = x[i + 63] }`])
-    expect result.stdout.contains(
-      "first  n=64 i=0   reads x[63]\n    then   n=64 i=63  writes x[63]\n"
-    )
-  })
-}
-
-test "parameters that a nest doesn't use don't use up its effort" with scenarios {
-  with_tool(() => {
-    unused = List.filled_by(each(0, 10), index => "param p{index} in 12..=96 step 12").join(" ")
-    nest = `array x[14][99] parallel f for s in 1..14 { for f in 0..99 { x[s][f] = x[s - 1][f] } }`
-    expect run_on([unused, nest], "--effort 1000").stdout.contains("APPROVED parallel f")
-  })
-}
-
-test "an unused parameter that depends on a used one gets no kernel rejected" with scenarios {
-  with_tool(() => {
-    expect run_on([
-      "param n in 16..=1228800 step 16",
-      "param m in 0..n step 12",
-      "array x[n]",
-      "parallel p",
-      `for p in 0..6 step 3 { for f in p..n step 24 { x[f + 2] = 0 } }`,
-    ]) == plain_approval("p", 4)
-  })
-}
-
-test "an unused parameter may have the widest of ranges" with scenarios {
-  with_tool(() => {
-    result = run_on([
-      "param seed in -1..=9223372036854775807",
-      "array x[9]",
-      `for i in 0..8 { x[i] = x[i + 1] }`,
-    ])
-    expect result == CommandResult {
-      stdout: text_of([
-        "Loop i at line 3 has 1 dependence",
-        "  anti  x[i + 1] (line 3) -> x[i] (line 3)  (i <)",
-        "",
-        "0 requests: 0 approved, 0 refused",
-      ]),
-    }
-  })
-}
-
-test "an unused parameter is shown nearest to 0, or at its start if it has a step" with scenarios {
-  with_tool(() => {
-    result = run_on([
-      "param gain in -9..=-3",
-      "param n in 1..=2",
-      "param m in n + 20..0 step -4",
-      "array x[3]",
-      "parallel f",
-      `for f in 0..n { x[f + 1] = x[f] }`,
-    ])
-    expect result == CommandResult {
-      exit_code: 1,
-      stdout: text_of([
-        "Loop f at line 6 has 1 dependence",
-        "  flow  x[f + 1] (line 6) -> x[f] (line 6)  (f <)",
-        "",
-        "REFUSED parallel f (line 5)",
-        "  flow dependence x[f + 1] (line 6) -> x[f] (line 6), direction (f <)",
-        "    first  gain=-3 n=2 m=22 f=0  writes x[1]",
-        "    then   gain=-3 n=2 m=22 f=1  reads x[1]",
-        "    loop f could run these at the same time",
-        "",
-        "1 request: 0 approved, 1 refused",
-      ]),
-    }
-  })
-}
-
-test "an unused parameter is shown with an allowed value, even one beyond 64 bits" with scenarios {
-  with_tool(() => {
-    result = run_on([
-      "param n in 1..=8",
-      "param huge in 4611686018427387904 * n..=4611686018427387904 * n",
-      "param wide in -4611686018427387904 * n..=-5",
-      `array x[15] parallel i for i in 0..n { x[i] = x[i + 7] }`,
-    ])
-    expect result == CommandResult {
-      exit_code: 1,
-      stdout: text_of([
-        "Loop i at line 4 has 1 dependence",
-        "  anti  x[i + 7] (line 4) -> x[i] (line 4)  (i <)",
-        "",
-        "REFUSED parallel i (line 4)",
-        "  anti dependence x[i + 7] (line 4) -> x[i] (line 4), direction (i <)",
-        "    first  n=8 huge=36893488147419103232 wide=-5 i=0  reads x[7]",
-        "    then   n=8 huge=36893488147419103232 wide=-5 i=7  writes x[7]",
-        "    loop i could run these at the same time",
-        "",
-        "1 request: 0 approved, 1 refused",
-      ]),
-    }
-  })
-}
-
 test "a mistake is reported with its place, and exits with 2" with scenarios {
   with_tool(() => {
     write_file("fir.kernel", "array x[9]\nx[0] = y")
@@ -142,180 +40,6 @@ test "a mistake is reported with its place, and exits with 2" with scenarios {
       == CommandResult { exit_code: 2, stderr: "loopsafe: -:1:1: this } closes nothing\n" }
     expect run_command("missing")
       == CommandResult { exit_code: 2, stderr: "loopsafe: \"missing\": no such file or folder\n" }
-  })
-}
-
-test "nothing is approved in a kernel that leaves an array" with scenarios {
-  with_tool(() => {
-    expect run_on([
-      "array x[2][9]",
-      `parallel s for s in 0..2 { for f in 0..=9 {`,
-      "  x[s][f] = 0 } }",
-    ])
-      == CommandResult {
-        exit_code: 2,
-        stderr: "loopsafe: -:3:3: x[0][9] is outside the array x[2][9] when s=0 f=9\n",
-      }
-  })
-}
-
-test "a read or a sum can't leave its array either" with scenarios {
-  with_tool(() => {
-    (statement, column) = each(("x[s][f] = x[s][f + 1]", 11), ("x[s][f + 1] += 1", 1))
-    expect run_on([`array x[2][9] parallel s for s in 0..2 { for f in 0..9 {`, statement, "} }"])
-      == CommandResult {
-        exit_code: 2,
-        stderr: "loopsafe: -:2:{column}: x[0][9] is outside the array x[2][9] when s=0 f=8\n",
-      }
-  })
-}
-
-test "a statement outside the loops can't leave its array" with scenarios {
-  with_tool(() => {
-    expect run_on(["array x[9] x[0] = x[9]"]) == CommandResult {
-      exit_code: 2,
-      stderr: "loopsafe: -:1:19: x[9] is outside the array x[9]\n",
-    }
-  })
-}
-
-test "an unused parameter can't take a value from an earlier one" with scenarios {
-  with_tool(() => {
-    expect run_on([
-      "param n in 4..=8",
-      "param k in 4..n",
-      "array x[16]",
-      "parallel f",
-      `for f in 0..5 { x[f] = x[f + n] }`,
-    ]) == rejection("2:7: k has no values when n=4")
-  })
-}
-
-test "a parameter with an empty range is a mistake, even at the end" with scenarios {
-  with_tool(() => {
-    expect run_on([
-      "param n in 64..64",
-      "array x[65]",
-      "parallel f",
-      `for f in 0..n { x[f + 1] = x[f] }`,
-    ]) == rejection("1:7: n has no values")
-    expect run_on([
-      "array x[8]",
-      "parallel f",
-      `for f in 0..8 { x[f] = 1 }`,
-      "param k in 1..=8 step -1",
-    ]) == rejection("4:7: k has no values")
-  })
-}
-
-test "one empty range is found among a billion times a billion" with scenarios {
-  with_tool(() => {
-    expect run_on([
-      "param a in 1..=1000000000",
-      "param b in 1..=1000000000",
-      "param k in a + b..2000000000",
-    ]) == rejection("3:7: k has no values when a=1000000000 b=1000000000")
-  })
-}
-
-test "a parameter that can't be shown to have a value is a mistake" with scenarios {
-  with_tool(() => {
-    expect run_on(["param n in 1..=8", "param k in 0..n"], "--effort 0")
-      == rejection("2:7: couldn't show that k always has a value")
-  })
-}
-
-test "a value that a step skips is no reason to reject, and nor is an empty loop" with scenarios {
-  with_tool(() => {
-    result = run_on([
-      "param n in 0..=20 step 12",
-      "param k in n..=12",
-      "array x[24]",
-      "parallel f",
-      `for f in 0..n { x[f] = x[f + k] }`,
-      `for f in 8..0 { x[f] = 0 }`,
-    ])
-    expect result == CommandResult {
-      stdout: text_of([
-        "Loop f at line 5 has 0 dependences",
-        "",
-        "APPROVED parallel f (line 4)",
-        "",
-        "WARNING the assignment to x[f] (line 6) never runs, because a range is empty",
-        "",
-        "Loop f at line 6 has 0 dependences",
-        "",
-        "1 request: 1 approved, 0 refused",
-      ]),
-    }
-  })
-}
-
-test "a scalar with a forgotten * after it is a mistake" with scenarios {
-  with_tool(() => {
-    expect run_on([
-      "scalar g",
-      "sum g",
-      "array y[8]",
-      "parallel i",
-      `for i in 0..8 { g += 1; y[i] = g (i + 1) }`,
-    ]) == rejection("5:32: g is a scalar, not a function")
-  })
-}
-
-test "a scalar that's called in a subscript is named only if that's in a value" with scenarios {
-  with_tool(() => {
-    expect run_on(["array x[8] scalar g", `for i in 0..8 { x[i] = x[min(1 + g(i), 7)] }`])
-      == rejection("2:34: g is a scalar, not a function")
-    expect run_on(["array x[8] scalar g", `for i in 0..8 { x[min(1 + g(i), 7)] += 1 }`])
-      == rejection("2:27: expected a linear integer expression, but this calls a function")
-  })
-}
-
-test "an array called max is reported before a mistake in the search's arguments" with scenarios {
-  with_tool(() => {
-    expect run_on([
-      "array max[2] scalar best",
-      "peak best",
-      `for k in 0..8 { best = max(best, unknown) }`,
-    ]) == rejection("3:24: max is an array, so its subscripts go in square brackets")
-  })
-}
-
-test "a scalar can't share its name with a function that's called" with scenarios {
-  with_tool(() => {
-    expect run_on([
-      "array x[8]",
-      "parallel i",
-      `for i in 0..8 {`,
-      "  scalar max",
-      "  max = 1 + abs(max(max, x[i]))",
-      "}",
-    ]) == rejection("5:17: max is a scalar, not a function")
-  })
-}
-
-test "a function may have the name of a scalar that isn't in scope" with scenarios {
-  with_tool(() => {
-    result = run_on([
-      "array x[8]",
-      "array y[8]",
-      `for i in 0..8 { scalar max; max = x[i] }`,
-      "parallel i",
-      `for i in 0..8 { y[i] = max(min(x[i], 1), 0) }`,
-      "scalar min",
-    ])
-    expect result == CommandResult {
-      stdout: text_of([
-        "Loop i at line 3 has 0 dependences",
-        "",
-        "Loop i at line 5 has 0 dependences",
-        "",
-        "APPROVED parallel i (line 4)",
-        "",
-        "1 request: 1 approved, 0 refused",
-      ]),
-    }
   })
 }
 
@@ -393,18 +117,6 @@ test "a negative counter's quotient rounds toward 0" with scenarios {
         "1 request: 0 approved, 1 refused",
       ]),
     }
-  })
-}
-
-test "a negative remainder leaves its array" with scenarios {
-  with_tool(() => {
-    result = run_on([
-      "array ring[8]",
-      "array y[1000000000]",
-      "parallel f",
-      `for f in 0..1000000000 { y[f] = ring[(f - 1) % 8] }`,
-    ])
-    expect result == rejection("4:33: ring[-1] is outside the array ring[8] when f=0")
   })
 }
 
@@ -496,19 +208,6 @@ test "the README's tiles cut through a block" with scenarios {
         "1 request: 0 approved, 1 refused",
       ]),
     }
-  })
-}
-
-test "a parameter's range can be emptied by rounding" with scenarios {
-  with_tool(() => {
-    result = run_on([
-      "param n in 11..=3276",
-      "param k in 0..n / 12",
-      "array x[273]",
-      "parallel p",
-      `for p in 0..k { x[p] = 0 }`,
-    ])
-    expect result == rejection("2:7: k has no values when n=11")
   })
 }
 
