@@ -2,7 +2,7 @@
 import random
 import ./sample_kernels { Kernel, random_kernel }
 import ./slow_model {
-  Plan, keeps_every_dependence, memory_after, touches, true_dependence_rows, use_text,
+  Plan, Use, keeps_every_dependence, memory_after, touches, true_dependence_rows, use_text,
 }
 import ./solver
 
@@ -103,10 +103,10 @@ test "with all that's approved, a kernel computes what it did before" (seed: u32
 
 test "the iterations that are shown really run, and touch the same element" (seed: u32) {
   kernel = random_kernel(seed)
-  var real = Set<(Text, Text)>()
+  var real = Map<(Text, Text), Use>()
   for n in kernel.parameter_values {
     for event in kernel.events(n) {
-      for touch in touches(event) { _ = real.add((touch.reference, use_text(event, touch))) }
+      for touch in touches(event) { real[(touch.reference, use_text(event, touch))] = touch.use }
     }
   }
 
@@ -116,10 +116,10 @@ test "the iterations that are shown really run, and touch the same element" (see
     second = lines[index + 1].trim_prefix("then ")
     pair = (lines[index - 1].cut_text(" dependence ").1 else "").cut_text(", direction").0
     (source, sink) = pair.cut_text(" -> ")
-    expect real.has((source, first)) and real.has((sink else "", second))
+    uses = (real.get((source, first)), real.get((sink else "", second)))
+    expect uses is (some(one), some(other)) and (one is not :read or other is not :read)
     expect first.words().first() == second.words().first()
     expect first.words().last() == second.words().last()
-    expect not (first.contains("reads") and second.contains("reads"))
   }
 }
 

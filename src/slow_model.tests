@@ -82,28 +82,36 @@ pub fn Plan.loops_off_step(self, kernel: Kernel) -> Set<Text> {
   names
 }
 
-pub data Touch { element: Element, verb: Text, reference: Text, is_declared: Bool = false }
+pub table Use | verb: Str {
+  read        | "reads"
+  write       | "writes"
+  addition    | "adds to"
+  search      | "updates"
+}
+
+// One use of an element by an event. `reference` is how the report names the access.
+pub data Touch { element: Element, use: Use, reference: Text, is_declared: Bool = false }
 
 pub fn touches(event: Event) -> List<Touch> {
   assignment = event.assignment
   reads = List.filled_by(event.inputs.size, index => Touch {
     element: event.inputs[index],
-    verb: "reads",
+    use: :read,
     reference: "{assignment.inputs[index].text} (line {assignment.line})",
   })
 
   write = Touch {
     element: event.target,
-    verb: "writes",
+    use: :write,
     reference: "{assignment.target.text} (line {assignment.line})",
   }
 
   match assignment.form.effect {
     :overwrite => reads + [write]
-    :update => reads + [Touch { ..write, verb: "reads" }, write]
-    :sum => reads + [Touch { ..write, verb: "adds to", is_declared: assignment.may_reorder }]
+    :update => reads + [Touch { ..write, use: :read }, write]
+    :sum => reads + [Touch { ..write, use: :addition, is_declared: assignment.may_reorder }]
     :largest | :smallest =>
-      reads + [Touch { ..write, verb: "updates", is_declared: assignment.may_reorder }]
+      reads + [Touch { ..write, use: :search, is_declared: assignment.may_reorder }]
   }
 }
 
@@ -124,7 +132,7 @@ fn each_conflict(kernel: Kernel, visit: fn(Event, Touch, Event, Touch)) {
       for touch in touches(event) {
         edit uses = history.get_or_insert(touch.element, [])
         for (then, earlier) in uses {
-          if then < now and (earlier.verb != "reads" or touch.verb != "reads") {
+          if then < now and (earlier.use is not :read or touch.use is not :read) {
             visit(events[then], earlier, event, touch)
           }
         }
@@ -174,25 +182,25 @@ pub fn memory_after(events: [Event]) -> Map<Element, u64> {
   memory
 }
 
-fn kind_of(source: Touch, sink: Touch) -> Str {
-  match (source.verb[..], sink.verb[..]) {
-    ("reads", _) => "anti"
-    (_, "writes") => "output"
-    ("adds to", "adds to") => "sum"
-    ("updates", "updates") => "peak"
-    else => "flow"
-  }
+type Kind = flow | anti | output | sum | peak
+
+table kind_of(source: Use, sink: Use) -> Kind {
+  :read     | _         => :anti
+  _         | :write    => :output
+  :addition | :addition => :sum
+  :search   | :search   => :peak
+  _         | _         => :flow
 }
 
 // Returns the rows that the list of dependences should have, in any order.
 pub fn true_dependence_rows(kernel: Kernel) -> List<Text> {
   // For each two touches and the loop that carries them, this has each shared loop's directions.
-  var seen = Map<(Text, Text, Int), Map<Text, Set<Text>>>()
+  var seen = Map<(Text, Use, Use, Int), Map<Text, Set<Text>>>()
   each_conflict(kernel, (first, source, second, sink) => {
     ways = shared_directions(first, second)
-    subject = "{kind_of(source, sink)} {source.reference} -> {sink.reference}"
+    subject = "{kind_of(source.use, sink.use).name} {source.reference} -> {sink.reference}"
     carrier = ways.find("<") else ways.size
-    edit loops = seen.get_or_insert((subject, source.verb + sink.verb, carrier), Map())
+    edit loops = seen.get_or_insert((subject, source.use, sink.use, carrier), Map())
     for depth, way in ways {
       _ = loops.get_or_insert(first.positions[depth].name, Set()).add(way)
     }
@@ -210,16 +218,16 @@ fn symbol_for(ways: Set<Text>) -> Text {
 
 pub fn use_text(event: Event, touch: Touch) -> Text {
   counters = event.positions.map(position => "{position.name}={position.value}")
-  "n={event.n} {counters.join(" ")} {touch.verb} {touch.element.text}"
+  "n={event.n} {counters.join(" ")} {touch.use.verb} {touch.element.text}"
 }
 
 // Returns what a refusal says if it shows these two uses, whose order the plan doesn't keep.
 fn Plan.explanation(self, first: Event, source: Touch, second: Event, sink: Touch) -> Text {
   ways = shared_directions(first, second)
   vector = List.filled_by(ways.size, depth => "{first.positions[depth].name} {ways[depth]}")
-  kind = kind_of(source, sink)
+  kind = kind_of(source.use, sink.use)
   var lines: List<Text> = [
-    "{kind} dependence {source.reference} -> {sink.reference}, direction ({vector.join(", ")})",
+    "{kind.name} dependence {source.reference} -> {sink.reference}, direction ({vector.join(", ")})",
     "first {use_text(first, source)}",
     "then {use_text(second, sink)}",
   ]
@@ -234,11 +242,11 @@ fn Plan.explanation(self, first: Event, source: Touch, second: Event, sink: Touc
   }
 
   name = first.assignment.target.storage.name
-  if kind == "sum" {
+  if kind is :sum {
     lines.push("if these additions may come in any order, declare above them: sum {name}")
-  } else if kind == "peak" and have_same_effect(first, second) {
+  } else if kind is :peak and have_same_effect(first, second) {
     lines.push("if these updates may come in any order, declare above them: peak {name}")
-  } else if kind == "peak" {
+  } else if kind is :peak {
     lines.push("a max and a min have to keep their order, even in a declared peak")
   }
 
@@ -257,7 +265,7 @@ pub fn Plan.damage(self, kernel: Kernel) -> Damage {
     if may_change_order(first, source, second, sink) {
       name = first.assignment.target.storage.name
       _ = damage.reordered.add(
-        if source.verb == "adds to" {
+        if source.use is :addition {
           "relies on the declared sum {name}, whose additions may be reordered or overlap"
         } else {
           "relies on the declared peak {name}, whose updates may be reordered or overlap"
@@ -268,7 +276,7 @@ pub fn Plan.damage(self, kernel: Kernel) -> Damage {
 
     carrier = shared_directions(first, second).find("<") else panic("no loop tells them apart")
     damage.broken[@explanation(first, source, second, sink)] =
-      "{source.verb} {source.reference}, {sink.verb} {sink.reference}, at depth {carrier}"
+      "{source.use.verb} {source.reference}, {sink.use.verb} {sink.reference}, at depth {carrier}"
   })
 
   damage
