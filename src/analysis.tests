@@ -1,5 +1,6 @@
 // Compares reports on random kernels with what happens when every iteration is tried.
 import random
+import ./helpers { NumbersOfAnySize, pick }
 import ./sample_kernels { Kernel, random_kernel }
 import ./slow_model {
   Plan, Use, keeps_every_dependence, memory_after, touches, true_dependence_rows, use_text,
@@ -9,6 +10,14 @@ import ./solver
 // Returns the report's lines, with single spaces.
 fn report_on(kernel: Kernel, effort: Size = solver.default_effort) -> List<Text> {
   analyze(kernel.source, effort).report().lines().map(line => line.words().list().join(" "))
+}
+
+// A mistake is a fine answer here. A panic isn't, and the solver's answers are checked by panics.
+pub fn survives(source: Str) {
+  _ = analyze(source, 20_000) catch mistake {
+    expect mistake.at <= source.size
+    return
+  }
 }
 
 fn approvals(lines: [Text]) -> List<Bool> {
@@ -245,7 +254,7 @@ test "a nest gets the same report when other nests come before it" (seed: u32) {
 }
 
 // Returns the report or the mistake, without the values of the parameters that begin with "unused".
-fn outcome_of(source: Str, effort: Size) -> List<Text> {
+fn words_without_unused(source: Str, effort: Size) -> List<Text> {
   text = analyze(source, effort).report() catch mistake { mistake.message }
   text.words().filter(word => not word.starts_with("unused")).map(word => "{word}")
 }
@@ -268,8 +277,8 @@ test "once it's accepted, an unused parameter changes nothing" (seed: u32, effor
   source = random_kernel(seed).source
   var rng = random.new(seed), before = "", after = "", above: List<Text> = ["n"]
   for index in 0..rng.between(1, 6) {
-    range = unused_ranges[rng.below(unused_ranges.size)]
-    declaration = " param unused{index} in {range.replace("N", above[rng.below(above.size)])} "
+    range = pick(edit rng, unused_ranges)
+    declaration = " param unused{index} in {range.replace("N", pick(edit rng, above))} "
     if range.contains("N") { after.add(declaration) } else { before.add(declaration) }
     above.push("unused{index}")
   }
@@ -277,17 +286,9 @@ test "once it's accepted, an unused parameter changes nothing" (seed: u32, effor
   // They go around the declarations on the first line, so that no line's number changes.
   (header, some(nest)) = source.cut('\n') else panic("a kernel has several lines")
   for enough in [Int(effort), 1000 + 16 * Int(effort)] {
-    outcome = outcome_of("{before}{header}{after}\n{nest}", enough)
-    if outcome.join(" ") == "couldn't show that always has a value" { continue }
-    expect outcome == outcome_of(source, enough)
-  }
-}
-
-// A mistake is a fine answer here. A panic isn't, and the solver's answers are checked by panics.
-fn survives(source: Str) {
-  _ = analyze(source, 20_000) catch mistake {
-    expect mistake.at <= source.size
-    return
+    words = words_without_unused("{before}{header}{after}\n{nest}", enough)
+    if words.join(" ") == "couldn't show that always has a value" { continue }
+    expect words == words_without_unused(source, enough)
   }
 }
 
@@ -298,8 +299,8 @@ test "damaged input gets a report or a mistake" (seed: u32, position: u16, new_b
   survives(input.utf8_lossy())
 }
 
-test "numbers of any size get a report or a mistake" (numbers: [Int; 8], shifts: [u8; 8]) {
-  n = List.filled_by(8, index => numbers[index] >> (shifts[index] % 64))
+test "numbers of any size get a report or a mistake" (numbers: NumbersOfAnySize) {
+  n = numbers.values()
   survives("""
     array x[9223372036854775807]
     parallel i swap i, j
@@ -326,11 +327,8 @@ test "large random subscripts get a report" (seed: u32) {
   expect result.approved + result.refused == 3
 }
 
-test "operations on numbers of any size get a report or a mistake" (
-  numbers: [Int; 8],
-  shifts: [u8; 8],
-) {
-  n = List.filled_by(8, index => numbers[index] >> (shifts[index] % 64))
+test "operations on numbers of any size get a report or a mistake" (numbers: NumbersOfAnySize) {
+  n = numbers.values()
   survives("""
     array x[9223372036854775807]
     parallel i swap i, j

@@ -1,10 +1,10 @@
+import ./helpers { in_loops }
 import ./resolve
 import ./solver
 
 // Searches from a statement's write to its one read, with a direction for each of the outer loops.
-fn search(loops: [Str], statement: Str, directions: [Direction]) -> Text {
-  opening = loops.map(range => "for {range} \{").join(" ")
-  source = "array x[1000] array y[99][99] {opening} {statement} {"}".repeat(loops.size)}"
+fn search(loops: [Text], statement: Str, directions: [Direction]) -> Text {
+  source = "array x[1000] array y[99][99] {in_loops(loops, statement)}"
   [nest] = resolve.read_kernel(source) else panic("expected one nest")
   conditions = List.filled_by(directions.size, depth => Condition {
     counter: nest.loops[depth],

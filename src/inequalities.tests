@@ -1,5 +1,6 @@
 import big { Integer }
 import random { Rng }
+import ./helpers { pick }
 import ./solver { default_effort }
 
 fn between(value: Formula, low: Int, high: Int) -> List<Formula> {
@@ -32,7 +33,7 @@ fn random_formula(edit rng: Rng, depth: Int) -> Formula {
     else => :max(operand, random_formula(edit rng, depth - 1))
   }
 
-  formula.combine(rng.below(2), total, [1, 1, -1, 3][rng.below(4)], formula.apply(operation))
+  formula.combine(rng.below(2), total, pick(edit rng, [1, 1, -1, 3]), formula.apply(operation))
 }
 
 fn is_solution(rows: [Formula], values: [Int]) -> Bool {

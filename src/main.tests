@@ -2,6 +2,7 @@
 // output, and those in command/ are about what it says of a kernel, with a file for each subject.
 import random
 import server/scenarios { CommandResult, run_command, start_command, write_file }
+import ./helpers { pick }
 import ./sample_kernels { random_kernel }
 
 pub fn with_tool(scene: fn()) { scenarios.run(main, autostart: false, scene) }
@@ -73,7 +74,7 @@ test "comments and the way that lines end change nothing" (seed: u32, has_mistak
   for line in random_kernel(seed).source.lines() {
     plain.add("{line}\n")
     comment = if rng.chance(0.5) { "// t = 0 }" } else { "" }
-    dressed.add("{line} {comment}{newlines[rng.below(newlines.size)]}")
+    dressed.add("{line} {comment}{pick(edit rng, newlines)}")
   }
 
   last_line = if has_mistake { "t = unknown" } else { "" }

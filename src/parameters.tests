@@ -1,6 +1,7 @@
 // Compares what's said about random parameters with what listing all of their values shows.
 import random { Rng }
-import ./analysis { analyze }
+import ./analysis { analyze, survives }
+import ./helpers { NumbersOfAnySize, pick }
 import ./sample_kernels { operate }
 import ./solver
 
@@ -10,15 +11,15 @@ data Bound { offset: Int, factors: List<Int>, operation: (Text, Int)? }
 data Declared { start: Bound, end: Bound, includes_end: Bool, step: Int }
 
 fn random_bound(edit rng: Rng, offset: Int, above: Size) -> Bound {
-  factors = List.filled_by(above, _ => [0, 0, 0, 0, 1, 1, -1, 2][rng.below(8)])
-  operation: (Text, Int) = (["/", "%", "min", "max"][rng.below(4)], [2, 3, 5, -2][rng.below(4)])
+  factors = List.filled_by(above, _ => pick(edit rng, [0, 0, 0, 0, 1, 1, -1, 2]))
+  operation: (Text, Int) = (pick(edit rng, ["/", "%", "min", "max"]), pick(edit rng, [2, 3, 5, -2]))
   Bound { offset, factors, operation: if rng.chance(0.25) { operation } else { none } }
 }
 
 fn random_parameters(seed: Int) -> List<Declared> {
   var rng = random.new(seed), all = List<Declared>()
   for above in 0..rng.between(1, 4) {
-    step = [1, 1, 2, 3, 5, -1, -2, -4][rng.below(8)]
+    step = pick(edit rng, [1, 1, 2, 3, 5, -1, -2, -4])
     first = rng.between(-2, 2)
     last = first + rng.between(-1, 9) * step.sign()
     start = random_bound(edit rng, first, above)
@@ -112,9 +113,12 @@ test "with too little effort, a parameter is judged rightly or not at all" (seed
     or if messages.is_empty() { problem == "none" } else { messages.has(problem) }
 }
 
-test "a collision counts at any declared value, whatever parameters follow" (seed: u32, pick: u16) {
+test "a collision counts at any declared value, whatever parameters follow" (
+  seed: u32,
+  which: u16,
+) {
   all = random_parameters(seed)
-  index = Int(pick) % all.size
+  index = Int(which) % all.size
   for value in Set.of(combinations(all[..index + 1]).map(values => values[index])) {
     // The two iterations collide only if the parameter has this value.
     nest = "parallel i for i in 0..2 \{ x[999 + 2 * (p{index} - {value}) + i] = x[999] }"
@@ -127,11 +131,11 @@ test "a collision counts at any declared value, whatever parameters follow" (see
   }
 }
 
-test "the values that are shown are allowed, whichever parameter is used" (seed: u32, pick: u16) {
+test "the values that are shown are allowed, whichever parameter is used" (seed: u32, which: u16) {
   all = random_parameters(seed)
   if not true_messages(all).is_empty() { return }
 
-  used = "p{Int(pick) % all.size}"
+  used = "p{Int(which) % all.size}"
   allowed = combinations(all).map(values => {
     List.filled_by(all.size, index => "p{index}={values[index]}").join(" ")
   })
@@ -192,17 +196,11 @@ test "a range uses a parameter unless it cancels out" {
 
 expect problem_in("param n in 0..0 t = 1") == "n has no values"
 
-test "ranges of any size get a report or a mistake" (numbers: [Int; 8], shifts: [u8; 8]) {
-  n = List.filled_by(8, index => numbers[index] >> (shifts[index] % 64))
-  source = """
+test "ranges of any size get a report or a mistake" (numbers: NumbersOfAnySize) {
+  n = numbers.values()
+  survives("""
     param a in {n[0]}..={n[1]} step {n[2]}
     param b in a..={n[3]} step {n[4]}
     param k in {n[5]} * a..{n[6]} * b + {n[7]}
-    """
-
-  // The solver's values are checked by panics.
-  _ = analyze(source, 20_000) catch mistake {
-    expect mistake.at <= source.size
-    return
-  }
+    """)
 }

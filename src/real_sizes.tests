@@ -1,7 +1,8 @@
 // Plain loops at the sizes that base stations use, which have to be decided at the default effort.
 // They have too many iterations to try, so each shape has its own way to work out the answer.
-import random { Rng }
+import random
 import ./analysis { analyze }
+import ./helpers { in_loops, pick }
 import ./solver
 
 type Outcome = approved | refused | leaves_array | undecided
@@ -23,12 +24,6 @@ fn refused_if(has_collision: Bool) -> Outcome {
   if has_collision { :refused } else { :approved }
 }
 
-fn pick(edit rng: Rng, choices: [Int]) -> Int { choices[rng.below(choices.size)] }
-
-fn nest(loops: [Text], body: Str) -> Text {
-  "{loops.map(range => "for {range} \{").join(" ")} {body} {"}".repeat(loops.size)}"
-}
-
 test "blocks of a flat buffer are approved exactly when they don't overlap" (seed: u32) {
   var rng = random.new(seed)
   antennas = rng.between(1, 256)
@@ -43,10 +38,10 @@ test "blocks of a flat buffer are approved exactly when they don't overlap" (see
   loops = if rng.chance(0.5) {
     var ranges: List<Text> = ["p in 0..{blocks}", rows[0], rows[1], "k in 0..{length}"]
     if rng.chance(0.5) { rng.shuffle(edit ranges) }
-    nest(ranges, "x[{row} + {block_size} * p + k] = 0")
+    in_loops(ranges, "x[{row} + {block_size} * p + k] = 0")
   } else {
     tiles = "p in 0..{blocks * block_size} step {block_size}"
-    nest([tiles, rows[0], rows[1], "f in p..p + {length}"], "x[{row} + f] = 0")
+    in_loops([tiles, rows[0], rows[1], "f in p..p + {length}"], "x[{row} + f] = 0")
   }
 
   // Two iterations collide if their places in a row differ by a whole number of rows. A loop that's
@@ -93,7 +88,7 @@ test "interleaved workers are approved exactly when they stay apart and inside" 
     }
   }
 
-  loops = nest(
+  loops = in_loops(
     ["p in 0..{workers * share} step {share}", "f in p..n step {period}", "k in 0..{length}"],
     "x[f + k] = 0",
   )
@@ -123,7 +118,7 @@ test "loops that step from the outer counter are approved exactly when it's safe
   }
 
   has_collision = uses.any(((element, a)) => writers.get(element) is some(writer) and writer != a)
-  loops = nest(
+  loops = in_loops(
     ["a in 0..4", "b in a..64 step {steps[0]}", "c in a..n step {steps[1]}"],
     "x[{w[0]} * a + {w[1]} * b + {w[2]} * c + {w[3]}] = x[{w[4]} * a + {w[5]} * b + {w[6]} * c + {w[7]}]",
   )

@@ -1,6 +1,7 @@
 // Makes small random kernels, and runs them an iteration at a time. It shares no code with the
 // analyzer, so that the two can be compared.
 import random { Rng }
+import ./helpers { pick }
 
 // The first factor is for the parameter n, and the rest are for the loops around it.
 pub data Formula { factors: List<Int>, offset: Int, extras: List<Extra> = [] }
@@ -102,7 +103,7 @@ pub fn random_kernel(seed: Int) -> Kernel {
     }
   }
 
-  (range, parameter_values) = writer.pick(parameter_ranges)
+  (range, parameter_values) = pick(edit writer.rng, parameter_ranges)
   declarations = scope.storage.map(declaration) + scope.declared
   writer.lines.push("param n in {range} {declarations.join(" ")}")
   root = writer.for_loop(scope, 4)
@@ -117,8 +118,6 @@ fn declaration(storage: Storage) -> Text {
 
 // Gives every dimension of every array this size.
 pub fn Kernel.source_with_size(self, size: Int) -> Text { @source.replace("[999]", "[{size}]") }
-
-fn Writer.pick<T: Copy>(edit self, choices: [T]) -> T { choices[@rng.below(choices.size)] }
 
 fn Writer.request(edit self, loops: [Text], line: Int) -> Request {
   count = @rng.between(1, min(3, loops.size))
@@ -135,20 +134,26 @@ fn Writer.request(edit self, loops: [Text], line: Int) -> Request {
 
 fn Writer.formula(edit self, counters: [Text], choices: [Int], offset: Int) -> Formula {
   var factors = List<Int>()
-  for _ in counters { factors.push(@pick(choices)) }
+  for _ in counters { factors.push(pick(edit @rng, choices)) }
   if @is_linear or @operations_left == 0 or @rng.chance(0.7) { return Formula { factors, offset } }
   @operations_left -= 1
 
   // The operands are as often negative as not, and may have operations of their own.
-  operator = @pick(["/", "%", "min", "max"])
+  operator = pick(edit @rng, ["/", "%", "min", "max"])
   left = @formula(counters, [0, 0, 1, 1, -1, 2], @rng.between(-2, 2))
   right = if operator == "/" or operator == "%" {
-    Formula { factors: counters.map(_ => 0), offset: @pick([2, 2, 3, 4, -2, -3, 1]) }
+    Formula { factors: counters.map(_ => 0), offset: pick(edit @rng, [2, 2, 3, 4, -2, -3, 1]) }
   } else {
     @formula(counters, [0, 0, 0, 1, -1], @rng.between(-2, 2))
   }
 
-  extra = Extra { factor: @pick(choices.filter(choice => choice != 0)), operator, left, right }
+  extra = Extra {
+    factor: pick(edit @rng, choices.filter(choice => choice != 0)),
+    operator,
+    left,
+    right,
+  }
+
   Formula { factors, offset, extras: [extra] }
 }
 
@@ -180,7 +185,7 @@ fn Writer.for_loop(edit self, outer: Scope, request_count: Size) -> Loop {
 
   name = "i{earlier_loops}"
   @loops.push(name)
-  step = @pick([1, 1, 1, 2, -1, -2])
+  step = pick(edit @rng, [1, 1, 1, 2, -1, -2])
   length = @rng.between(1, 3) * step
   first = @rng.between(-1, 1)
   @operations_left = 2
@@ -200,7 +205,7 @@ fn Writer.for_loop(edit self, outer: Scope, request_count: Size) -> Loop {
     is_loop = scope.counters.size <= 3 and @rng.chance(0.8)
     body.push(
       if is_loop {
-        :for_loop(@for_loop(scope, @pick([0, 0, 1, 2])))
+        :for_loop(@for_loop(scope, pick(edit @rng, [0, 0, 1, 2])))
       } else {
         :assignment(@assignment(scope))
       }
@@ -243,8 +248,8 @@ fn Writer.maybe_declare(edit self, edit scope: Scope) {
 
 fn Writer.storage(edit self, scope: Scope) -> Storage {
   private = scope.storage.filter(storage => storage.owners > 0)
-  if not private.is_empty() and @rng.chance(0.6) { return @pick(private) }
-  scope.storage[@pick([0, 1, 1, 2, 2, 2])]
+  if not private.is_empty() and @rng.chance(0.6) { return pick(edit @rng, private) }
+  scope.storage[pick(edit @rng, [0, 1, 1, 2, 2, 2])]
 }
 
 fn Writer.place(edit self, scope: Scope) -> Place {
@@ -276,7 +281,7 @@ fn Writer.neighbor(edit self, place: Place, scope: Scope) -> Place {
 // Writes a value that reads all of the inputs.
 fn Writer.value(edit self, inputs: [Place], scope: Scope) -> Text {
   if inputs.is_empty() {
-    return if @rng.chance(0.5) { "0.5" } else { @pick(scope.counters) }
+    return if @rng.chance(0.5) { "0.5" } else { pick(edit @rng, scope.counters) }
   }
 
   if inputs.size == 1 and @rng.chance(0.6) { return inputs[0].text }
@@ -287,18 +292,18 @@ fn Writer.value(edit self, inputs: [Place], scope: Scope) -> Text {
   match @rng.below(4) {
     0 => "max({left}, {right})"
     1 => "g(1, {left}, -{right})"
-    else => "({left} {@pick(["+", "-", "*", "/"])} {right})"
+    else => "({left} {pick(edit @rng, ["+", "-", "*", "/"])} {right})"
   }
 }
 
 fn Writer.assignment(edit self, scope: Scope) -> Assignment {
   target = @place(scope)
   var inputs = List<Place>()
-  for _ in 0..@pick([0, 1, 1, 1, 2, 3]) {
+  for _ in 0..pick(edit @rng, [0, 1, 1, 1, 2, 3]) {
     inputs.push(if @rng.chance(0.5) { @neighbor(target, scope) } else { @place(scope) })
   }
 
-  form = @pick(Form.all)
+  form = pick(edit @rng, Form.all)
   value = @value(inputs, scope)
   @lines.push(form.pattern.replace("T", target.text).replace("V", value))
   may_reorder =
