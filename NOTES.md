@@ -24,8 +24,8 @@
    for it.
 
 ## Other rules that a user would notice
-- Outermost loops run one after another, so dependences between two of them aren't listed.
-- Dependences within one run of one statement aren't listed.
+- Outermost loops run one after another, so dependences between two of them aren't listed. Nor are
+  those within one run of one statement.
 - A dependence is listed once for each loop that carries it.
 - A name is declared before it's used, and can't hide another. A request that could mean two loops
   is a mistake, with exit code 2.
@@ -56,14 +56,11 @@
 - A statement that never runs gets a warning, which doesn't change the exit code.
 - A parameter whose range is empty and uses no other gets `n has no values`. One that cancels out,
   as in `n - n`, isn't used. Otherwise the message gives a value for every parameter above.
-- If the tests can't decide whether a parameter's range can be empty, the kernel is rejected with
-  `couldn't show that k always has a value`. Too little `--effort` can cause that, and so can 64-bit
+- `couldn't show that k always has a value` can come from too little `--effort`, or from 64-bit
   overflow, as in `n..=9223372036854775807`. A constant range is always decided.
-- Parameters and loops that have nothing to do with each other get `--effort` separately.
+- Parameters and loops that have nothing to do with each other get `--effort` separately, and a hard
+  question can use up to 10% more than that.
 - A parameter that has no part in a collision or a mistake, such as an unused one, is shown with its
   allowed value that's nearest to 0, or with its first value if its step is neither 1 nor -1.
 - Only the first mistake in a kernel is reported, with no verdicts. Its syntax is checked first, then
   its names and ranges, including a parameter with no values, and last its arrays' sizes.
-- Integers have 64 bits, but an element or an unused parameter is shown exactly even if it's larger.
-- Loops, parentheses, and `/`, `%`, `min` and `max` of variables each nest less than 500 deep, to
-  protect the stack. `f / 2 / 2` nests as `(f / 2) / 2` does.
