@@ -89,7 +89,7 @@ command line is wrong, and 3 if the output was lost.
 |-|-|
 | `const symbols = 14` | a named integer |
 | `param n in 12..=3276 step 12` | a size that's known at run time. A request has to be safe for all its values |
-| `array x[symbols][n]`, `scalar t` | storage, indexed from 0. Inside a loop, each iteration gets its own |
+| `array x[symbols][n]`, `scalar t` | storage, indexed from 0. Inside a loop, it's *private*: each iteration gets its own |
 | `sum x` | letting additions to x come in any order, from here to the end of the enclosing loop or file |
 | `peak x` | letting [searches](#searches) in x come in any order, as far as `sum x` would reach |
 | `for f in 0..n { … }` | a loop. `..` leaves out the end, `..=` includes it, and a constant `step` may be negative |

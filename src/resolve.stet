@@ -21,8 +21,7 @@ pub fn read_kernel(source: Str, effort: Size = solver.default_effort) -> List<Ne
   nests
 }
 
-// `scope` is that of the place that it has reached, and `nest` has what it has read of the nest
-// there.
+// `scope` is for the place that has been reached, and `nest` is the one that's being read.
 type Resolver { scope: Scope, effort: Size, nest: Nest = Nest {} }
 
 // `band` is that of the loop around the statement, if a loop here would be perfectly nested in it.

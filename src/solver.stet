@@ -9,13 +9,13 @@ import ./strategy { Strategy, attempt }
 pub const default_effort = 1_000_000
 
 // Each attempt has its own effort, whatever those before it spent. So a group with no forks can use
-// up to 5% three times and then 95%, which makes 110%. The shares were chosen for speed. Any others
+// up to 5% three times and then 95%, which makes 110%. The shares are only tuning. Any others
 // would be as safe, but would change what's undecided at a given effort.
 
 // Returns the first attempts, in order. Their shares are small, so that little is lost on a
 // strategy that doesn't suit the group.
 fn quick_attempts(group: Group, effort: Size) -> List<(Strategy, Size)> {
-  // Only the easiest groups with forks yield to elimination, so it soon makes way for slicing.
+  // Elimination often crawls on the quotients that bring forks, so it soon makes way for slicing.
   half_a_percent = effort / 200
   if not group.forks.is_empty() { return [(:eliminate, half_a_percent)] }
 
@@ -30,7 +30,7 @@ fn quick_attempts(group: Group, effort: Size) -> List<(Strategy, Size)> {
   ]
 }
 
-// Returns the last attempt. Forks come with quotients, for which bisection is too slow.
+// Returns the last attempt. Bisection is too slow for quotients, so a group with forks is sliced.
 fn long_attempt(group: Group, effort: Size) -> (Strategy, Size) {
   (if group.forks.is_empty() { :bisect } else { :slice }, (95 * effort).ceil_div(100))
 }
