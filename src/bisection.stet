@@ -4,14 +4,15 @@ import ./elimination
 import ./linear { Linear, Point, combine }
 import ./strategy { Attempt }
 
-pub fn find(edit attempt: Attempt, rows: [Linear]) -> List<Int>? {
-  claim if succeeds and result is none { has_no_solution(rows) }
+pub fn find(edit attempt: Attempt, take rows: List<Linear>) -> List<Int>? {
+  claim if succeeds and result is none { has_no_solution(old rows) }
 
-  bounded = try simplify(with_implied_bounds(rows))
-  if narrowest_cut(bounded, attempt.width) is some(cut) {
-    attempt.split(bounded, cut)
+  // The rows are replaced, so that a deep search doesn't hold two sets of them at every level.
+  rows = try simplify(with_implied_bounds(rows))
+  if narrowest_cut(rows, attempt.width) is some(cut) {
+    attempt.split(rows, cut)
   } else {
-    elimination.find(edit attempt, bounded)
+    elimination.find(edit attempt, rows)
   }
 }
 
